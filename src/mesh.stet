@@ -1,0 +1,102 @@
+// A structural model: points with their loads, and the elements that join them.
+import ./numbering { Number, Numbering }
+import ./permutation
+import ./rows { Rows }
+
+pub type Vector = [F64; 3]
+
+// A load is stored in its point, so that nothing can move one without the other.
+pub data Point { place: Vector, load: Vector? = none }
+
+pub type Mesh {
+  pub readonly numbering: Numbering,
+  pub readonly points: List<Point>,
+  // Each row has the positions of one element's points.
+  pub readonly elements: Rows,
+  // A word for each element, such as tet4, with a space after it. They're only passed through.
+  pub readonly kinds: List<u8>,
+}
+  claim @points.size == @numbering.numbers.size
+  claim every position in @elements.items { position < @points.size }
+
+// Makes a mesh with no elements yet. The points may be in any order.
+pub fn Mesh.new(take numbers: List<Number>, take points: List<Point>) -> Mesh {
+  require numbers.size == points.size, points.size <= permutation.max_size
+
+  (sorted, moves) = numbering.sort(numbers)
+  moves.apply(edit points)
+  Mesh { numbering: sorted, points, elements: Rows.new(), kinds: [] }
+}
+
+pub fn Mesh.add_element(edit self, kind: [u8], positions: [u32]) {
+  require every position in positions { position < @points.size }
+
+  @elements.add(positions)
+  @kinds.extend(kind)
+  @kinds.push(' ')
+}
+
+pub fn Mesh.set_load(edit self, position: u32, load: Vector) { @points[position].load = load }
+
+pub fn Mesh.bandwidth(self) -> Int {
+  claim is_bandwidth(@elements, @numbering.numbers, result)
+
+  bandwidth(@elements, @numbering.numbers)
+}
+
+// Whether no two points of one element have numbers that are more than `limit` apart.
+pub spec fn gaps_are_within(elements: Rows, numbers: [Number], limit: Int) -> Bool {
+  every element in 0..elements.count() { row_is_within(elements.row(element), numbers, limit) }
+}
+
+spec fn row_is_within(row: [u32], numbers: [Number], limit: Int) -> Bool {
+  every a in row {
+    every b in row {
+      a < numbers.size and b < numbers.size and numbers[a] - numbers[b] <= limit
+    }
+  }
+}
+
+// The bandwidth is the lowest limit that all the gaps are within, or 0 if there are no gaps.
+pub spec fn is_bandwidth(elements: Rows, numbers: [Number], width: Int) -> Bool {
+  width >= 0
+    and gaps_are_within(elements, numbers, width)
+    and (width == 0 or not gaps_are_within(elements, numbers, width - 1))
+}
+
+// Returns the bandwidth that the elements have if the point at each position gets that number.
+pub fn bandwidth(elements: Rows, numbers: [Number]) -> Int {
+  proved require every position in elements.items { position < numbers.size }
+  claim is_bandwidth(elements, numbers, result)
+
+  var widest = 0
+  for element in 0..elements.count() {
+    invariant widest >= 0
+    invariant every done in 0..element { row_is_within(elements.row(done), numbers, widest) }
+    invariant widest == 0
+      or any done in 0..element { not row_is_within(elements.row(done), numbers, widest - 1) }
+
+    widest = max(widest, largest_gap(elements.row(element), numbers))
+  }
+
+  widest
+}
+
+fn largest_gap(row: [u32], numbers: [Number]) -> Int {
+  proved require every position in row { position < numbers.size }
+  claim result >= 0 and row_is_within(row, numbers, result)
+  claim result == 0 or not row_is_within(row, numbers, result - 1)
+
+  first = row.first() else return 0
+  var low = numbers[first], high = numbers[first]
+  for at, position in row {
+    invariant every done in row[..at] { low <= numbers[done] <= high }
+    invariant any a in row { numbers[a] == low }
+    invariant any b in row { numbers[b] == high }
+
+    low = min(low, numbers[position])
+    high = max(high, numbers[position])
+  }
+
+  high - low
+}

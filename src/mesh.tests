@@ -1,0 +1,20 @@
+fn at(x: F64) -> Point { Point { place: [x, 0.0, 0.0] } }
+
+test "points are stored in order of number" {
+  mesh = Mesh.new([30, 10, 20], [at(3.0), at(1.0), at(2.0)])
+  expect mesh.numbering.numbers == [10, 20, 30]
+  expect mesh.points == [at(1.0), at(2.0), at(3.0)]
+}
+
+test "the bandwidth is the largest gap between two numbers in one element" {
+  var mesh = Mesh.new([1, 2, 3, 10, 500], List.filled(5, at(0.0)))
+  expect mesh.bandwidth() == 0
+  mesh.add_element("mass", [4])
+  expect mesh.bandwidth() == 0
+  mesh.add_element("bar", [1, 0])
+  expect mesh.bandwidth() == 1
+
+  // The two that are furthest apart aren't listed next to each other.
+  mesh.add_element("tri3", [3, 2, 1])
+  expect mesh.bandwidth() == 8
+}
