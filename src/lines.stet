@@ -1,0 +1,54 @@
+// What the mesh and mapping files share: lines of words, and a last line that says `end`.
+import ./numbering { Number }
+
+pub type Problem =
+  | expected(form: LogLine)
+  | bad_number
+  | bad_value
+  | late_point
+  | repeated_point(Number)
+  | unknown_point(Number)
+  | second_load(Number)
+  | too_large
+  | after_end
+  | no_end
+
+// `line` is none if the problem isn't on any one line.
+pub data Invalid { line: Int? = none, problem: Problem }
+
+Invalid is Shown {
+  fn text(self) -> LogLine {
+    message: LogLine = match @problem {
+      :expected(form) => "expected {form}"
+      :bad_number => "a point's number has to be a whole number from 1 to 2^63 - 1"
+      :bad_value => "a coordinate or a force has to be a finite number, such as -1.5 or 2e6"
+      :late_point => "all points have to come before the elements and loads"
+      :repeated_point(number) => "point {number} is listed twice"
+      :unknown_point(number) => "there's no point {number}"
+      :second_load(number) => "point {number} already has a load"
+      :too_large => "there are more than 2^32 - 1 points, or mentions of points in elements"
+      :after_end => "there's more after `end`"
+      :no_end => "there's no `end` line, so the file may have been cut short"
+    }
+
+    if @line is some(line) { "line {line}: {message}" } else { message }
+  }
+}
+
+// What's left of a line.
+pub type Words { line: [u8], at: Size = 0 }
+
+const blank = ascii_set(" \t")
+
+pub fn Words.new(line: [u8]) -> Words { Words { line } }
+
+pub inline fn Words.next(edit self) -> [u8]? {
+  start = @line.skip(@at, blank)
+  @at = start + @line[start..].find_in_or_end(blank)
+  if @at > start { @line[start..@at] } else { none }
+}
+
+pub fn to_number(word: [u8]) -> Number {
+  digits = word.parse_digits(10) else fail Problem.bad_number
+  Number.of(digits) else fail Problem.bad_number
+}

@@ -1,0 +1,76 @@
+fn parse(text: [u8]) -> Document {
+  var reader = Reader.new()
+  for line in text.lines() { reader.add_line(line) }
+  reader.finish()
+}
+
+fn refusal(text: Str) -> Text {
+  _ = parse(text) catch e { return "{e}" }
+  "accepted"
+}
+
+const sample = """
+  # in mm
+  point 20 1.5 -2 3e3
+
+  \tpoint   10\t0 0 0
+  load 20 0 0 -9.81
+  # a strut
+  element bar 20 10
+  end
+  """
+
+test "reads points, loads, elements and comments" {
+  document = parse(sample)
+  expect document.comments == "# in mm\n# a strut\n".bytes
+  expect document.mesh.numbering.numbers == [10, 20]
+  expect document.mesh.points[0] == Point { place: [0.0, 0.0, 0.0] }
+  expect document.mesh.points[1] == Point { place: [1.5, -2.0, 3000.0], load: [0.0, 0.0, -9.81] }
+  expect document.mesh.elements.row(0) == [1, 0] and document.mesh.kinds == "bar ".bytes
+}
+
+test "a mesh may be empty" { expect parse("end").mesh.points.is_empty() }
+
+test "a file that's cut short anywhere is refused" {
+  for size in 0..sample.size { expect parse(sample.bytes[..size]) fails Invalid { .. } }
+}
+
+test "a bad line is refused, with its number" {
+  bad_number = "a point's number has to be a whole number from 1 to 2^63 - 1"
+  bad_value = "a coordinate or a force has to be a finite number, such as -1.5 or 2e6"
+  bad_element = "expected `element KIND POINT...`, where KIND begins with a letter"
+  for (line, message) in [
+    ("support 1", "expected `point`, `element`, `load` or `end`"),
+    ("point 3 0 0", "expected `point NUMBER X Y Z`"),
+    ("point 3 0 0 0 0", "expected `point NUMBER X Y Z`"),
+    ("point 0 0 0 0", bad_number),
+    ("point -3 0 0 0", bad_number),
+    ("point 9223372036854775808 0 0 0", bad_number),
+    ("point 3 nan 0 0", bad_value),
+    ("point 3 0 1e999 0", bad_value),
+    ("element 1 2", bad_element),
+    ("element bar", bad_element),
+    ("element bar 1 x", bad_number),
+    ("element bar 1 3", "there's no point 3"),
+    ("load 3 0 0 0", "there's no point 3"),
+    ("load", "expected `load POINT FX FY FZ`"),
+    ("end now", "there's more after `end`"),
+  ] {
+    expect refusal("point 1 0 0 0\npoint 2 0 0 0\n{line}\nend") == "line 3: {message}"
+  }
+}
+
+test "lines that conflict are refused" {
+  one = "point 1 0 0 0\n"
+  expect refusal("{one}{one}end") == "point 1 is listed twice"
+  expect refusal("{one}load 1 0 0 0\nload 1 0 0 1\nend") == "line 3: point 1 already has a load"
+  expect refusal("{one}element mass 1\npoint 2 0 0 0\nend")
+    == "line 3: all points have to come before the elements and loads"
+  expect refusal("end\n{one}") == "line 2: there's more after `end`"
+}
+
+test "a damaged file is read or refused, with no panic" (position: u8, byte: u8) {
+  var text = copy sample.bytes
+  text[Int(position) % text.size] = byte
+  _ = parse(text) catch _ {}
+}
