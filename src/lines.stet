@@ -1,4 +1,5 @@
 // What the mesh and mapping files share: lines of words, and a last line that says `end`.
+import parallel
 import ./numbering { Number }
 
 pub type Problem =
@@ -51,4 +52,23 @@ pub inline fn Words.next(edit self) -> [u8]? {
 pub fn to_number(word: [u8]) -> Number {
   digits = word.parse_digits(10) else fail Problem.bad_number
   Number.of(digits) else fail Problem.bad_number
+}
+
+const batch_size = 1 << 16
+const piece_size = 1 << 11
+
+// Passes `add` the text that `format` makes for each of 0..count, in order. It's made on all cores,
+// a batch at a time, so that little of it is in memory at once.
+pub fn write_each<E>(count: Size, add: fn([u8]) fails E, format: pure fn(edit Text, Int)) {
+  for first in 0..count by batch_size {
+    end = min(first + batch_size, count)
+    pieces = parallel.filled_by((end - first).ceil_div(piece_size), piece => {
+      var text = ""
+      start = first + piece * piece_size
+      for index in start..min(start + piece_size, end) { format(edit text, index) }
+      text
+    })
+
+    for text in pieces { add(text) }
+  }
 }

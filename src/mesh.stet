@@ -13,8 +13,11 @@ pub type Mesh {
   pub readonly points: List<Point>,
   // Each row has the positions of one element's points.
   pub readonly elements: Rows,
-  // A word for each element, such as tet4, with a space after it. They're only passed through.
-  pub readonly kinds: List<u8>,
+  // Each element has a kind, such as tet4, which is only passed through. It's an index into
+  // `kind_names`.
+  kinds: List<u32> = [],
+  kind_names: List<Text> = [],
+  kind_indexes: Map<Text, u32> = Map(),
 }
   claim @points.size == @numbering.numbers.size
   claim every position in @elements.items { position < @points.size }
@@ -25,16 +28,19 @@ pub fn Mesh.new(take numbers: List<Number>, take points: List<Point>) -> Mesh {
 
   (sorted, moves) = numbering.sort(numbers)
   moves.apply(edit points)
-  Mesh { numbering: sorted, points, elements: Rows.new(), kinds: [] }
+  Mesh { numbering: sorted, points, elements: Rows.new() }
 }
 
-pub fn Mesh.add_element(edit self, kind: [u8], positions: [u32]) {
+pub fn Mesh.add_element(edit self, kind: Str, positions: [u32]) {
   require every position in positions { position < @points.size }
 
   @elements.add(positions)
-  @kinds.extend(kind)
-  @kinds.push(' ')
+  index = @kind_indexes.get_or_insert(kind, u32(@kind_names.size))
+  if index == @kind_names.size { @kind_names.push(kind) }
+  @kinds.push(index)
 }
+
+pub fn Mesh.kind(self, element: Int) -> Str { @kind_names[@kinds[element]] }
 
 pub fn Mesh.set_load(edit self, position: u32, load: Vector) { @points[position].load = load }
 

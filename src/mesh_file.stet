@@ -80,7 +80,7 @@ fn Reader.close_points(edit self) -> edit Body fails Invalid {
 }
 
 fn Body.add_element(edit self, edit words: Words) {
-  kind = words.next() else fail Problem.expected(element_form)
+  kind = words.next()?.utf8() else fail Problem.expected(element_form)
 
   // Otherwise a line that left out its kind would lose its first point.
   if not kind[0].is_letter() { fail Problem.expected(element_form) }
@@ -113,4 +113,39 @@ fn number_and_vector(edit words: Words, form: LogLine) -> (Number, Vector) {
 
   if words.next() is not none { fail Problem.expected(form) }
   (number, vector)
+}
+
+pub fn Document.write<E>(self, add: fn([u8]) fails E) {
+  numbers = @mesh.numbering.numbers
+  add(@comments)
+  lines.write_each(numbers.size, add, (edit text, position) => {
+    text.add("point {numbers[position]}")
+    finish_with_vector(edit text, @mesh.points[position].place)
+  })
+
+  lines.write_each(@mesh.elements.count(), add, (edit text, element) => {
+    text.add("element {@mesh.kind(element)}")
+    for position in @mesh.elements.row(element) { text.add(" {numbers[position]}") }
+    text.push('\n')
+  })
+
+  lines.write_each(numbers.size, add, (edit text, position) => {
+    load = @mesh.points[position].load else return
+    text.add("load {numbers[position]}")
+    finish_with_vector(edit text, load)
+  })
+
+  add("end\n")
+}
+
+// Each value is written with the fewest digits that read back as the same bits.
+fn finish_with_vector(edit text: Text, vector: Vector) {
+  for value in vector {
+    text.push(' ')
+
+    // add_f64 would drop the sign of a negative zero.
+    if value.bits() == u64(1) << 63 { text.add("-0") } else { text.add_f64(value) }
+  }
+
+  text.push('\n')
 }

@@ -26,7 +26,7 @@ test "reads points, loads, elements and comments" {
   expect document.mesh.numbering.numbers == [10, 20]
   expect document.mesh.points[0] == Point { place: [0.0, 0.0, 0.0] }
   expect document.mesh.points[1] == Point { place: [1.5, -2.0, 3000.0], load: [0.0, 0.0, -9.81] }
-  expect document.mesh.elements.row(0) == [1, 0] and document.mesh.kinds == "bar ".bytes
+  expect document.mesh.elements.row(0) == [1, 0] and document.mesh.kind(0) == "bar"
 }
 
 test "a mesh may be empty" { expect parse("end").mesh.points.is_empty() }
@@ -73,4 +73,41 @@ test "a damaged file is read or refused, with no panic" (position: u8, byte: u8)
   var text = copy sample.bytes
   text[Int(position) % text.size] = byte
   _ = parse(text) catch _ {}
+}
+
+fn written(document: Document) -> Text {
+  var text = List<u8>()
+  document.write(bytes => text.extend(bytes))
+  text.utf8_lossy()
+}
+
+test "writes comments, points in order, elements and then loads" {
+  expect written(parse(sample)) == """
+    # in mm
+    # a strut
+    point 10 0 0 0
+    point 20 1.5 -2 3000
+    element bar 20 10
+    load 20 0 0 -9.81
+    end
+
+    """
+}
+
+test "any finite value reads back with the same bits" (bits: u64, is_negative: Bool) {
+  value = F64.from_bits(if is_negative { bits | (u64(1) << 63) } else { bits })
+  if not value.is_finite() { return }
+  point = Point { place: [value, -0.0, 0.1], load: [5e-324, F64.max_value(), value] }
+  again = parse(written(Document { comments: [], mesh: Mesh.new([1], [point]) })).mesh.points[0]
+  load = again.load else panic("the load is lost")
+  expect again.place.map(x => x.bits()) == point.place.map(x => x.bits())
+  expect again.place[1].bits() == u64(1) << 63
+  expect load == [5e-324, F64.max_value(), value] and load[2].bits() == value.bits()
+}
+
+test "a mesh that takes several batches is written in order" {
+  var text = ""
+  for number in 1..=70_000 { text.add("point {number} {number} 0 0\n") }
+  text.add("element bar 1 2\nelement bar 2 3\nelement mass 70000\nelement bar 3 4\nend\n")
+  expect written(parse(text)) == text
 }
