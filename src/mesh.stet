@@ -1,4 +1,5 @@
 // A structural model: points with their loads, and the elements that join them.
+import ./mapping { Mapping }
 import ./numbering { Number, Numbering }
 import ./permutation
 import ./rows { Rows }
@@ -43,6 +44,51 @@ pub fn Mesh.add_element(edit self, kind: Str, positions: [u32]) {
 pub fn Mesh.kind(self, element: Int) -> Str { @kind_names[@kinds[element]] }
 
 pub fn Mesh.set_load(edit self, position: u32, load: Vector) { @points[position].load = load }
+
+// Gives each point its new number, and moves it to its place in the new order.
+pub fn Mesh.renumber(edit self, mapping: Mapping) {
+  require mapping.before.numbers == @numbering.numbers
+  claim is_renumbered(old self, mapping, self)
+  claim joins_same_points(old self, self)
+
+  mapping.moves.apply(edit @points)
+  @elements.relabel(mapping.moves.targets)
+  @numbering = mapping.after
+}
+
+// Each point is found under the number that the mapping gives it, with its coordinates and its
+// load, and the elements name it by that number. Nothing else has changed.
+pub spec fn is_renumbered(before: Mesh, mapping: Mapping, after: Mesh) -> Bool {
+  targets = mapping.moves.targets
+  identical(before.numbering, mapping.before)
+    and identical(after.numbering, mapping.after)
+    and (every i, point in before.points { identical(after.points[targets[i]], point) })
+    and after.elements.starts == before.elements.starts
+    and after.elements.items.size == before.elements.items.size
+    and (every i, position in before.elements.items {
+      after.elements.items[i] == targets[position]
+    })
+    and after.kinds == before.kinds
+    and after.kind_names == before.kind_names
+    and identical(after.kind_indexes, before.kind_indexes)
+}
+
+// With the numbers left aside, each element has the same points as it had, in the same order.
+pub spec fn joins_same_points(before: Mesh, after: Mesh) -> Bool {
+  after.elements.starts == before.elements.starts
+    and after.elements.items.size == before.elements.items.size
+    and every i, position in before.elements.items {
+      identical(after.points[after.elements.items[i]], before.points[position])
+    }
+}
+
+// Renumbering by a mapping, and then by its reverse, gives back just the mesh that there was.
+pub fn there_and_back(edit mesh: Mesh, mapping: Mapping) {
+  claim identical(mesh, old mesh)
+
+  mesh.renumber(mapping)
+  mesh.renumber(mapping.reversed())
+}
 
 pub fn Mesh.bandwidth(self) -> Int {
   claim is_bandwidth(@elements, @numbering.numbers, result)

@@ -1,3 +1,5 @@
+import ./permutation { Permutation }
+
 fn at(x: F64) -> Point { Point { place: [x, 0.0, 0.0] } }
 
 test "points are stored in order of number" {
@@ -17,4 +19,21 @@ test "the bandwidth is the largest gap between two numbers in one element" {
   // The two that are furthest apart aren't listed next to each other.
   mesh.add_element("tri3", [3, 2, 1])
   expect mesh.bandwidth() == 8
+}
+
+test "renumbering moves points with their loads, and the reverse puts them back" {
+  var mesh = Mesh.new([10, 20, 30], [at(1.0), at(2.0), at(3.0)])
+  mesh.add_element("bar", [0, 2])
+  mesh.set_load(2, [0.0, 0.0, -1.0])
+  original = mesh
+  moves = Permutation.of_sources([2, 0, 1]) else panic("it's a permutation")
+  mapping = Mapping.new(mesh.numbering, Numbering.consecutive(3), moves)
+
+  mesh.renumber(mapping)
+  expect mesh.numbering.numbers == [1, 2, 3]
+  expect mesh.points == [Point { ..at(3.0), load: [0.0, 0.0, -1.0] }, at(1.0), at(2.0)]
+  expect mesh.elements.row(0) == [1, 0]
+
+  mesh.renumber(mapping.reversed())
+  expect mesh == original
 }

@@ -21,3 +21,12 @@ pub fn Rows.add(edit self, row: [u32]) {
   @items.extend(row)
   @starts.push(u32(@items.size))
 }
+
+// Replaces each item with its entry in `labels`.
+pub fn Rows.relabel(edit self, labels: [u32]) {
+  proved require every item in @items { item < labels.size }
+  claim @starts == old @starts and @items.size == (old @items).size
+  claim every i, item in old @items { @items[i] == labels[item] }
+
+  for edit item in @items { item = labels[item] }
+}

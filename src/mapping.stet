@@ -1,0 +1,42 @@
+// A one-to-one change of a mesh's point numbers.
+import ./numbering { Number, Numbering }
+import ./permutation { Permutation }
+
+// The point at position i of `before` goes to position moves.targets[i] of `after`.
+pub type Mapping {
+  pub readonly before: Numbering,
+  pub readonly after: Numbering,
+  pub readonly moves: Permutation,
+}
+  claim @before.numbers.size == @moves.targets.size and @after.numbers.size == @moves.targets.size
+
+pub fn Mapping.new(
+  take before: Numbering,
+  take after: Numbering,
+  take moves: Permutation,
+) -> Mapping {
+  require before.numbers.size == moves.targets.size, after.numbers.size == moves.targets.size
+
+  Mapping { before, after, moves }
+}
+
+pub fn Mapping.identity(kept: Numbering) -> Mapping {
+  Mapping { before: kept, after: kept, moves: Permutation.identity(kept.numbers.size) }
+}
+
+pub fn Mapping.size(self) -> Size { @before.numbers.size }
+
+pub fn Mapping.new_number(self, position: Int) -> Number {
+  @after.numbers[@moves.targets[position]]
+}
+
+pub fn Mapping.reversed(take self) -> Mapping {
+  Mapping { before, after, moves } = take self
+  Mapping { before: after, after: before, moves: moves.inverse() }
+}
+
+// No two points are ever given one number.
+pub proof fn numbers_stay_distinct(mapping: Mapping, a: Size, b: Size) {
+  require a < b < mapping.size()
+  claim mapping.new_number(a) != mapping.new_number(b)
+}
