@@ -30,3 +30,29 @@ pub fn Rows.relabel(edit self, labels: [u32]) {
 
   for edit item in @items { item = labels[item] }
 }
+
+// Returns a row for each item in 0..width, which lists the rows here that have it.
+pub fn Rows.transposed(self, width: Size) -> Rows {
+  // This holds each new row's size, and then the place for its next item.
+  var cursors = List.filled(width, u32(0))
+  for item in @items { cursors[item] += 1 }
+  var starts: List<u32> = [0], total = u32(0)
+  starts.reserve_exact(width)
+  for edit cursor in cursors {
+    invariant starts.size >= 1 and every start in starts { start <= total }
+    invariant every i in 1..starts.size { starts[i - 1] <= starts[i] }
+
+    total += replace(edit cursor, total)
+    starts.push(total)
+  }
+
+  var items = List.filled(total, u32(0))
+  for index in 0..@count() {
+    for item in @row(index) {
+      items[cursors[item]] = u32(index)
+      cursors[item] += 1
+    }
+  }
+
+  Rows { starts, items }
+}

@@ -1,0 +1,39 @@
+// Meshes for the tests, and plain ways to look at them.
+import ./rows { Rows }
+
+// With so few points, generated elements often touch, overlap and repeat a point.
+pub const point_count = 24
+pub type Position = u32 where it < point_count
+pub type Element = bar(Position, Position) | other(Few)
+pub type Few = List<Position> where 1 <= it.size <= 5
+
+pub fn to_lists(elements: [Element]) -> List<List<u32>> {
+  elements.map(element => match element {
+    :bar(a, b) => [u32(a), u32(b)].list()
+    :other(positions) => positions.map(position => u32(position))
+  })
+}
+
+pub fn to_rows(elements: [List<u32>]) -> Rows {
+  var rows = Rows.new()
+  for element in elements { rows.add(element) }
+  rows
+}
+
+// Returns the other points that share an element with this one.
+pub fn neighbors(elements: [List<u32>], point: u32) -> List<u32> {
+  shared = elements.filter(element => element.has(point)).flatten()
+  Set.of(shared).keys().filter(other => other != point)
+}
+
+// Returns the points of each connected piece, with both in rising order.
+pub fn plain_pieces(elements: [List<u32>], size: Size) -> List<List<u32>> {
+  var groups = List.filled_by(size, point => [u32(point)].list())
+  for element in elements {
+    joined = groups.filter(group => group.any(point => element.has(point))).flatten()
+    groups.retain(group => not joined.has(group[0]))
+    groups.push(joined.sorted())
+  }
+
+  groups.sorted()
+}
