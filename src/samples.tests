@@ -37,3 +37,31 @@ pub fn plain_pieces(elements: [List<u32>], size: Size) -> List<List<u32>> {
 
   groups.sorted()
 }
+
+// The textbook's Cuthill-McKee order of the piece that has `start`, as a list of layers.
+pub fn plain_layers(elements: [List<u32>], start: u32) -> List<List<u32>> {
+  var layers: List<List<u32>> = [[start]]
+  loop {
+    var next = List<u32>()
+    for point in layers[layers.size - 1] {
+      fresh =
+        neighbors(elements, point).filter(p => not layers.flatten().has(p) and not next.has(p))
+      next.append(fresh.sorted_by(p => (neighbors(elements, p).size, p)))
+    }
+
+    if next.is_empty() { return layers }
+    layers.push(next)
+  }
+}
+
+// The bandwidth of the points in `order`, if they're numbered in that order.
+pub fn plain_bandwidth(elements: [List<u32>], order: [u32]) -> Int {
+  var widest = 0
+  for at, point in order {
+    for neighbor in neighbors(elements, point) {
+      widest = max(widest, at - (order.find(neighbor) else panic("a neighbor is left out")))
+    }
+  }
+
+  widest
+}
