@@ -1,4 +1,5 @@
 // Meshes for the tests, and plain ways to look at them.
+import random
 import ./rows { Rows }
 
 // With so few points, generated elements often touch, overlap and repeat a point.
@@ -64,4 +65,23 @@ pub fn plain_bandwidth(elements: [List<u32>], order: [u32]) -> Int {
   }
 
   widest
+}
+
+// The four-sided elements of a grid whose points are numbered row by row.
+pub fn grid(width: Int, height: Int) -> List<List<u32>> {
+  var elements = List<List<u32>>()
+  for y in 1..height {
+    for x in 1..width {
+      at = y * width + x
+      elements.push([u32(at - width - 1), u32(at - width), u32(at), u32(at - 1)])
+    }
+  }
+
+  elements
+}
+
+pub fn scrambled(elements: [List<u32>], size: Size, seed: Int) -> List<List<u32>> {
+  var labels = List.filled_by(size, point => u32(point)), rng = random.new(seed)
+  rng.shuffle(edit labels)
+  elements.map(element => element.map(point => labels[point]))
 }

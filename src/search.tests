@@ -1,0 +1,65 @@
+import ./mesh
+import ./numbering { Number }
+import ./samples { Element, point_count }
+
+fn proposed_bandwidth(elements: [List<u32>], size: Size) -> Int {
+  rows = samples.to_rows(elements)
+  var numbers = List.filled(size, Number(1))
+  for at, position in propose(rows, size) { numbers[position] = at + 1 }
+  mesh.bandwidth(rows, numbers)
+}
+
+test "each piece is kept together, in a reversed Cuthill-McKee order" (given: List<Element>) {
+  elements = samples.to_lists(given)
+  order = propose(samples.to_rows(elements), point_count)
+  var at = 0
+  for piece in samples.plain_pieces(elements, point_count) {
+    part = order[at..at + piece.size].reversed()
+    expect part.sorted() == piece
+    expect part == samples.plain_layers(elements, part[0]).flatten()
+    at += piece.size
+  }
+
+  expect order.size == point_count
+}
+
+test "a scrambled chain and a scrambled ring get the best bandwidth there is" (seed: u8) {
+  chain = List.filled_by(99, i => [u32(i), u32(i + 1)].list())
+  expect proposed_bandwidth(samples.scrambled(chain, 100, seed), 100) == 1
+  expect proposed_bandwidth(samples.scrambled(chain + [[99, 0]], 100, seed), 100) == 2
+}
+
+test "a scrambled strip is numbered along its length, on one core or on several" {
+  length = each(40, 400)
+  strip = samples.scrambled(samples.grid(length, 8), length * 8, each(0..4))
+
+  // A layer that goes around a corner has up to 2 * 8 - 1 points.
+  expect proposed_bandwidth(strip, length * 8) <= 16
+}
+
+test "the search for an edge moves on from a point that's in the middle" {
+  // Point 0 has the fewest neighbors, but it hangs from the middle of the strip.
+  strip = samples.grid(21, 2).map(element => element.map(point => point + 1))
+  pieces.for_each(samples.to_rows(strip + [[0, 11]]), 43, piece => {
+    var trials = List<Trial>()
+    (near, far) = find_ends(piece, edit trials)
+    expect piece.positions[trials[0].start] == 0
+    expect [near, far].map(end => piece.positions[end.order[0]]) == [1, 21]
+  })
+}
+
+test "the further starts can beat those that found the edges" {
+  var wins = 0
+  for seed in 0..10 {
+    elements = samples.scrambled(samples.grid(20, 8), 160, seed)
+    pieces.for_each(samples.to_rows(elements), 160, piece => {
+      var trials = List<Trial>()
+      _ = find_ends(piece, edit trials)
+      best = try_start(piece, best_start(piece)).bandwidth
+      expect trials.all(trial => best <= trial.bandwidth)
+      wins += Int(trials.all(trial => best < trial.bandwidth))
+    })
+  }
+
+  expect wins > 0
+}
