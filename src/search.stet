@@ -2,6 +2,8 @@
 //
 // This only proposes an order. Whether it's used is decided by measuring it afresh.
 import parallel
+import ./mesh
+import ./numbering { Number }
 import ./pieces { Piece }
 import ./rows { Rows }
 import ./sweep { Sweep, priority }
@@ -19,14 +21,29 @@ pub fn propose(elements: Rows, point_count: Size) -> List<u32> {
   var order = List<u32>()
   order.reserve_exact(point_count)
   pieces.for_each(elements, point_count, piece => {
-    best = Sweep.new(piece, best_start(piece))
-    for point in reverse best.order { order.push(piece.positions[point]) }
+    for point in best_order(piece) { order.push(piece.positions[point]) }
   })
 
   order
 }
 
-fn best_start(piece: Piece) -> u32 {
+// The order that a piece came in is a candidate too. A regular block that's numbered row by row
+// beats any sweep, and it shouldn't be spoiled because another piece needs work.
+fn best_order(piece: Piece) -> List<u32> {
+  var given = List.filled_by(piece.size(), point => u32(point))
+  given.sort_by_int(point => piece.positions[point])
+  var numbers = List.filled(piece.size(), Number(1))
+  for at, point in given { numbers[point] = at + 1 }
+  given_bandwidth = mesh.bandwidth(piece.elements, numbers)
+
+  // Nothing can beat this, which spares lone points and single bars the search.
+  if given_bandwidth <= 1 { return given }
+  best = best_trial(piece)
+  if best.bandwidth >= given_bandwidth { return given }
+  Sweep.new(piece, best.start).order.reversed()
+}
+
+fn best_trial(piece: Piece) -> Trial {
   var trials = List<Trial>()
   (near, far) = find_ends(piece, edit trials)
   var starts = List<u32>()
@@ -40,8 +57,7 @@ fn best_start(piece: Piece) -> u32 {
     trials.append(parallel.map(starts, start => try_start(piece, start)))
   }
 
-  best = trials.min_by(trial => trial.bandwidth) else panic("finding the ends tries two starts")
-  best.start
+  trials.min_by(trial => trial.bandwidth) else panic("finding the ends tries two starts")
 }
 
 fn try_start(piece: Piece, start: u32) -> Trial {

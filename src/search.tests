@@ -1,5 +1,3 @@
-import ./mesh
-import ./numbering { Number }
 import ./samples { Element, point_count }
 
 fn proposed_bandwidth(elements: [List<u32>], size: Size) -> Int {
@@ -9,14 +7,20 @@ fn proposed_bandwidth(elements: [List<u32>], size: Size) -> Int {
   mesh.bandwidth(rows, numbers)
 }
 
-test "each piece is kept together, in a reversed Cuthill-McKee order" (given: List<Element>) {
+test "each piece is as it was, or in a better, reversed Cuthill-McKee order" (
+  given: List<Element>,
+) {
   elements = samples.to_lists(given)
   order = propose(samples.to_rows(elements), point_count)
   var at = 0
   for piece in samples.plain_pieces(elements, point_count) {
     part = order[at..at + piece.size].reversed()
     expect part.sorted() == piece
-    expect part == samples.plain_layers(elements, part[0]).flatten()
+    if part.reversed() != piece {
+      expect part == samples.plain_layers(elements, part[0]).flatten()
+      expect samples.plain_bandwidth(elements, part) < samples.plain_bandwidth(elements, piece)
+    }
+
     at += piece.size
   }
 
@@ -55,11 +59,16 @@ test "the further starts can beat those that found the edges" {
     pieces.for_each(samples.to_rows(elements), 160, piece => {
       var trials = List<Trial>()
       _ = find_ends(piece, edit trials)
-      best = try_start(piece, best_start(piece)).bandwidth
+      best = best_trial(piece).bandwidth
       expect trials.all(trial => best <= trial.bandwidth)
       wins += Int(trials.all(trial => best < trial.bandwidth))
     })
   }
 
   expect wins > 0
+}
+
+test "a piece that's well numbered keeps its order, beside one that isn't" {
+  order = propose(samples.to_rows(samples.grid(6, 10) + [[60, 62], [62, 61]]), 63)
+  expect order == List.filled_by(60, point => u32(point)) + [61, 62, 60]
 }
