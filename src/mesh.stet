@@ -93,7 +93,7 @@ pub fn there_and_back(edit mesh: Mesh, mapping: Mapping) {
 pub fn Mesh.bandwidth(self) -> Int {
   claim is_bandwidth(@elements, @numbering.numbers, result)
 
-  bandwidth(@elements, @numbering.numbers)
+  bandwidth_under(@elements, @numbering.numbers)
 }
 
 // Whether no two points of one element have numbers that are more than `limit` apart.
@@ -117,8 +117,8 @@ pub spec fn is_bandwidth(elements: Rows, numbers: [Number], width: Int) -> Bool 
 }
 
 // Returns the bandwidth that the elements have if the point at each position gets that number.
-pub fn bandwidth(elements: Rows, numbers: [Number]) -> Int {
-  proved require every position in elements.items { position < numbers.size }
+pub fn bandwidth_under(elements: Rows, numbers: [Number]) -> Int {
+  require every position in elements.items { position < numbers.size }
   claim is_bandwidth(elements, numbers, result)
 
   var widest = 0

@@ -34,7 +34,7 @@ fn best_order(piece: Piece) -> List<u32> {
   given.sort_by_int(point => piece.positions[point])
   var numbers = List.filled(piece.size(), Number(1))
   for at, point in given { numbers[point] = at + 1 }
-  given_bandwidth = mesh.bandwidth(piece.elements, numbers)
+  given_bandwidth = mesh.bandwidth_under(piece.elements, numbers)
 
   // Nothing can beat this, which spares lone points and single bars the search.
   if given_bandwidth <= 1 { return given }

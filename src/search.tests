@@ -4,7 +4,7 @@ fn proposed_bandwidth(elements: [List<u32>], size: Size) -> Int {
   rows = samples.to_rows(elements)
   var numbers = List.filled(size, Number(1))
   for at, position in propose(rows, size) { numbers[position] = at + 1 }
-  mesh.bandwidth(rows, numbers)
+  mesh.bandwidth_under(rows, numbers)
 }
 
 test "each piece is as it was, or in a better, reversed Cuthill-McKee order" (

@@ -1,0 +1,40 @@
+import ./mesh { Point }
+import ./numbering { Number }
+import ./samples
+
+// Each point's x is the number that it starts with.
+fn mesh_of(numbers: [Number], elements: [List<u32>]) -> Mesh {
+  points = numbers.map(number => Point { place: [F64(number), 0.0, 0.0] })
+  var made = Mesh.new(copy numbers, points)
+  for element in elements { made.add_element("any", element) }
+  made
+}
+
+test "a numbering with a smaller bandwidth is used" {
+  var chain = mesh_of([1, 2, 3], [[0, 2], [2, 1]])
+  outcome = improve(edit chain)
+  expect outcome.old_bandwidth == 2 and outcome.new_bandwidth == 1
+  expect chain.points.map(point => point.place[0]) == [2.0, 3.0, 1.0]
+}
+
+test "on a tie the original is kept, even with its gaps and its other pieces" {
+  // The chain could be narrowed to 1, but the triangle needs 2 in any order.
+  original = mesh_of([5, 6, 7, 20, 21, 22, 90], [[0, 2], [2, 1], [3, 4, 5]])
+  var kept = copy original
+  outcome = improve(edit kept)
+  expect kept == original and outcome.old_bandwidth == 2 and outcome.new_bandwidth == 2
+  expect outcome.mapping == Mapping.identity(original.numbering)
+}
+
+test "gaps between a good order's numbers are closed, and the order is kept" {
+  var block = mesh_of(List.filled_by(60, i => Number(10 * (i + 1))), samples.grid(6, 10))
+  points = block.points
+  outcome = improve(edit block)
+  expect outcome.old_bandwidth == 70 and outcome.new_bandwidth == 7 and block.points == points
+}
+
+test "a mesh with no elements, or no points, is kept" {
+  original = mesh_of(List.filled_by(each(0, 1, 3), i => Number(7 * (i + 1))), [])
+  var kept = copy original
+  expect improve(edit kept).new_bandwidth == 0 and kept == original
+}
