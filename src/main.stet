@@ -1,15 +1,25 @@
 // The command line, the files and the exit codes. No other module reaches the outside world.
 import cli
+import file_trees
 import io
 import system
+import ./improve { improve }
 import ./lines { Invalid }
+import ./mapping { Mapping }
+import ./mapping_file
+import ./mesh { Mesh }
 import ./mesh_file { Document }
 
 // Renumbers a structural mesh, so that connected points have numbers that are close together.
 type Command =
   | measure(mesh: cli.File)  // print a mesh's bandwidth
+  // save the renumbered mesh and its mapping in a new folder
+  | apply(mesh: cli.File, folder: cli.File)
 
 Command is cli.Cli
+
+const mesh_name = "mesh.txt"
+const mapping_name = "mapping.txt"
 
 table Cause  | exit_code: u8 {
   bad_input  | 1
@@ -35,6 +45,17 @@ fn read_mesh(path: Path) -> Document {
   }
 }
 
+// The folder appears whole or not at all, so a mesh is never found beside another run's mapping.
+fn save_result(folder: Path, document: Document, mapping: Mapping) {
+  options = system.TreeOptions { max_total_bytes: Size.largest(), mode: 0o666 }
+  file_trees.save_tree_with(folder, options, (edit tree) => {
+    tree.add_file(mesh_name, fill: add => document.write(add))
+    tree.add_file(mapping_name, fill: add => mapping_file.write(mapping, add))
+  }) catch e {
+    fail Failure { cause: :unwritable, message: "{folder}: {e}" }
+  }
+}
+
 fn print(fill: fn(fn([u8]) fails io.Error) fails io.Error) {
   io.with_stdout(fill) catch e {
     fail Failure { cause: :unwritable, message: "the output is incomplete: {e.unquoted()}" }
@@ -44,9 +65,26 @@ fn print(fill: fn(fn([u8]) fails io.Error) fails io.Error) {
 fn measure(path: Path) {
   mesh = read_mesh(path).mesh
   print(add => {
-    add("points: {mesh.points.size}\nelements: {mesh.elements.count()}\n")
+    add(describe_size(mesh))
     add("bandwidth: {mesh.bandwidth()}\n")
   })
+}
+
+fn apply(path: Path, folder: Path) {
+  var document = read_mesh(path)
+  outcome = improve(edit document.mesh)
+  save_result(folder, document, outcome.mapping)
+  print(add => {
+    add(describe_size(document.mesh))
+    add("old bandwidth: {outcome.old_bandwidth}\nnew bandwidth: {outcome.new_bandwidth}\n")
+    if outcome.new_bandwidth == outcome.old_bandwidth {
+      add("No candidate had a smaller bandwidth, so the original numbering is kept.\n")
+    }
+  })
+}
+
+fn describe_size(mesh: Mesh) -> Text {
+  "points: {mesh.points.size}\nelements: {mesh.elements.count()}\n"
 }
 
 fn main() -> u8 {
@@ -54,6 +92,7 @@ fn main() -> u8 {
   {
     match command {
       :measure(mesh) => measure(mesh.path())
+      :apply(mesh, folder) => apply(mesh.path(), folder.path())
     }
   } catch failure {
     return io.report(failure.cause.exit_code, "renumber: {system.unquoted_line(failure.message)}")

@@ -1,5 +1,7 @@
 // These tests run the real main on a simulated machine.
-import server/scenarios { CommandResult, run_command, write_file }
+import server/scenarios {
+  CommandResult, check_all_or_nothing, check_concurrent, read_file, run_command, write_file,
+}
 
 // A chain of four points with their numbers out of order, and a fifth that's on its own.
 const chain = """
@@ -41,5 +43,66 @@ test "a mesh that's missing or invalid is refused" with scenarios {
     write_file("bad", chain.replace("bar 2 4", "bar 2 6"))
     expect run_command("measure bad") == refused(1, "bad: line 9: there's no point 6")
     expect run_command("measure").exit_code == 2
+  })
+}
+
+test "apply saves the new mesh and the mapping" with scenarios {
+  with_tool(() => {
+    expect run_command("apply chain out")
+      == CommandResult { stdout: "points: 5\nelements: 3\nold bandwidth: 4\nnew bandwidth: 1\n" }
+    expect read_file("out/mapping.txt") == "# old new\n1 4\n2 2\n3 5\n4 1\n5 3\nend\n"
+    expect read_file("out/mesh.txt") == """
+      # in mm
+      point 1 30 0 0
+      point 2 20 0 0
+      point 3 10 0 0
+      point 4 0 0 0
+      point 5 99 9 0.5
+      element bar 4 3
+      element bar 3 2
+      element bar 2 1
+      load 1 0 0 -9.81
+      load 5 1 2 3
+      end
+
+      """
+    expect read_file("chain") == chain
+  })
+}
+
+test "apply says when it keeps the numbering" with scenarios {
+  with_tool(() => {
+    _ = run_command("apply chain once")
+    expect run_command("apply once/mesh.txt twice").stdout == """
+      points: 5
+      elements: 3
+      old bandwidth: 1
+      new bandwidth: 1
+      No candidate had a smaller bandwidth, so the original numbering is kept.
+
+      """
+    expect read_file("twice/mesh.txt") == read_file("once/mesh.txt")
+    expect read_file("twice/mapping.txt") == "# old new\n1 1\n2 2\n3 3\n4 4\n5 5\nend\n"
+  })
+}
+
+test "apply overwrites nothing" with scenarios {
+  with_tool(() => {
+    write_file("out/mesh.txt", chain)
+    expect run_command("apply out/mesh.txt out") == refused(3, "out: it already exists")
+    expect run_command("apply chain chain") == refused(3, "chain: it already exists")
+    expect read_file("out/mesh.txt") == chain and read_file("chain") == chain
+    expect read_file("out/mapping.txt") is none
+  })
+}
+
+test "whatever fails, both files are saved or neither is" with scenarios {
+  with_tool(() => check_all_or_nothing("apply chain out"))
+}
+
+test "two runs into one folder don't mix their files" with scenarios {
+  with_tool(() => {
+    write_file("other", "point 7 0 0 0\nend\n")
+    check_concurrent("apply chain out", "apply other out", busy: ["busy"])
   })
 }

@@ -88,6 +88,8 @@ fn Body.add_element(edit self, edit words: Words) {
   while words.next() is some(word) { @positions.push(@find(lines.to_number(word))) }
   if @positions.is_empty() { fail Problem.expected(element_form) }
   if @positions.size > rows.max_items - @mesh.elements.items.size { fail Problem.too_large }
+
+  // allow(slow-guard): the check only loops over this one element.
   @mesh.add_element(kind, @positions)
 }
 

@@ -14,3 +14,7 @@ END
 
 "$PROGRAM" measure chain.txt | grep -qx 'bandwidth: 2'
 "$PROGRAM" --help | grep -q usage
+
+"$PROGRAM" apply chain.txt out | grep -qx 'new bandwidth: 1'
+"$PROGRAM" measure out/mesh.txt | grep -qx 'bandwidth: 1'
+grep -qx 'load 1 0 0 -9.81' out/mesh.txt
