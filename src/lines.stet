@@ -41,8 +41,6 @@ pub type Words { line: [u8], at: Size = 0 }
 
 const blank = ascii_set(" \t")
 
-pub fn Words.new(line: [u8]) -> Words { Words { line } }
-
 pub inline fn Words.next(edit self) -> [u8]? {
   start = @line.skip(@at, blank)
   @at = start + @line[start..].find_in_or_end(blank)
@@ -52,6 +50,36 @@ pub inline fn Words.next(edit self) -> [u8]? {
 pub fn to_number(word: [u8]) -> Number {
   digits = word.parse_digits(10) else fail Problem.bad_number
   Number.of(digits) else fail Problem.bad_number
+}
+
+// Reads a file that `each_line` supplies a line at a time, so that its text is never all in memory.
+// `parse` gets the first word and the rest of each line that isn't blank, a comment or the `end`.
+// Returns the comments, as whole lines.
+pub fn read<E>(
+  each_line: fn(fn([u8]) fails Invalid) fails E | Invalid,
+  parse: fn([u8], edit Words) fails Problem | Invalid,
+) -> List<u8> {
+  var comments = List<u8>(), line_number = 0, has_ended = false
+  each_line(line => {
+    line_number += 1
+    var words = Words { line }
+    first = words.next() else return
+    if first.starts_with("#") {
+      comments.extend(line.trim())
+      comments.push('\n')
+    } else if has_ended or (first == "end" and words.next() is not none) {
+      fail Invalid { line: line_number, problem: :after_end }
+    } else if first == "end" {
+      has_ended = true
+    } else {
+      parse(first, edit words) catch Problem(problem) {
+        fail Invalid { line: line_number, problem }
+      }
+    }
+  })
+
+  if not has_ended { fail Invalid { problem: :no_end } }
+  comments
 }
 
 const batch_size = 1 << 16

@@ -29,20 +29,18 @@ table Cause  | exit_code: u8 {
 
 data Failure { cause: Cause, message: Text }
 
-fn read_lines(path: Path, add_line: fn([u8]) fails Invalid) {
-  io.reader(path).each_line(line => add_line(line)) catch io.Error(e) {
-    fail Failure { cause: :unreadable, message: e.unquoted() }
+// Runs `work`, which reads the file, and says which file it was if that fails.
+fn reading<T: Owned>(path: Path, work: fn() -> T fails io.Error | Invalid) -> T {
+  work() catch failure {
+    fail match failure {
+      io.Error(e) => Failure { cause: :unreadable, message: e.unquoted() }
+      Invalid(e) => Failure { cause: :bad_input, message: "{path}: {e}" }
+    }
   }
 }
 
 fn read_mesh(path: Path) -> Document {
-  var reader = mesh_file.Reader.new()
-  {
-    read_lines(path, line => reader.add_line(line))
-    reader.finish()
-  } catch Invalid(e) {
-    fail Failure { cause: :bad_input, message: "{path}: {e}" }
-  }
+  reading(path, () => mesh_file.read(add_line => io.reader(path).each_line(add_line)))
 }
 
 // The folder appears whole or not at all, so a mesh is never found beside another run's mapping.

@@ -8,16 +8,8 @@ import ./rows
 // The comments are whole lines, each with its # and its line feed.
 pub data Document { comments: List<u8>, mesh: Mesh }
 
-// Takes a file a line at a time, so that its text is never all in memory.
-pub type Reader {
-  line_number: Int = 0,
-  has_ended: Bool = false,
-  comments: List<u8> = [],
-  // The points wait here until the first line of another kind, which moves them into `body`.
-  numbers: List<Number> = [],
-  points: List<Point> = [],
-  body: Body? = none,
-}
+// The points wait in the lists until the first line of another kind, which moves them into `body`.
+type Reader { numbers: List<Number> = [], points: List<Point> = [], body: Body? = none }
 
 // `positions` is scratch space for one element.
 type Body { mesh: Mesh, finder: Finder, positions: List<u32> = [] }
@@ -26,36 +18,19 @@ const point_form: LogLine = "`point NUMBER X Y Z`"
 const element_form: LogLine = "`element KIND POINT...`, where KIND begins with a letter"
 const load_form: LogLine = "`load POINT FX FY FZ`"
 
-pub fn Reader.new() -> Reader { Reader {} }
-
-pub fn Reader.add_line(edit self, line: [u8]) fails Invalid {
-  @line_number += 1
-  @parse(line) catch Problem(problem) { fail Invalid { line: @line_number, problem } }
+pub fn read<E>(each_line: fn(fn([u8]) fails Invalid) fails E | Invalid) -> Document {
+  var reader = Reader {}
+  comments = lines.read(each_line, (keyword, edit words) => reader.parse(keyword, edit words))
+  _ = reader.close_points()
+  body = take reader.body else panic("the points were just closed")
+  Document { comments, mesh: take body.mesh }
 }
 
-pub fn Reader.finish(take self) -> Document fails Invalid {
-  if not @has_ended { fail Invalid { problem: :no_end } }
-  body = take @body else panic("`end` closes the points")
-  Document { comments: take @comments, mesh: take body.mesh }
-}
-
-fn Reader.parse(edit self, line: [u8]) {
-  var words = Words.new(line)
-  keyword = words.next() else return
-  if keyword.starts_with("#") {
-    @comments.extend(line.trim())
-    @comments.push('\n')
-    return
-  }
-
-  if @has_ended { fail Problem.after_end }
+fn Reader.parse(edit self, keyword: [u8], edit words: Words) {
   if keyword == "point" { return @add_point(edit words) }
   if keyword == "element" { return @close_points().add_element(edit words) }
   if keyword == "load" { return @close_points().add_load(edit words) }
-  if keyword != "end" { fail Problem.expected("`point`, `element`, `load` or `end`") }
-  if words.next() is not none { fail Problem.after_end }
-  _ = @close_points()
-  @has_ended = true
+  fail Problem.expected("`point`, `element`, `load` or `end`")
 }
 
 fn Reader.add_point(edit self, edit words: Words) {

@@ -1,7 +1,7 @@
 fn parse(text: [u8]) -> Document {
-  var reader = Reader.new()
-  for line in text.lines() { reader.add_line(line) }
-  reader.finish()
+  read(add_line => {
+    for line in text.lines() { add_line(line) }
+  })
 }
 
 fn refusal(text: Str) -> Text {
