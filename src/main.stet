@@ -15,6 +15,7 @@ type Command =
   | measure(mesh: cli.File)  // print a mesh's bandwidth
   // save the renumbered mesh and its mapping in a new folder
   | apply(mesh: cli.File, folder: cli.File)
+  | restore(folder: cli.File)  // print such a folder's mesh with its original numbers
 
 Command is cli.Cli
 
@@ -41,6 +42,10 @@ fn reading<T: Owned>(path: Path, work: fn() -> T fails io.Error | Invalid) -> T 
 
 fn read_mesh(path: Path) -> Document {
   reading(path, () => mesh_file.read(add_line => io.reader(path).each_line(add_line)))
+}
+
+fn read_mapping(path: Path) -> Mapping {
+  reading(path, () => mapping_file.read(add_line => io.reader(path).each_line(add_line)))
 }
 
 // The folder appears whole or not at all, so a mesh is never found beside another run's mapping.
@@ -81,6 +86,18 @@ fn apply(path: Path, folder: Path) {
   })
 }
 
+fn restore(folder: Path) {
+  var document = read_mesh("{folder}/{mesh_name}")
+  undo = read_mapping("{folder}/{mapping_name}").reversed()
+  if undo.before.numbers != document.mesh.numbering.numbers {
+    message = "{folder}: the new numbers in {mapping_name} aren't the points of {mesh_name}"
+    fail Failure { cause: :bad_input, message }
+  }
+
+  document.mesh.renumber(undo)
+  print(add => document.write(add))
+}
+
 fn describe_size(mesh: Mesh) -> Text {
   "points: {mesh.points.size}\nelements: {mesh.elements.count()}\n"
 }
@@ -91,6 +108,7 @@ fn main() -> u8 {
     match command {
       :measure(mesh) => measure(mesh.path())
       :apply(mesh, folder) => apply(mesh.path(), folder.path())
+      :restore(folder) => restore(folder.path())
     }
   } catch failure {
     return io.report(failure.cause.exit_code, "renumber: {system.unquoted_line(failure.message)}")

@@ -106,3 +106,34 @@ test "two runs into one folder don't mix their files" with scenarios {
     check_concurrent("apply chain out", "apply other out", busy: ["busy"])
   })
 }
+
+test "restore prints the original, whatever order the mapping's lines are in" with scenarios {
+  with_tool(() => {
+    _ = run_command("apply chain out")
+    expect run_command("restore out") == CommandResult { stdout: chain }
+    write_file("out/mapping.txt", "5 3\n3 5\n1 4\n4 1\n2 2\nend\n")
+    expect run_command("restore out") == CommandResult { stdout: chain }
+  })
+}
+
+test "restore refuses a mapping that can't be reversed, or doesn't fit the mesh" with scenarios {
+  with_tool(() => {
+    _ = run_command("apply chain out")
+    misfit = "out: the new numbers in mapping.txt aren't the points of mesh.txt"
+    for (last_lines, message) in [
+      ("end", misfit),
+      ("5 6\nend", misfit),
+      ("5 3\n6 6\nend", misfit),
+      ("5 4\nend", "out/mapping.txt: point 4 is listed twice"),
+      ("1 3\nend", "out/mapping.txt: point 1 is listed twice"),
+      ("5\nend", "out/mapping.txt: line 5: expected `OLD NEW`"),
+      ("5 3 3\nend", "out/mapping.txt: line 5: expected `OLD NEW`"),
+      ("5 3", "out/mapping.txt: there's no `end` line, so the file may have been cut short"),
+    ] {
+      write_file("out/mapping.txt", "1 4\n2 2\n3 5\n4 1\n{last_lines}\n")
+      expect run_command("restore out") == refused(1, message)
+    }
+
+    expect run_command("restore x") == refused(2, "x/mesh.txt: no such file or folder")
+  })
+}

@@ -20,6 +20,16 @@ pub fn Mapping.new(
   Mapping { before, after, moves }
 }
 
+// Maps each old number to the new one at the same index. Fails if either list repeats a number.
+pub fn Mapping.of_pairs(take old_numbers: List<Number>, take new_numbers: List<Number>) -> Mapping {
+  require old_numbers.size == new_numbers.size, old_numbers.size <= permutation.max_size
+
+  (before, into_old_order) = numbering.sort(old_numbers)
+  into_old_order.apply(edit new_numbers)
+  (after, moves) = numbering.sort(new_numbers)
+  Mapping { before, after, moves }
+}
+
 pub fn Mapping.identity(kept: Numbering) -> Mapping {
   Mapping { before: kept, after: kept, moves: Permutation.identity(kept.numbers.size) }
 }

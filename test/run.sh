@@ -18,3 +18,9 @@ END
 "$PROGRAM" apply chain.txt out | grep -qx 'new bandwidth: 1'
 "$PROGRAM" measure out/mesh.txt | grep -qx 'bandwidth: 1'
 grep -qx 'load 1 0 0 -9.81' out/mesh.txt
+"$PROGRAM" restore out | diff chain.txt -
+
+# Output that couldn't be written isn't reported as a success.
+code=0
+"$PROGRAM" restore out > /dev/full 2> /dev/null || code=$?
+[ "$code" = 3 ]
