@@ -1,4 +1,5 @@
 // These tests run the real main on a simulated machine.
+import ./samples { Element, Position, point_count }
 import server/scenarios {
   CommandResult, check_all_or_nothing, check_concurrent, read_file, run_command, write_file,
 }
@@ -135,5 +136,69 @@ test "restore refuses a mapping that can't be reversed, or doesn't fit the mesh"
     }
 
     expect run_command("restore x") == refused(2, "x/mesh.txt: no such file or folder")
+  })
+}
+
+// A mesh whose point p is at x = p, and has the number numbers[p].
+data Model { numbers: List<Int>, elements: List<List<u32>>, loaded: List<Position> }
+
+fn Model.text(self, is_sorted: Bool = true) -> Text {
+  var points = List.filled_by(point_count, p => p), text = ""
+  if is_sorted { points.sort_by(p => @numbers[p]) }
+  for p in points { text.add("point {@numbers[p]} {p} 0.25 -{p}.5\n") }
+  for at, element in @elements {
+    text.add("element k{at % 3} {element.map(p => "{@numbers[p]}").join(" ")}\n")
+  }
+
+  for p in points.filter(p => @loaded.has(Position(p))) { text.add("load {@numbers[p]} 1 {p} 0\n") }
+  text + "end\n"
+}
+
+fn Model.bandwidth(self) -> Int {
+  var widest = 0
+  for element in @elements {
+    for a in element {
+      for b in element { widest = max(widest, @numbers[a] - @numbers[b]) }
+    }
+  }
+
+  widest
+}
+
+test "every rule holds from file to file" (
+  elements: List<Element>,
+  loaded: List<Position>,
+  shift: u8,
+  has_gaps: Bool,
+) with scenarios {
+  // 7 shares no factor with the point count, so the numbers are all different.
+  numbers = List.filled_by(point_count, p => {
+    rank = (7 * p + shift) % point_count + 1
+    if has_gaps { rank * rank } else { rank }
+  })
+
+  before = Model { numbers, elements: samples.to_lists(elements), loaded }
+  with_tool(() => {
+    write_file("in", before.text(is_sorted: false))
+    report = run_command("apply in out").stdout
+    mapping = read_file("out/mapping.txt") else panic("there's no mapping")
+    pairs = mapping.lines().filter_map(line => {
+      (old_number, new_number) = line.cut(' ')
+      (try old_number.to_int(), try (try new_number).to_int())
+    })
+
+    expect pairs.map(pair => pair.0) == numbers.sorted()
+    new_numbers = Map.of_pairs(pairs)
+    after = Model { ..before, numbers: numbers.map(n => new_numbers.get(n) else panic("unmapped")) }
+    expect read_file("out/mesh.txt") == after.text()
+    expect report.contains("old bandwidth: {before.bandwidth()}\n")
+    expect report.contains("new bandwidth: {after.bandwidth()}\n")
+    if after.bandwidth() < before.bandwidth() {
+      expect after.numbers.sorted() == List.filled_by(point_count, p => p + 1)
+    } else {
+      expect after.numbers == numbers
+    }
+
+    expect run_command("restore out") == CommandResult { stdout: before.text() }
   })
 }
