@@ -1,0 +1,98 @@
+#!/usr/bin/env python3
+# Runs the built program, $PROGRAM, on large meshes, and checks what it writes with code that shares
+# nothing with it. It starts in an empty folder. An argument sets the housing's length in rings.
+import filecmp
+import math
+import os
+import random
+import subprocess
+import sys
+import time
+
+AROUND, THROUGH = 96, 6
+
+
+def write_mesh(places, elements):
+    """Saves in.txt with scrambled numbers, laid out just as the program writes a mesh."""
+    rng = random.Random(1)
+    numbers = list(range(1, len(places) + 1))
+    rng.shuffle(numbers)
+    rng.shuffle(elements)
+    in_order = sorted(range(len(places)), key=numbers.__getitem__)
+    with open("in.txt", "w") as out:
+        for p in in_order:
+            out.write("point %d %.7g %.7g %.7g\n" % (numbers[p], *places[p]))
+        for kind, points in elements:
+            out.write(f"element {kind} {' '.join(str(numbers[p]) for p in points)}\n")
+        for p in in_order:
+            if p % 11 == 0:
+                out.write(f"load {numbers[p]} 0 {p} -9.81\n")
+        out.write("end\n")
+
+
+def physical(path):
+    """Returns what a mesh is apart from its numbers, and its bandwidth."""
+    places, loads, elements, bandwidth = {}, {}, [], 0
+    for line in open(path):
+        keyword, *words = line.split()
+        if keyword == "point":
+            places[words[0]] = " ".join(words[1:])
+        elif keyword == "load":
+            loads[places[words[0]]] = words[1:]
+        elif keyword == "element":
+            elements.append(hash((words[0], *(places[word] for word in words[1:]))))
+            numbers = [int(word) for word in words[1:]]
+            bandwidth = max(bandwidth, max(numbers) - min(numbers))
+    return (sorted(places.values()), loads, elements), bandwidth
+
+
+def check(name, places, elements, limit):
+    write_mesh(places, elements)
+    program = os.environ["PROGRAM"]
+    started = time.monotonic()
+    report = subprocess.check_output([program, "apply", "in.txt", name], text=True)
+    seconds = time.monotonic() - started
+    before, old = physical("in.txt")
+    after, new = physical(f"{name}/mesh.txt")
+    print(f"{name}: {len(places)} points, bandwidth {old} to {new}, in {seconds:.1f} s")
+    assert after == before, "the model changed"
+    assert f"old bandwidth: {old}\nnew bandwidth: {new}\n" in report, report
+    assert new <= limit, f"expected a bandwidth of at most {limit}"
+    with open("back.txt", "w") as back:
+        subprocess.run([program, "restore", name], stdout=back, check=True)
+    assert filecmp.cmp("in.txt", "back.txt", shallow=False), "the mapping didn't reverse"
+
+
+def housing(rings):
+    """A thick-walled tube of bricks, with a bulge in the middle."""
+    places, elements = [], []
+    for ring in range(rings):
+        bore = 80 + 40 * math.exp(-(((ring - rings / 2) / (rings / 8)) ** 2))
+        for step in range(AROUND):
+            angle = 2 * math.pi * (step + 0.5) / AROUND
+            for layer in range(THROUGH):
+                radius = bore + 5 * layer
+                places.append((radius * math.cos(angle), radius * math.sin(angle), ring * 2.5))
+                if ring and layer:
+                    face = [(step, 0), (step + 1, 0), (step + 1, 1), (step, 1)]
+                    elements.append(("hex8", [
+                        (r * AROUND + s % AROUND) * THROUGH + layer - inward
+                        for r in (ring - 1, ring) for s, inward in face
+                    ]))
+    return places, elements
+
+
+def row(size):
+    return [(x, 0, 0) for x in range(size)]
+
+
+# A layer that spreads from one point can cover up to two of the tube's cross-sections.
+rings = int(sys.argv[1]) if len(sys.argv) > 1 else 300
+check("housing", *housing(rings), limit=2.1 * AROUND * THROUGH)
+
+# Shapes that would make a careless version take quadratic time or memory.
+SIZE = 150_000
+check("chain", row(SIZE), [("bar", [p, p + 1]) for p in range(SIZE - 1)], limit=1)
+check("pieces", row(SIZE), [("tri3", [p, p + 1, p + 2]) for p in range(0, SIZE, 4)], limit=2)
+check("star", row(SIZE), [("bar", [0, p]) for p in range(1, SIZE // 2)], limit=SIZE // 2 - 2)
+check("rigid", row(SIZE), [("rigid", range(SIZE // 2))], limit=SIZE // 2 - 1)
