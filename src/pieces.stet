@@ -21,16 +21,26 @@ const unset: u32 = 0xffff_ffff
 pub fn for_each(elements: Rows, point_count: Size, visit: fn(Piece)) {
   memberships = elements.transposed(point_count)
   var indexes = List.filled(point_count, unset), is_taken = List.filled(elements.count(), false)
-  var row = List<u32>()
+  var layer_elements = List<u32>(), row = List<u32>()
   for first in 0..point_count {
     if indexes[first] != unset { continue }
     indexes[first] = 0
-    var positions: List<u32> = [u32(first)], own_elements = Rows.new(), next = 0
-    while next < positions.size {
-      for element in memberships.row(positions[next]) {
-        if replace(edit is_taken[element], true) { continue }
+    var positions: List<u32> = [u32(first)], own_elements = Rows.new(), layer_start = 0
+
+    // Nearly every read here misses the cache. Taking a layer's points first, and then all of their
+    // elements, lets many of those reads be under way at once.
+    while layer_start < positions.size {
+      layer_elements.clear()
+      memberships.visit_rows(positions[layer_start..], own => {
+        for element in own {
+          if not replace(edit is_taken[element], true) { layer_elements.push(element) }
+        }
+      })
+
+      layer_start = positions.size
+      elements.visit_rows(layer_elements, corners => {
         row.clear()
-        for position in elements.row(element) {
+        for position in corners {
           if indexes[position] == unset {
             indexes[position] = u32(positions.size)
             positions.push(position)
@@ -40,9 +50,7 @@ pub fn for_each(elements: Rows, point_count: Size, visit: fn(Piece)) {
         }
 
         own_elements.add(row)
-      }
-
-      next += 1
+      })
     }
 
     visit(Piece.new(positions, own_elements))

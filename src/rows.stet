@@ -14,6 +14,15 @@ pub fn Rows.count(self) -> Size { @starts.size - 1 }
 
 pub inline fn Rows.row(self, index: Int) -> [u32] { @items[@starts[index]..@starts[index + 1]] }
 
+// Visits the chosen rows in order, and fetches those that are coming up into the cache.
+pub inline fn Rows.visit_rows(self, chosen: [u32], visit: fn([u32])) {
+  for at, index in chosen {
+    if chosen.get(at + 16) is some(later) { @starts.prefetch(later) }
+    if chosen.get(at + 8) is some(sooner) { @items.prefetch(@starts[sooner]) }
+    visit(@row(index))
+  }
+}
+
 pub fn Rows.add(edit self, row: [u32]) {
   require @items.size + row.size <= max_items
   claim @items == old @items + row
@@ -48,7 +57,10 @@ pub fn Rows.transposed(self, width: Size) -> Rows {
 
   var items = List.filled(total, u32(0))
   for index in 0..@count() {
-    for item in @row(index) {
+    for at in @starts[index]..@starts[index + 1] {
+      if @items.get(Int(at) + 32) is some(later) { cursors.prefetch(later) }
+      if @items.get(Int(at) + 16) is some(sooner) { items.prefetch(cursors[sooner]) }
+      item = @items[at]
       items[cursors[item]] = u32(index)
       cursors[item] += 1
     }
