@@ -1,3 +1,5 @@
+import sim
+import tasks
 import ./permutation { Permutation }
 
 fn at(x: F64) -> Point { Point { place: [x, 0.0, 0.0] } }
@@ -36,4 +38,24 @@ test "renumbering moves points with their loads, and the reverse puts them back"
 
   mesh.renumber(mapping.reversed())
   expect mesh == original
+}
+
+// Turns a mesh's order around, with room for little more than the mesh and its mapping.
+fn renumber_in_little_memory(keeps_copy: Bool) -> F64 {
+  size = 500_000
+  tasks.isolated(limits: tasks.Limits { memory: 120 * size }, () => {
+    var mesh = Mesh.new(Numbering.consecutive(size).numbers, List.filled_by(size, i => at(F64(i))))
+    sources = List.filled_by(size, i => u32(size - 1 - i))
+    moves = Permutation.of_sources(sources) else panic("it's a permutation")
+    mapping = Mapping.new(mesh.numbering, mesh.numbering, moves)
+    spare = if keeps_copy { copy mesh.points } else { List<Point>() }
+    mesh.renumber(mapping)
+    mesh.points[0].place[0] + F64(spare.count(point => point.load is not none))
+  })
+}
+
+test "renumbering fits in memory that a second copy of the points wouldn't" {
+  expect renumber_in_little_memory(keeps_copy: false) == 499_999.0
+  sim.allow_panics(1)
+  expect renumber_in_little_memory(keeps_copy: true) fails tasks.StopReport { reason: :memory, .. }
 }
