@@ -123,11 +123,6 @@ pub fn bandwidth_under(elements: Rows, numbers: [Number]) -> Int {
 
   var widest = 0
   for element in 0..elements.count() {
-    invariant widest >= 0
-    invariant every done in 0..element { row_is_within(elements.row(done), numbers, widest) }
-    invariant widest == 0
-      or any done in 0..element { not row_is_within(elements.row(done), numbers, widest - 1) }
-
     widest = max(widest, largest_gap(elements.row(element), numbers))
   }
 

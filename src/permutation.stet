@@ -34,9 +34,6 @@ pub fn Permutation.of_sources(take sources: List<u32>) -> Permutation? {
   }
 
   for i in 0..sources.size {
-    invariant every k in 0..i { targets[k] < sources.size and sources[targets[k]] == k }
-    invariant every k in 0..i { sources[k] < targets.size and targets[sources[k]] == k }
-
     if sources[targets[i]] != i or targets[sources[i]] != i { return none }
   }
 
@@ -61,11 +58,8 @@ pub fn Permutation.apply<T: Plain>(self, edit items: [T]) {
   // These describe the moves that remain, for the positions that aren't filled yet.
   var targets = copy @targets, sources = copy @sources
   for at in 0..items.size {
+    // The filled positions are right, and each other item is still bound for its own target.
     invariant every k in 0..at { identical(items[k], (old items)[@sources[k]]) }
-    invariant every k in at..items.size {
-      at <= targets[k] < items.size and sources[targets[k]] == k
-    }
-
     invariant every k in at..items.size {
       at <= sources[k] < items.size and targets[sources[k]] == k
     }

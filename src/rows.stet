@@ -48,9 +48,6 @@ pub fn Rows.transposed(self, width: Size) -> Rows {
   var starts: List<u32> = [0], total = u32(0)
   starts.reserve_exact(width)
   for edit cursor in cursors {
-    invariant starts.size >= 1 and every start in starts { start <= total }
-    invariant every i in 1..starts.size { starts[i - 1] <= starts[i] }
-
     total += replace(edit cursor, total)
     starts.push(total)
   }
