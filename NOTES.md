@@ -12,3 +12,13 @@
 5. The bandwidth that I'm told is the largest gap between the numbers of two points that share an element.
 6. Coordinates and loads are rearranged without a second copy.
 7. I never get half a result, or a mesh beside another run's mapping, and no file of mine is overwritten.
+
+## Other rules
+- A new numbering runs from 1 with no gaps. Closing the gaps between numbers counts as a smaller bandwidth, where it makes one.
+- In a new numbering each piece has a run of numbers, and the pieces are in order of their lowest old numbers. A point with no connections is a piece of its own.
+- Within a sweep, points with fewer neighbors go first, and then those with lower old numbers. The result is the same on any number of cores.
+- A mesh with no neighbors has a bandwidth of 0. A mesh may be empty, and an element may list a point twice.
+- A mesh is written with its comments first, then its points by number, its elements in their original order, and its loads by point. Comments aren't edited, even if they mention a point.
+- Values are read as 64-bit floats, and written with the fewest digits that give the same float, so `1.50` becomes `1.5`. `restore` gives back the same bytes only for a file that was already laid out and spelled that way.
+- Point numbers go up to 2^63 - 1. A mesh can have 2^32 - 1 points, and as many mentions of points in elements.
+- `apply` prints its report after it has saved the folder, so the folder stays if the report can't be printed.
