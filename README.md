@@ -39,7 +39,7 @@ mapping.txt has a line `OLD NEW` for each point, and then `end`.
 
 Each connected piece is numbered on its own. The search sweeps outward in layers from a point with the fewest neighbors, and starts again from the last layer until it has found two opposite edges. Then it tries up to four more starts near each edge, and reverses the best sweep. If none beats the order that the piece came in, that order stays. The result is usually good, but it needn't be the smallest bandwidth there is.
 
-On four cores, a scrambled housing of 4.1 million points and 3.8 million bricks (450 MB of text) takes about 6 seconds and 1 GB. Its bandwidth falls from 4,095,528 to 8,175. The points and loads are moved by swaps and never copied, and most of that memory is the search's tables of connections.
+On four cores, a scrambled housing of 4.1 million points and 3.8 million bricks (450 MB of text) takes about 6 seconds and 1 GB. Its bandwidth falls from 4,095,528 to 8,175. The points and loads are moved by swaps and never copied, and most of that memory is the search's tables of connections. One huge element costs little, but two that share 100,000 points take about 12 seconds, since each pair of those points is looked at.
 
 ## What's proved
 
