@@ -85,3 +85,22 @@ pub fn scrambled(elements: [List<u32>], size: Size, seed: Int) -> List<List<u32>
   rng.shuffle(edit labels)
   elements.map(element => element.map(point => labels[point]))
 }
+
+// A scrambled grid with holes, which may cut it into pieces, and with a few large rigid elements.
+pub fn ragged(width: Int, height: Int, seed: Int) -> List<List<u32>> {
+  var rng = random.new(seed)
+  size = width * height
+  holes_in_ten = rng.below(8)
+  var elements = List<List<u32>>()
+  for element in grid(width, height) {
+    if rng.below(10) >= holes_in_ten { elements.push(element) }
+  }
+
+  for _ in 0..rng.below(3) {
+    first = rng.below(size)
+    elements.push(List.filled_by(1 + rng.below(90), _ => u32((first + rng.below(60)) % size)))
+  }
+
+  rng.shuffle(edit elements)
+  scrambled(elements, size, seed)
+}

@@ -1,3 +1,4 @@
+import ./plain
 import ./samples { Element, point_count }
 
 fn proposed_bandwidth(elements: [List<u32>], size: Size) -> Int {
@@ -71,4 +72,14 @@ test "the further starts can beat those that found the edges" {
 test "a piece that's well numbered keeps its order, beside one that isn't" {
   order = propose(samples.to_rows(samples.grid(6, 10) + [[60, 62], [62, 61]]), 63)
   expect order == List.filled_by(60, point => u32(point)) + [61, 62, 60]
+}
+
+test "the order is the plain search's" (given: List<Element>) {
+  elements = samples.to_lists(given)
+  expect propose(samples.to_rows(elements), point_count) == plain.propose(elements, point_count)
+}
+
+test "the order is the plain search's, on ragged meshes" (seed: u16) {
+  elements = samples.ragged(16, 10, seed)
+  expect propose(samples.to_rows(elements), 160) == plain.propose(elements, 160)
 }

@@ -1,0 +1,80 @@
+// A plain version of the whole search, which the fast one has to agree with. It lists each point's
+// neighbors, runs every sweep to its end, and shares no code with the program.
+
+type Neighbors = List<List<u32>>
+data Sweep { layers: List<List<u32>>, order: List<u32>, bandwidth: Int }
+
+// Returns the positions of the points in their proposed order.
+pub fn propose(elements: [List<u32>], size: Size) -> List<u32> {
+  var sets = List.filled(size, Set<u32>())
+  for element in elements {
+    for point in element { sets[point].extend(element.filter(other => other != point)) }
+  }
+
+  neighbors = sets.map(set => set.keys())
+  var order = List<u32>(), is_listed = List.filled(size, false)
+  for first in 0..size {
+    if is_listed[first] { continue }
+    piece = sweep(neighbors, u32(first)).order.sorted()
+    for point in piece { is_listed[point] = true }
+    best = trials(neighbors, piece).min_by(trial => trial.bandwidth) else panic("there are trials")
+    is_better = best.bandwidth < bandwidth(neighbors, piece)
+    order.append(if is_better { best.order.reversed() } else { piece })
+  }
+
+  order
+}
+
+fn trials(neighbors: Neighbors, piece: [u32]) -> List<Sweep> {
+  var done: List<Sweep> = [sweep(neighbors, by_priority(neighbors, piece)[0])]
+  loop {
+    near = done[done.size - 1]
+    far = sweep(neighbors, by_priority(neighbors, near.layers[near.layers.size - 1])[0])
+    if far.layers.size <= near.layers.size {
+      further = (spread(far) + spread(near)).map(start => sweep(neighbors, start))
+      return done + [far] + further
+    }
+
+    done.push(far)
+  }
+}
+
+fn spread(done: Sweep) -> List<u32> {
+  last_layer = done.layers[done.layers.size - 1]
+  end = done.order.last_items(max(last_layer.size, max(done.order.size / 32, 4)))
+  List.filled_by(4, i => end[i * end.size / 4])
+}
+
+fn by_priority(neighbors: Neighbors, points: [u32]) -> List<u32> {
+  points.sorted_by(point => (neighbors[point].size, point))
+}
+
+fn sweep(neighbors: Neighbors, start: u32) -> Sweep {
+  var layers: List<List<u32>> = [[start]], reached = Set.of([start])
+  loop {
+    var next = List<u32>()
+    for point in layers[layers.size - 1] {
+      fresh = neighbors[point].filter(other => not reached.has(other))
+      reached.extend(fresh)
+      next.append(by_priority(neighbors, fresh))
+    }
+
+    if next.is_empty() { break }
+    layers.push(next)
+  }
+
+  order = layers.flatten()
+  Sweep { bandwidth: bandwidth(neighbors, order), layers, order }
+}
+
+fn bandwidth(neighbors: Neighbors, order: [u32]) -> Int {
+  var ranks = Map<u32, Int>(), widest = 0
+  for rank, point in order { ranks[point] = rank }
+  for rank, point in order {
+    for other in neighbors[point] {
+      widest = max(widest, rank - (ranks.get(other) else panic("a neighbor is left out")))
+    }
+  }
+
+  widest
+}
