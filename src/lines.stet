@@ -1,6 +1,7 @@
 // What the mesh and mapping files share: lines of words, and a last line that says `end`.
 import parallel
 import ./numbering { Number }
+import ./page { Page }
 
 pub type Problem =
   | expected(form: LogLine)
@@ -85,18 +86,18 @@ pub fn read<E>(
 const batch_size = 1 << 16
 const piece_size = 1 << 11
 
-// Passes `add` the text that `format` makes for each of 0..count, in order. It's made on all cores,
-// a batch at a time, so that little of it is in memory at once.
-pub fn write_each<E>(count: Size, add: fn([u8]) fails E, format: pure fn(edit Text, Int)) {
+// Passes `add` the text that `format` makes for each range of 0..count, in order. It's made on all
+// cores, a batch at a time, so that little of it is in memory at once.
+pub fn write_each<E>(count: Size, add: fn([u8]) fails E, format: pure fn(edit Page, Int, Int)) {
   for first in 0..count by batch_size {
     end = min(first + batch_size, count)
     pieces = parallel.filled_by((end - first).ceil_div(piece_size), piece => {
-      var text = ""
+      var output = Page.new()
       start = first + piece * piece_size
-      for index in start..min(start + piece_size, end) { format(edit text, index) }
-      text
+      format(edit output, start, min(start + piece_size, end))
+      output
     })
 
-    for text in pieces { add(text) }
+    for output in pieces { add(output.text()) }
   }
 }

@@ -2,6 +2,8 @@
 import ./lines { Invalid, Problem }
 import ./mapping { Mapping }
 import ./numbering { Number }
+import ./digits
+import ./page { Page, put_number }
 import ./permutation
 
 const pair_form: LogLine = "`OLD NEW`"
@@ -23,9 +25,22 @@ pub fn read<E>(each_line: fn(fn([u8]) fails Invalid) fails E | Invalid) -> Mappi
 
 pub fn write<E>(mapping: Mapping, add: fn([u8]) fails E) {
   add("# old new\n")
-  lines.write_each(mapping.size(), add, (edit text, position) => {
-    text.add("{mapping.before.numbers[position]} {mapping.new_number(position)}\n")
-  })
-
+  lines.write_each(
+    mapping.size(),
+    add,
+    (edit out, from, to) => write_pairs(mapping, from, to, edit out),
+  )
   add("end\n")
+}
+
+simd fn write_pairs(mapping: Mapping, from: Int, to: Int, edit output: Page) {
+  output.add_with((to - from) * 2 * digits.room, (edit out) => {
+    var at = 0
+    for position in from..to {
+      at = put_number(edit out, at, mapping.before.numbers[position], ' ')
+      at = put_number(edit out, at, mapping.new_number(position), '\n')
+    }
+
+    at
+  })
 }

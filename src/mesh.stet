@@ -3,8 +3,9 @@ import ./mapping { Mapping }
 import ./numbering { Number, Numbering }
 import ./permutation
 import ./rows { Rows }
+import ./value { Value }
 
-pub type Vector = [F64; 3]
+pub type Vector = [Value; 3]
 
 // A load is stored in its point, so that nothing can move one without the other.
 pub data Point { place: Vector, load: Vector? = none }

@@ -1,17 +1,18 @@
 import sim
 import tasks
 import ./permutation { Permutation }
+import ./samples { vector }
 
-fn at(x: F64) -> Point { Point { place: [x, 0.0, 0.0] } }
+fn at(x: Int) -> Point { Point { place: vector(x) } }
 
 test "points are stored in order of number" {
-  mesh = Mesh.new([30, 10, 20], [at(3.0), at(1.0), at(2.0)])
+  mesh = Mesh.new([30, 10, 20], [at(3), at(1), at(2)])
   expect mesh.numbering.numbers == [10, 20, 30]
-  expect mesh.points == [at(1.0), at(2.0), at(3.0)]
+  expect mesh.points == [at(1), at(2), at(3)]
 }
 
 test "the bandwidth is the largest gap between two numbers in one element" {
-  var mesh = Mesh.new([1, 2, 3, 10, 500], List.filled(5, at(0.0)))
+  var mesh = Mesh.new([1, 2, 3, 10, 500], List.filled(5, at(0)))
   expect mesh.bandwidth() == 0
   mesh.add_element("mass", [4])
   expect mesh.bandwidth() == 0
@@ -24,16 +25,16 @@ test "the bandwidth is the largest gap between two numbers in one element" {
 }
 
 test "renumbering moves points with their loads, and the reverse puts them back" {
-  var mesh = Mesh.new([10, 20, 30], [at(1.0), at(2.0), at(3.0)])
+  var mesh = Mesh.new([10, 20, 30], [at(1), at(2), at(3)])
   mesh.add_element("bar", [0, 2])
-  mesh.set_load(2, [0.0, 0.0, -1.0])
+  mesh.set_load(2, vector(0, 0, -1))
   original = mesh
   moves = Permutation.of_sources([2, 0, 1]) else panic("it's a permutation")
   mapping = Mapping.new(mesh.numbering, Numbering.consecutive(3), moves)
 
   mesh.renumber(mapping)
   expect mesh.numbering.numbers == [1, 2, 3]
-  expect mesh.points == [Point { ..at(3.0), load: [0.0, 0.0, -1.0] }, at(1.0), at(2.0)]
+  expect mesh.points == [Point { ..at(3), load: vector(0, 0, -1) }, at(1), at(2)]
   expect mesh.elements.row(0) == [1, 0]
 
   mesh.renumber(mapping.reversed())
@@ -44,13 +45,15 @@ test "renumbering moves points with their loads, and the reverse puts them back"
 fn renumber_in_little_memory(keeps_copy: Bool) -> F64 {
   size = 500_000
   tasks.isolated(limits: tasks.Limits { memory: 120 * size }, () => {
-    var mesh = Mesh.new(Numbering.consecutive(size).numbers, List.filled_by(size, i => at(F64(i))))
+    var mesh = Mesh.new(Numbering.consecutive(size).numbers, List.filled(size, at(0)))
+    mesh.set_load(u32(size - 1), vector(499_999))
     sources = List.filled_by(size, i => u32(size - 1 - i))
     moves = Permutation.of_sources(sources) else panic("it's a permutation")
     mapping = Mapping.new(mesh.numbering, mesh.numbering, moves)
     spare = if keeps_copy { copy mesh.points } else { List<Point>() }
     mesh.renumber(mapping)
-    mesh.points[0].place[0] + F64(spare.count(point => point.load is not none))
+    (mesh.points[0].load else panic("the load is lost"))[0].to_float()
+      + F64(spare.count(point => point.load is not none))
   })
 }
 

@@ -4,6 +4,9 @@ import ./mesh { Mesh, Point, Vector }
 import ./numbering { Finder, Number }
 import ./permutation
 import ./rows
+import ./value { Value }
+import ./digits
+import ./page { Page, put, put_number, put_value }
 
 // The comments are whole lines, each with its # and its line feed.
 pub data Document { comments: List<u8>, mesh: Mesh }
@@ -82,47 +85,83 @@ fn Body.find(self, number: Number) -> u32 {
 // Reads the rest of a line that has the given form.
 fn number_and_vector(edit words: Words, form: LogLine) -> (Number, Vector) {
   number = lines.to_number(words.next() else fail Problem.expected(form))
-  var vector: Vector = [0.0; 3]
-  for edit value in vector {
-    word = words.next() else fail Problem.expected(form)
-    value = word.to_float() else fail Problem.bad_value
-  }
-
+  vector = [
+    next_value(edit words, form),
+    next_value(edit words, form),
+    next_value(edit words, form),
+  ]
   if words.next() is not none { fail Problem.expected(form) }
   (number, vector)
 }
 
+fn next_value(edit words: Words, form: LogLine) -> Value {
+  Value.parse(words.next() else fail Problem.expected(form)) else fail Problem.bad_value
+}
+
 pub fn Document.write<E>(self, add: fn([u8]) fails E) {
-  numbers = @mesh.numbering.numbers
   add(@comments)
-  lines.write_each(numbers.size, add, (edit text, position) => {
-    text.add("point {numbers[position]}")
-    finish_with_vector(edit text, @mesh.points[position].place)
-  })
-
-  lines.write_each(@mesh.elements.count(), add, (edit text, element) => {
-    text.add("element {@mesh.kind(element)}")
-    for position in @mesh.elements.row(element) { text.add(" {numbers[position]}") }
-    text.push('\n')
-  })
-
-  lines.write_each(numbers.size, add, (edit text, position) => {
-    load = @mesh.points[position].load else return
-    text.add("load {numbers[position]}")
-    finish_with_vector(edit text, load)
-  })
-
+  lines.write_each(
+    @mesh.points.size,
+    add,
+    (edit out, from, to) => write_points(@mesh, from, to, edit out),
+  )
+  lines.write_each(
+    @mesh.elements.count(),
+    add,
+    (edit out, from, to) => write_elements(@mesh, from, to, edit out),
+  )
+  lines.write_each(
+    @mesh.points.size,
+    add,
+    (edit out, from, to) => write_loads(@mesh, from, to, edit out),
+  )
   add("end\n")
 }
 
-// Each value is written with the fewest digits that read back as the same bits.
-fn finish_with_vector(edit text: Text, vector: Vector) {
-  for value in vector {
-    text.push(' ')
+const vector_line_room = "point ".size + digits.room + 3 * value.room
 
-    // add_f64 would drop the sign of a negative zero.
-    if value.bits() == u64(1) << 63 { text.add("-0") } else { text.add_f64(value) }
+simd fn write_points(mesh: Mesh, from: Int, to: Int, edit output: Page) {
+  output.add_with((to - from) * vector_line_room, (edit out) => {
+    var at = 0
+    for position in from..to {
+      at = put(edit out, at, "point ")
+      at = put_vector(edit out, at, mesh.numbering.numbers[position], mesh.points[position].place)
+    }
+
+    at
+  })
+}
+
+simd fn write_elements(mesh: Mesh, from: Int, to: Int, edit output: Page) {
+  for element in from..to {
+    row = mesh.elements.row(element)
+    start = "element {mesh.kind(element)} "
+    output.add_with(start.size + row.size * digits.room, (edit out) => {
+      var at = put(edit out, 0, start)
+      for position in row {
+        at = put_number(edit out, at, mesh.numbering.numbers[position], ' ')
+      }
+
+      out[at - 1] = '\n'
+      at
+    })
   }
+}
 
-  text.push('\n')
+simd fn write_loads(mesh: Mesh, from: Int, to: Int, edit output: Page) {
+  for position in from..to {
+    load = mesh.points[position].load else continue
+    output.add_with(vector_line_room, (edit out) => {
+      at = put(edit out, 0, "load ")
+      put_vector(edit out, at, mesh.numbering.numbers[position], load)
+    })
+  }
+}
+
+// Writes the rest of a point's or a load's line.
+inline fn put_vector(edit out: [u8], start: Int, number: Number, vector: Vector) -> Int {
+  var at = put_number(edit out, start, number, ' ')
+  at = put_value(edit out, at, vector[0], ' ')
+  at = put_value(edit out, at, vector[1], ' ')
+  put_value(edit out, at, vector[2], '\n')
 }

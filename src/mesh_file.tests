@@ -1,3 +1,5 @@
+fn floats(vector: Vector) -> List<F64> { vector.map(x => x.to_float()) }
+
 fn parse(text: [u8]) -> Document {
   read(add_line => {
     for line in text.lines() { add_line(line) }
@@ -24,8 +26,9 @@ test "reads points, loads, elements and comments" {
   document = parse(sample)
   expect document.comments == "# in mm\n# a strut\n".bytes
   expect document.mesh.numbering.numbers == [10, 20]
-  expect document.mesh.points[0] == Point { place: [0.0, 0.0, 0.0] }
-  expect document.mesh.points[1] == Point { place: [1.5, -2.0, 3000.0], load: [0.0, 0.0, -9.81] }
+  expect document.mesh.points.map(point => floats(point.place))
+    == [[0.0, 0.0, 0.0], [1.5, -2.0, 3000.0]]
+  expect document.mesh.points.map(point => point.load.map(floats)) == [none, [0.0, 0.0, -9.81]]
   expect document.mesh.elements.row(0) == [1, 0] and document.mesh.kind(0) == "bar"
 }
 
@@ -95,14 +98,15 @@ test "writes comments, points in order, elements and then loads" {
 }
 
 test "any finite value reads back with the same bits" (bits: u64, is_negative: Bool) {
-  value = F64.from_bits(if is_negative { bits | (u64(1) << 63) } else { bits })
-  if not value.is_finite() { return }
-  point = Point { place: [value, -0.0, 0.1], load: [5e-324, F64.max_value(), value] }
-  again = parse(written(Document { comments: [], mesh: Mesh.new([1], [point]) })).mesh.points[0]
-  load = again.load else panic("the load is lost")
-  expect again.place.map(x => x.bits()) == point.place.map(x => x.bits())
-  expect again.place[1].bits() == u64(1) << 63
-  expect load == [5e-324, F64.max_value(), value] and load[2].bits() == value.bits()
+  float = F64.from_bits(if is_negative { bits | (u64(1) << 63) } else { bits })
+  if not float.is_finite() { return }
+  spelled = if float.bits() == u64(1) << 63 { "-0" } else { "{float}" }
+  text = "point 1 {spelled} -0 0.1\nload 1 5e-324 {F64.max_value()} {spelled}\nend\n"
+  expect written(parse(text)) == text
+  again = parse(text).mesh.points[0]
+  load = floats(again.load else panic("the load is lost"))
+  expect floats(again.place).map(x => x.bits()) == [float.bits(), u64(1) << 63, 0.1.bits()]
+  expect load == [5e-324, F64.max_value(), float] and load[2].bits() == float.bits()
 }
 
 test "a mesh that takes several batches is written in order" {

@@ -1,12 +1,19 @@
 // Meshes for the tests, and plain ways to look at them.
+import arrays
 import random
+import ./mesh { Vector }
 import ./rows { Rows }
+import ./value { Value }
 
 // With so few points, generated elements often touch, overlap and repeat a point.
 pub const point_count = 24
 pub type Position = u32 where it < point_count
 pub type Element = bar(Position, Position) | other(Few)
 pub type Few = List<Position> where 1 <= it.size <= 5
+
+pub fn vector(x: Int, y: Int = 0, z: Int = 0) -> Vector {
+  arrays.map([x, y, z], n => Value.parse("{n}") else panic("it's a number"))
+}
 
 pub fn to_lists(elements: [Element]) -> List<List<u32>> {
   elements.map(element => match element {
