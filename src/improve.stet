@@ -9,10 +9,10 @@ pub data Outcome { mapping: Mapping, old_bandwidth: Int, new_bandwidth: Int }
 
 // Renumbers the mesh from 1 up, if the search finds a numbering with a smaller bandwidth.
 pub fn improve(edit mesh: Mesh) -> Outcome {
-  claim is_renumbered(old mesh, result.mapping, mesh)
-  claim joins_same_points(old mesh, mesh)
-  claim is_bandwidth((old mesh).elements, (old mesh).numbering.numbers, result.old_bandwidth)
-  claim is_bandwidth(mesh.elements, mesh.numbering.numbers, result.new_bandwidth)
+  tested claim is_renumbered(old mesh, result.mapping, mesh)
+  tested claim joins_same_points(old mesh, mesh)
+  tested claim is_bandwidth((old mesh).elements, (old mesh).numbering.list(), result.old_bandwidth)
+  tested claim is_bandwidth(mesh.elements, mesh.numbering.list(), result.new_bandwidth)
   claim result.new_bandwidth <= result.old_bandwidth
   claim result.new_bandwidth < result.old_bandwidth or identical(mesh, old mesh)
 
@@ -21,8 +21,9 @@ pub fn improve(edit mesh: Mesh) -> Outcome {
   moves = Permutation.of_sources(order) else panic("the search lists each point once")
   candidate = Mapping.new(mesh.numbering, Numbering.consecutive(size), moves)
   old_bandwidth = mesh.bandwidth()
-  new_numbers = List.filled_by(size, at => candidate.new_number(at))
-  new_bandwidth = bandwidth_under(mesh.elements, new_numbers)
+  var relabeled = copy mesh.elements
+  relabeled.relabel(candidate.moves.targets)
+  new_bandwidth = bandwidth_under(relabeled, candidate.after)
   if new_bandwidth >= old_bandwidth {
     unchanged = Mapping.identity(mesh.numbering)
     return Outcome { mapping: unchanged, old_bandwidth, new_bandwidth: old_bandwidth }

@@ -1,11 +1,11 @@
 import ./mesh { Point }
-import ./numbering { Number }
+import ./numbering { Listing, Number }
 import ./samples
 
 // Each point's x is the number that it starts with.
 fn mesh_of(numbers: [Number], elements: [List<u32>]) -> Mesh {
   points = numbers.map(number => Point { place: samples.vector(number) })
-  var made = Mesh.new(copy numbers, points)
+  var made = Mesh.new(Listing.of(numbers), points)
   for element in elements { made.add_element("any", element) }
   made
 }

@@ -89,7 +89,7 @@ fn apply(path: Path, folder: Path) {
 fn restore(folder: Path) {
   var document = read_mesh("{folder}/{mesh_name}")
   undo = read_mapping("{folder}/{mapping_name}").reversed()
-  if undo.before.numbers != document.mesh.numbering.numbers {
+  if undo.before != document.mesh.numbering {
     message = "{folder}: the new numbers in {mapping_name} aren't the points of {mesh_name}"
     fail Failure { cause: :bad_input, message }
   }

@@ -1,7 +1,7 @@
 // The text format of a mapping: a line for each point, with its old number and then its new one.
 import ./lines { Invalid, Problem }
 import ./mapping { Mapping }
-import ./numbering { Number }
+import ./numbering { Listing, Number }
 import ./digits
 import ./page { Page, put_number }
 import ./permutation
@@ -9,7 +9,7 @@ import ./permutation
 const pair_form: LogLine = "`OLD NEW`"
 
 pub fn read<E>(each_line: fn(fn([u8]) fails Invalid) fails E | Invalid) -> Mapping {
-  var old_numbers = List<Number>(), new_numbers = List<Number>()
+  var old_numbers = Listing.new(), new_numbers = List<Number>()
   _ = lines.read(each_line, (first, edit words) => {
     second = words.next() else fail Problem.expected(pair_form)
     if words.next() is not none { fail Problem.expected(pair_form) }
@@ -37,7 +37,7 @@ simd fn write_pairs(mapping: Mapping, from: Int, to: Int, edit output: Page) {
   output.add_with((to - from) * 2 * digits.room, (edit out) => {
     var at = 0
     for position in from..to {
-      at = put_number(edit out, at, mapping.before.numbers[position], ' ')
+      at = put_number(edit out, at, mapping.before.number(position), ' ')
       at = put_number(edit out, at, mapping.new_number(position), '\n')
     }
 

@@ -1,6 +1,7 @@
 // A structural model: points with their loads, and the elements that join them.
+import parallel
 import ./mapping { Mapping }
-import ./numbering { Number, Numbering }
+import ./numbering { Listing, Number, Numbering }
 import ./permutation
 import ./rows { Rows }
 import ./value { Value }
@@ -21,15 +22,14 @@ pub type Mesh {
   kind_names: List<Text> = [],
   kind_indexes: Map<Text, u32> = Map(),
 }
-  claim @points.size == @numbering.numbers.size
+  claim @points.size == @numbering.size
   claim every position in @elements.items { position < @points.size }
 
 // Makes a mesh with no elements yet. The points may be in any order.
-pub fn Mesh.new(take numbers: List<Number>, take points: List<Point>) -> Mesh {
+pub fn Mesh.new(take numbers: Listing, take points: List<Point>) -> Mesh {
   require numbers.size == points.size, points.size <= permutation.max_size
 
-  (sorted, moves) = numbering.sort(numbers)
-  moves.apply(edit points)
+  sorted = numbers.sort_along(edit points)
   Mesh { numbering: sorted, points, elements: Rows.new() }
 }
 
@@ -48,9 +48,9 @@ pub fn Mesh.set_load(edit self, position: u32, load: Vector) { @points[position]
 
 // Gives each point its new number, and moves it to its place in the new order.
 pub fn Mesh.renumber(edit self, mapping: Mapping) {
-  require mapping.before.numbers == @numbering.numbers
-  claim is_renumbered(old self, mapping, self)
-  claim joins_same_points(old self, self)
+  require mapping.before == @numbering
+  tested claim is_renumbered(old self, mapping, self)
+  tested claim joins_same_points(old self, self)
 
   mapping.moves.apply(edit @points)
   @elements.relabel(mapping.moves.targets)
@@ -85,16 +85,16 @@ pub spec fn joins_same_points(before: Mesh, after: Mesh) -> Bool {
 
 // Renumbering by a mapping, and then by its reverse, gives back just the mesh that there was.
 pub fn there_and_back(edit mesh: Mesh, mapping: Mapping) {
-  claim identical(mesh, old mesh)
+  tested claim identical(mesh, old mesh)
 
   mesh.renumber(mapping)
   mesh.renumber(mapping.reversed())
 }
 
 pub fn Mesh.bandwidth(self) -> Int {
-  claim is_bandwidth(@elements, @numbering.numbers, result)
+  tested claim is_bandwidth(@elements, @numbering.list(), result)
 
-  bandwidth_under(@elements, @numbering.numbers)
+  bandwidth_under(@elements, @numbering)
 }
 
 // Whether no two points of one element have numbers that are more than `limit` apart.
@@ -117,34 +117,34 @@ pub spec fn is_bandwidth(elements: Rows, numbers: [Number], width: Int) -> Bool 
     and (width == 0 or not gaps_are_within(elements, numbers, width - 1))
 }
 
-// Returns the bandwidth that the elements have if the point at each position gets that number.
-pub fn bandwidth_under(elements: Rows, numbers: [Number]) -> Int {
-  require every position in elements.items { position < numbers.size }
-  claim is_bandwidth(elements, numbers, result)
+const elements_per_part = 1 << 14
 
-  var widest = 0
-  for element in 0..elements.count() {
-    widest = max(widest, largest_gap(elements.row(element), numbers))
-  }
+// Returns the bandwidth that the elements have if their points have these numbers.
+pub fn bandwidth_under(elements: Rows, numbers: Numbering) -> Int {
+  widths = parallel.filled_by(elements.count().ceil_div(elements_per_part), part => {
+    first = part * elements_per_part
+    var widest = 0
+    for element in first..min(first + elements_per_part, elements.count()) {
+      // Numbers rise with positions, so only the two ends have to be looked up.
+      (low, high) = ends(elements.row(element)) else continue
+      widest = max(widest, numbers.number(high) - numbers.number(low))
+    }
 
-  widest
+    widest
+  })
+
+  widths.max() else 0
 }
 
-fn largest_gap(row: [u32], numbers: [Number]) -> Int {
-  proved require every position in row { position < numbers.size }
-  claim result >= 0 and row_is_within(row, numbers, result)
-  claim result == 0 or not row_is_within(row, numbers, result - 1)
-
-  first = row.first() else return 0
-  var low = numbers[first], high = numbers[first]
-  for at, position in row {
-    invariant every done in row[..at] { low <= numbers[done] <= high }
-    invariant any a in row { numbers[a] == low }
-    invariant any b in row { numbers[b] == high }
-
-    low = min(low, numbers[position])
-    high = max(high, numbers[position])
+// Returns the lowest and the highest position.
+inline fn ends(row: [u32]) -> (u32, u32)? {
+  claim (result is none) == row.is_empty()
+  claim if result is some((low, high)) {
+    row.has(low) and row.has(high) and every position in row { low <= position <= high }
   }
 
-  high - low
+  first = try row.first()
+  var low = first, high = first
+  for position in row { (low, high) = (min(low, position), max(high, position)) }
+  (low, high)
 }

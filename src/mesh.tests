@@ -6,13 +6,13 @@ import ./samples { vector }
 fn at(x: Int) -> Point { Point { place: vector(x) } }
 
 test "points are stored in order of number" {
-  mesh = Mesh.new([30, 10, 20], [at(3), at(1), at(2)])
-  expect mesh.numbering.numbers == [10, 20, 30]
+  mesh = Mesh.new(Listing.of([30, 10, 20]), [at(3), at(1), at(2)])
+  expect mesh.numbering.list() == [10, 20, 30]
   expect mesh.points == [at(1), at(2), at(3)]
 }
 
 test "the bandwidth is the largest gap between two numbers in one element" {
-  var mesh = Mesh.new([1, 2, 3, 10, 500], List.filled(5, at(0)))
+  var mesh = Mesh.new(Listing.of([1, 2, 3, 10, 500]), List.filled(5, at(0)))
   expect mesh.bandwidth() == 0
   mesh.add_element("mass", [4])
   expect mesh.bandwidth() == 0
@@ -25,7 +25,7 @@ test "the bandwidth is the largest gap between two numbers in one element" {
 }
 
 test "renumbering moves points with their loads, and the reverse puts them back" {
-  var mesh = Mesh.new([10, 20, 30], [at(1), at(2), at(3)])
+  var mesh = Mesh.new(Listing.of([10, 20, 30]), [at(1), at(2), at(3)])
   mesh.add_element("bar", [0, 2])
   mesh.set_load(2, vector(0, 0, -1))
   original = mesh
@@ -33,7 +33,7 @@ test "renumbering moves points with their loads, and the reverse puts them back"
   mapping = Mapping.new(mesh.numbering, Numbering.consecutive(3), moves)
 
   mesh.renumber(mapping)
-  expect mesh.numbering.numbers == [1, 2, 3]
+  expect mesh.numbering.list() == [1, 2, 3]
   expect mesh.points == [Point { ..at(3), load: vector(0, 0, -1) }, at(1), at(2)]
   expect mesh.elements.row(0) == [1, 0]
 
@@ -44,8 +44,8 @@ test "renumbering moves points with their loads, and the reverse puts them back"
 // Turns a mesh's order around, with room for little more than the mesh and its mapping.
 fn renumber_in_little_memory(keeps_copy: Bool) -> F64 {
   size = 500_000
-  tasks.isolated(limits: tasks.Limits { memory: 120 * size }, () => {
-    var mesh = Mesh.new(Numbering.consecutive(size).numbers, List.filled(size, at(0)))
+  tasks.isolated(limits: tasks.Limits { memory: 90 * size }, () => {
+    var mesh = Mesh.new(Listing.of(Numbering.consecutive(size).list()), List.filled(size, at(0)))
     mesh.set_load(u32(size - 1), vector(499_999))
     sources = List.filled_by(size, i => u32(size - 1 - i))
     moves = Permutation.of_sources(sources) else panic("it's a permutation")

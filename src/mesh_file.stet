@@ -1,7 +1,7 @@
 // The text format of a mesh, which README.md describes.
 import ./lines { Invalid, Problem, Words }
 import ./mesh { Mesh, Point, Vector }
-import ./numbering { Finder, Number }
+import ./numbering { Listing, Number }
 import ./permutation
 import ./rows
 import ./value { Value }
@@ -12,10 +12,10 @@ import ./page { Page, put, put_number, put_value }
 pub data Document { comments: List<u8>, mesh: Mesh }
 
 // The points wait in the lists until the first line of another kind, which moves them into `body`.
-type Reader { numbers: List<Number> = [], points: List<Point> = [], body: Body? = none }
+type Reader { numbers: Listing = Listing.new(), points: List<Point> = [], body: Body? = none }
 
 // `positions` is scratch space for one element.
-type Body { mesh: Mesh, finder: Finder, positions: List<u32> = [] }
+type Body { mesh: Mesh, positions: List<u32> = [] }
 
 const point_form: LogLine = "`point NUMBER X Y Z`"
 const element_form: LogLine = "`element KIND POINT...`, where KIND begins with a letter"
@@ -46,12 +46,14 @@ fn Reader.add_point(edit self, edit words: Words) {
 
 fn Reader.close_points(edit self) -> edit Body fails Invalid {
   if @body is none {
-    mesh = Mesh.new(replace(edit @numbers, []), replace(edit @points, [])) catch repeated {
+    mesh = Mesh.new(
+      replace(edit @numbers, Listing.new()),
+      replace(edit @points, []),
+    ) catch repeated {
       fail Invalid { problem: :repeated_point(repeated.number) }
     }
 
-    finder = mesh.numbering.finder()
-    @body = Body { mesh, finder }
+    @body = Body { mesh }
   }
 
   @body else panic("it was just set")
@@ -79,7 +81,7 @@ fn Body.add_load(edit self, edit words: Words) {
 }
 
 fn Body.find(self, number: Number) -> u32 {
-  @finder.position(number) else fail Problem.unknown_point(number)
+  @mesh.numbering.position(number) else fail Problem.unknown_point(number)
 }
 
 // Reads the rest of a line that has the given form.
@@ -125,7 +127,7 @@ simd fn write_points(mesh: Mesh, from: Int, to: Int, edit output: Page) {
     var at = 0
     for position in from..to {
       at = put(edit out, at, "point ")
-      at = put_vector(edit out, at, mesh.numbering.numbers[position], mesh.points[position].place)
+      at = put_vector(edit out, at, mesh.numbering.number(position), mesh.points[position].place)
     }
 
     at
@@ -139,7 +141,7 @@ simd fn write_elements(mesh: Mesh, from: Int, to: Int, edit output: Page) {
     output.add_with(start.size + row.size * digits.room, (edit out) => {
       var at = put(edit out, 0, start)
       for position in row {
-        at = put_number(edit out, at, mesh.numbering.numbers[position], ' ')
+        at = put_number(edit out, at, mesh.numbering.number(position), ' ')
       }
 
       out[at - 1] = '\n'
@@ -153,7 +155,7 @@ simd fn write_loads(mesh: Mesh, from: Int, to: Int, edit output: Page) {
     load = mesh.points[position].load else continue
     output.add_with(vector_line_room, (edit out) => {
       at = put(edit out, 0, "load ")
-      put_vector(edit out, at, mesh.numbering.numbers[position], load)
+      put_vector(edit out, at, mesh.numbering.number(position), load)
     })
   }
 }

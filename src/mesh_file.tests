@@ -25,7 +25,7 @@ const sample = """
 test "reads points, loads, elements and comments" {
   document = parse(sample)
   expect document.comments == "# in mm\n# a strut\n".bytes
-  expect document.mesh.numbering.numbers == [10, 20]
+  expect document.mesh.numbering.list() == [10, 20]
   expect document.mesh.points.map(point => floats(point.place))
     == [[0.0, 0.0, 0.0], [1.5, -2.0, 3000.0]]
   expect document.mesh.points.map(point => point.load.map(floats)) == [none, [0.0, 0.0, -9.81]]

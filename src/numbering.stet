@@ -1,62 +1,181 @@
 // The numbers that a mesh's points go by. They may have gaps, as when parts were meshed separately.
 //
 // Everything is stored in order of number, and a point's *position* is its place in that order.
+import parallel
+import sorted/numbers as number_sort
+import ./directory { Directory }
 import ./permutation { Permutation }
 
 pub type Number = Int where it >= 1
 
-pub type Numbering { pub readonly numbers: List<Number> }
-  claim @numbers.size <= permutation.max_size
-  claim every i in 1..@numbers.size { @numbers[i - 1] < @numbers[i] }
-
 pub data Repeated { number: Number }
 
-pub fn Numbering.consecutive(size: Size) -> Numbering {
-  require size <= permutation.max_size
-  claim result.numbers.size == size and every i in 0..size { result.numbers[i] == i + 1 }
+// A list of numbers in any order. It's stored as runs of consecutive ones, since most meshes have
+// only a few of those. Run r begins at index starts[r], with the number firsts[r].
+pub type Listing {
+  firsts: List<Int> = [],
+  starts: List<Int> = [],
+  last: Int = -1,
+  pub readonly size: Size = 0,
+  is_rising: Bool = true,
+}
+  tested claim are_runs(@firsts, @starts + [@size])
+  tested claim @last
+    == if @firsts.last() is some(first) {
+      first + @size - @starts[@starts.size - 1] - 1
+    } else {
+      -1
+    }
+  tested claim @is_rising == are_apart(@firsts, @starts + [@size])
 
-  Numbering { numbers: List.filled_by(size, i => Number(i + 1)) }
+// `starts` ends with the end of the last run.
+spec fn are_runs(firsts: [Int], starts: [Int]) -> Bool {
+  starts.size == firsts.size + 1 and starts[0] == 0 and every run, first in firsts {
+    1 <= first <= first + (starts[run + 1] - starts[run]) - 1 <= Int.max_value()
+  }
 }
 
-// Sorts the numbers, and returns with them the moves that it made.
-pub fn sort(take numbers: List<Number>) -> (Numbering, Permutation) fails Repeated {
+// The runs rise, with a gap after each.
+spec fn are_apart(firsts: [Int], starts: [Int]) -> Bool {
+  every run in 1..firsts.size {
+    firsts[run - 1] + (starts[run] - starts[run - 1]) < firsts[run]
+  }
+}
+
+pub fn Listing.new() -> Listing { Listing {} }
+
+pub fn Listing.of(numbers: [Number]) -> Listing {
+  var listing = Listing {}
+  for number in numbers { listing.push(number) }
+  listing
+}
+
+pub inline fn Listing.push(edit self, number: Number) { @push_run(number, 1) }
+
+inline fn Listing.push_run(edit self, first: Int, count: Int) {
+  require first >= 1, count >= 1
+
+  if first - 1 != @last {
+    @is_rising = @is_rising and first > @last
+    @firsts.push(first)
+    @starts.push(@size)
+  }
+
+  @last = first + (count - 1)
+  @size += count
+}
+
+pub fn Listing.append(edit self, more: Listing) {
+  for run, first in more.firsts { @push_run(first, more.run_size(run)) }
+}
+
+fn Listing.run_size(self, run: Int) -> Int { (@starts.get(run + 1) else @size) - @starts[run] }
+
+fn Listing.into_list(take self) -> List<Number> {
+  var numbers = List<Number>()
+  numbers.reserve_exact(@size)
+  for run, first in @firsts {
+    for step in 0..@run_size(run) { numbers.push(first + step) }
+  }
+
+  numbers
+}
+
+// Sorts the numbers, and moves each item along with the number that has its index.
+pub fn Listing.sort_along<T: Plain>(take self, edit items: [T]) -> Numbering fails Repeated {
+  require @size == items.size, @size <= permutation.max_size
+  claim if succeeds { result.size == items.size }
+
+  if @is_rising { return Numbering.of_rising(self) }
+  (sorted, moves) = sort(@into_list())
+  moves.apply(edit items)
+  sorted
+}
+
+// Numbers in rising order, in runs as in a Listing.
+pub type Numbering { pub readonly size: Size, firsts: Directory, starts: Directory }
+  claim @size <= permutation.max_size
+  tested claim are_runs(@firsts.keys, @starts.keys) and @starts.keys.last() == @size
+  tested claim are_apart(@firsts.keys, @starts.keys)
+
+fn Numbering.of_rising(take listing: Listing) -> Numbering {
+  require listing.is_rising, listing.size <= permutation.max_size
+
+  Listing { firsts, starts, size, .. } = take listing
+  Numbering { size, firsts: Directory.new(firsts), starts: Directory.new(starts + [size]) }
+}
+
+pub fn Numbering.consecutive(size: Size, first: Number = 1) -> Numbering {
+  require size <= permutation.max_size, size - 1 <= Int.max_value() - first
+  claim result.size == size
+  tested claim every i in 0..size { result.number(i) == first + i }
+
+  var listing = Listing {}
+  if size > 0 { listing.push_run(first, size) }
+  Numbering.of_rising(listing)
+}
+
+pub inline fn Numbering.number(self, position: Int) -> Number {
+  require 0 <= position < @size
+
+  if @firsts.keys.size == 1 { return @firsts.keys[0] + position }
+  run = @starts.last_at_most(position)
+  @firsts.keys[run] + (position - @starts.keys[run])
+}
+
+pub inline fn Numbering.position(self, number: Int) -> u32? {
+  first = try @firsts.keys.first()
+  if number < first { return none }
+  if @firsts.keys.size == 1 {
+    return if number - first < @size { u32(number - first) } else { none }
+  }
+
+  run = @firsts.last_at_most(number)
+  step = number - @firsts.keys[run]
+  start = @starts.keys[run]
+  if step < @starts.keys[run + 1] - start { u32(start + step) } else { none }
+}
+
+pub fn Numbering.list(self) -> List<Number> { List.filled_by(@size, position => @number(position)) }
+
+// Returns the numbers in order, with the moves that would sort them.
+pub fn sort(numbers: [Number]) -> (Numbering, Permutation) fails Repeated {
   require numbers.size <= permutation.max_size
   claim if succeeds {
-    result.0.numbers.size == (old numbers).size and result.1.targets.size == (old numbers).size
+    result.0.size == numbers.size and result.1.targets.size == numbers.size
   }
 
-  claim if succeeds {
-    every i, number in old numbers { result.0.numbers[result.1.targets[i]] == number }
+  tested claim if succeeds {
+    every i, number in numbers { result.0.number(result.1.targets[i]) == number }
   }
 
-  var sources = List.filled_by(numbers.size, i => u32(i))
-  if not numbers.is_sorted() { sources.sort_by_int(i => numbers[i]) }
-  moves = Permutation.of_sources(sources) else panic("a sort keeps each position")
-  moves.apply(edit numbers)
-  for i in 1..numbers.size {
-    if numbers[i - 1] >= numbers[i] { fail Repeated { number: numbers[i] } }
+  // Numbers with no gaps between them don't have to be compared.
+  (low, high) = parallel.reduce(
+    numbers,
+    (Int.max_value(), 1),
+    (span, number) => (min(span.0, number), max(span.1, number)),
+    (a, b) => (min(a.0, b.0), max(a.1, b.1)),
+  )
+
+  if high - low == numbers.size - 1 {
+    targets = parallel.map(numbers, number => u32(number - low))
+    if take Permutation.of_targets(targets) is some(moves) {
+      return (Numbering.consecutive(numbers.size, low), moves)
+    }
   }
 
-  (Numbering { numbers }, moves)
+  sorted = in_order(numbers)
+  targets = parallel.map(numbers, number => sorted.position(number) else panic("it's listed"))
+  (sorted, Permutation.of_targets(targets) else panic("no number is repeated"))
 }
 
-// Finds a number's position. Most meshes have no gaps, and then it's just a subtraction.
-pub type Finder = consecutive(first: Number, size: Size) | scattered(Map<Int, u32>)
-
-pub fn Numbering.finder(self) -> Finder {
-  first = @numbers.first() else return :consecutive(1, 0)
-  if @numbers[@numbers.size - 1] - first == @numbers.size - 1 {
-    return :consecutive(first, @numbers.size)
+fn in_order(numbers: [Number]) -> Numbering fails Repeated {
+  var sorted = numbers.map(number => Int(number)), listing = Listing {}
+  if not sorted.is_sorted() { number_sort.sort_ints(edit sorted) }
+  for number in sorted {
+    if number == listing.last { fail Repeated { number } }
+    listing.push(number)
   }
 
-  var positions = Map<Int, u32>()
-  for position, number in @numbers { positions[number] = u32(position) }
-  :scattered(positions)
-}
-
-pub fn Finder.position(self, number: Number) -> u32? {
-  match self {
-    :consecutive(first, size) => if 0 <= number - first < size { u32(number - first) } else { none }
-    :scattered(positions) => try positions.get(number)
-  }
+  Numbering.of_rising(listing)
 }

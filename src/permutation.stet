@@ -1,75 +1,94 @@
 // A rearrangement of the positions 0..n, which can be applied to a list in place.
+import ./marks { Marks }
 
 // Positions are stored as u32s, which halves the memory that a large mesh needs for them.
 pub const max_size = 0xffff_ffff
 
-// The item at position i moves to targets[i], and the item that arrives there is from sources[i].
-pub type Permutation { pub readonly targets: List<u32>, pub readonly sources: List<u32> }
-  claim are_inverse(@targets, @sources)
-
-spec fn are_inverse(targets: [u32], sources: [u32]) -> Bool {
-  targets.size == sources.size
-    and targets.size <= max_size
-    and (every i in 0..targets.size { targets[i] < sources.size and sources[targets[i]] == i })
-    and (every i in 0..sources.size { sources[i] < targets.size and targets[sources[i]] == i })
-}
+// The item at position i moves to targets[i].
+pub type Permutation { pub readonly targets: List<u32> }
+  claim @targets.size <= max_size and every target in @targets { target < @targets.size }
+  tested claim Set.of(@targets).size == @targets.size
 
 pub fn Permutation.identity(size: Size) -> Permutation {
   require size <= max_size
   claim result.targets.size == size and every i in 0..size { result.targets[i] == i }
 
-  positions = List.filled_by(size, i => u32(i))
-  Permutation { targets: positions, sources: positions }
+  Permutation { targets: List.filled_by(size, i => u32(i)) }
+}
+
+// Returns none unless `targets` has each position just once.
+pub fn Permutation.of_targets(take targets: List<u32>) -> Permutation? {
+  require targets.size <= max_size
+  claim if result is some(permutation) { permutation.targets == old targets }
+
+  var taken = Marks.new(targets.size)
+  for target in targets {
+    if target >= targets.size or taken.set(target) { return none }
+  }
+
+  Permutation { targets }
 }
 
 // `sources` lists the old positions in their new order. Returns none unless it has each just once.
 pub fn Permutation.of_sources(take sources: List<u32>) -> Permutation? {
   require sources.size <= max_size
-  claim if result is some(permutation) { permutation.sources == old sources }
 
-  var targets = List.filled(sources.size, u32(0))
-  for target, source in sources {
-    if source >= sources.size { return none }
-    targets[source] = u32(target)
-  }
-
-  for i in 0..sources.size {
-    if sources[targets[i]] != i or targets[sources[i]] != i { return none }
-  }
-
-  Permutation { targets, sources }
+  (try Permutation.of_targets(sources)).inverse()
 }
 
-pub fn Permutation.inverse(take self) -> Permutation {
-  claim result.targets == old @sources and result.sources == old @targets
+pub fn Permutation.inverse(self) -> Permutation {
+  claim result.targets.size == @targets.size
+  tested claim every i, target in @targets { result.targets[target] == i }
 
-  Permutation { targets, sources } = take self
-  Permutation { targets: sources, sources: targets }
+  var sources = List.filled(@targets.size, u32(0))
+  for source, target in @targets {
+    if @targets.get(source + 32) is some(later) { sources.prefetch(later) }
+    sources[target] = u32(source)
+  }
+
+  Permutation { targets: sources }
 }
 
-// Moves each item to its target, by swaps alone. Its scratch space is 8 bytes for each item.
-//
-// This fills the positions in order. Following each cycle would need less scratch space, but every
-// step would have to wait for the cache miss of the one before.
+// An item that has been picked up, and where it's going.
+data Carried<T> { item: T, target: u32 }
+
+// How many items are carried at once. Each step along a cycle waits for a cache miss, so many
+// cycles, or parts of one, are followed in turn.
+const hands = 32
+
+// Moves each item to its target. Its scratch space is one bit for each item.
 pub fn Permutation.apply<T: Plain>(self, edit items: [T]) {
   require items.size == @targets.size
-  claim every i in 0..items.size { identical(items[@targets[i]], (old items)[i]) }
+  tested claim every i in 0..items.size { identical(items[@targets[i]], (old items)[i]) }
 
-  // These describe the moves that remain, for the positions that aren't filled yet.
-  var targets = copy @targets, sources = copy @sources
-  for at in 0..items.size {
-    // The filled positions are right, and each other item is still bound for its own target.
-    invariant every k in 0..at { identical(items[k], (old items)[@sources[k]]) }
-    invariant every k in at..items.size {
-      at <= sources[k] < items.size and targets[sources[k]] == k
+  var picked_up = Marks.new(items.size), carried = List<Carried<T>>(), next = 0
+  loop {
+    while carried.size < hands and next < items.size {
+      if not picked_up.set(u32(next)) {
+        carried.push(Carried { item: items[next], target: @targets[next] })
+      }
+
+      next += 1
     }
 
-    invariant every k in at..items.size { identical(items[k], (old items)[@sources[targets[k]]]) }
+    if carried.is_empty() { return }
+    for hand in reverse 0..carried.size {
+      at = carried[hand].target
+      displaced = replace(edit items[at], carried[hand].item)
 
-    from = sources[at]
-    displaced = targets[at]
-    items.swap(at, from)
-    targets[from] = displaced
-    sources[displaced] = from
+      // Only one item goes to each place, so if this one's is gone, a hand started from here.
+      if picked_up.set(at) {
+        carried.swap_remove(hand)
+        continue
+      }
+
+      target = @targets[at]
+      carried[hand] = Carried { item: displaced, target }
+      @targets.prefetch(target)
+
+      // An item may straddle two cache lines.
+      items.prefetch(target)
+      items.prefetch(Int(target) + 1)
+    }
   }
 }

@@ -1,3 +1,5 @@
+import random
+
 fn sorting(keys: [u8]) -> Permutation {
   sources = keys.sorted_indexes((a, b) => a < b).map(i => u32(i))
   Permutation.of_sources(sources) else panic("a sort lists each position once")
@@ -28,4 +30,12 @@ test "the identity moves nothing" (keys: List<u8>) {
   var items = copy keys
   Permutation.identity(keys.size).apply(edit items)
   expect items == keys
+}
+
+test "more cycles than there are hands, long and short, are all followed" (seed: u8) {
+  var keys = List.filled_by(250, i => u8(i)), rng = random.new(seed)
+  for at in 0..250 by Int(seed) + 1 { rng.shuffle(edit keys[at..min(at + seed + 1, 250)]) }
+  var items = copy keys
+  sorting(keys).apply(edit items)
+  expect items == keys.sorted()
 }

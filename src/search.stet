@@ -2,8 +2,6 @@
 //
 // This only proposes an order. Whether it's used is decided by measuring it afresh.
 import parallel
-import ./mesh
-import ./numbering { Number }
 import ./pieces { Piece }
 import ./rows { Rows }
 import ./sweep { Sweep, priority }
@@ -32,9 +30,12 @@ pub fn propose(elements: Rows, point_count: Size) -> List<u32> {
 fn best_order(piece: Piece) -> List<u32> {
   var given = List.filled_by(piece.size(), point => u32(point))
   given.sort_by_int(point => piece.positions[point])
-  var numbers = List.filled(piece.size(), Number(1))
-  for at, point in given { numbers[point] = at + 1 }
-  given_bandwidth = mesh.bandwidth_under(piece.elements, numbers)
+  var ranks = List.filled(piece.size(), 0), given_bandwidth = 0
+  for at, point in given { ranks[point] = at }
+  for element in 0..piece.elements.count() {
+    own = piece.elements.row(element).map(point => ranks[point])
+    given_bandwidth = max(given_bandwidth, (own.max() else 0) - (own.min() else 0))
+  }
 
   // Nothing can beat this, which spares lone points and single bars the search.
   if given_bandwidth <= 1 { return given }

@@ -2,10 +2,10 @@ import ./plain
 import ./samples { Element, point_count }
 
 fn proposed_bandwidth(elements: [List<u32>], size: Size) -> Int {
-  rows = samples.to_rows(elements)
-  var numbers = List.filled(size, Number(1))
-  for at, position in propose(rows, size) { numbers[position] = at + 1 }
-  mesh.bandwidth_under(rows, numbers)
+  var ranks = List.filled(size, 0)
+  for at, position in propose(samples.to_rows(elements), size) { ranks[position] = at }
+  spans = elements.map(element => element.map(point => ranks[point]).sorted())
+  spans.map(span => span[span.size - 1] - span[0]).max() else 0
 }
 
 test "each piece is as it was, or in a better, reversed Cuthill-McKee order" (
