@@ -1,20 +1,11 @@
-import ./mesh { Point }
-import ./numbering { Listing, Number }
-import ./samples
-
-// Each point's x is the number that it starts with.
-fn mesh_of(numbers: [Number], elements: [List<u32>]) -> Mesh {
-  points = numbers.map(number => Point { place: samples.vector(number) })
-  var made = Mesh.new(Listing.of(numbers), points)
-  for element in elements { made.add_element("any", element) }
-  made
-}
+import ./numbering { Number }
+import ./samples { mesh_of }
 
 test "a numbering with a smaller bandwidth is used" {
   var chain = mesh_of([1, 2, 3], [[0, 2], [2, 1]])
   outcome = improve(edit chain)
   expect outcome.old_bandwidth == 2 and outcome.new_bandwidth == 1
-  expect chain.points.map(point => point.place[0].to_float()) == [2.0, 3.0, 1.0]
+  expect chain.points.map(point => point[0].to_float()) == [2.0, 3.0, 1.0]
 }
 
 test "on a tie the original is kept, even with its gaps and its other pieces" {

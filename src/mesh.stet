@@ -1,50 +1,38 @@
 // A structural model: points with their loads, and the elements that join them.
 import parallel
 import ./mapping { Mapping }
-import ./numbering { Listing, Number, Numbering }
-import ./permutation
+import ./numbering { Number, Numbering }
 import ./rows { Rows }
-import ./value { Value }
-
-pub type Vector = [Value; 3]
-
-// A load is stored in its point, so that nothing can move one without the other.
-pub data Point { place: Vector, load: Vector? = none }
+import ./value { Vector }
+import ./kinds { Kinds }
+import ./loads { Loads }
 
 pub type Mesh {
   pub readonly numbering: Numbering,
-  pub readonly points: List<Point>,
+  // The coordinates of each point.
+  pub readonly points: List<Vector>,
   // Each row has the positions of one element's points.
   pub readonly elements: Rows,
-  // Each element has a kind, such as tet4, which is only passed through. It's an index into
-  // `kind_names`.
-  kinds: List<u32> = [],
-  kind_names: List<Text> = [],
-  kind_indexes: Map<Text, u32> = Map(),
+  pub readonly kinds: Kinds,
+  pub readonly loads: Loads,
 }
   claim @points.size == @numbering.size
-  claim every position in @elements.items { position < @points.size }
+  tested claim every position in @elements.items { position < @points.size }
+  tested claim every position in @loads.positions { position < @points.size }
 
-// Makes a mesh with no elements yet. The points may be in any order.
-pub fn Mesh.new(take numbers: Listing, take points: List<Point>) -> Mesh {
-  require numbers.size == points.size, points.size <= permutation.max_size
+pub fn Mesh.new(
+  take numbering: Numbering,
+  take points: List<Vector>,
+  take elements: Rows,
+  take kinds: Kinds,
+  take loads: Loads,
+) -> Mesh {
+  require numbering.size == points.size
+  require every position in elements.items { position < points.size }
+  require every position in loads.positions { position < points.size }
 
-  sorted = numbers.sort_along(edit points)
-  Mesh { numbering: sorted, points, elements: Rows.new() }
+  Mesh { numbering, points, elements, kinds, loads }
 }
-
-pub fn Mesh.add_element(edit self, kind: Str, positions: [u32]) {
-  require every position in positions { position < @points.size }
-
-  @elements.add(positions)
-  index = @kind_indexes.get_or_insert(kind, u32(@kind_names.size))
-  if index == @kind_names.size { @kind_names.push(kind) }
-  @kinds.push(index)
-}
-
-pub fn Mesh.kind(self, element: Int) -> Str { @kind_names[@kinds[element]] }
-
-pub fn Mesh.set_load(edit self, position: u32, load: Vector) { @points[position].load = load }
 
 // Gives each point its new number, and moves it to its place in the new order.
 pub fn Mesh.renumber(edit self, mapping: Mapping) {
@@ -52,8 +40,17 @@ pub fn Mesh.renumber(edit self, mapping: Mapping) {
   tested claim is_renumbered(old self, mapping, self)
   tested claim joins_same_points(old self, self)
 
-  mapping.moves.apply(edit @points)
-  @elements.relabel(mapping.moves.targets)
+  edit points = @points
+  edit elements = @elements
+  edit loads = @loads
+  _ = parallel.both_complete(
+    () => mapping.moves.apply(edit points),
+    () => {
+      loads.follow(mapping.moves)
+      elements.relabel(mapping.moves.targets)
+    },
+  )
+
   @numbering = mapping.after
 }
 
@@ -64,14 +61,13 @@ pub spec fn is_renumbered(before: Mesh, mapping: Mapping, after: Mesh) -> Bool {
   identical(before.numbering, mapping.before)
     and identical(after.numbering, mapping.after)
     and (every i, point in before.points { identical(after.points[targets[i]], point) })
+    and (every i in 0..before.points.size { after.loads.at(targets[i]) == before.loads.at(i) })
     and after.elements.starts == before.elements.starts
     and after.elements.items.size == before.elements.items.size
     and (every i, position in before.elements.items {
       after.elements.items[i] == targets[position]
     })
-    and after.kinds == before.kinds
-    and after.kind_names == before.kind_names
-    and identical(after.kind_indexes, before.kind_indexes)
+    and identical(after.kinds, before.kinds)
 }
 
 // With the numbers left aside, each element has the same points as it had, in the same order.
@@ -80,6 +76,7 @@ pub spec fn joins_same_points(before: Mesh, after: Mesh) -> Bool {
     and after.elements.items.size == before.elements.items.size
     and every i, position in before.elements.items {
       identical(after.points[after.elements.items[i]], before.points[position])
+        and after.loads.at(after.elements.items[i]) == before.loads.at(position)
     }
 }
 

@@ -1,21 +1,30 @@
 // The text format of a mesh, which README.md describes.
 import ./lines { Invalid, Problem, Words }
-import ./mesh { Mesh, Point, Vector }
-import ./numbering { Listing, Number }
+import ./mesh { Mesh }
+import ./kinds { Kinds }
+import ./loads { Loads }
+import ./marks { Marks }
+import ./numbering { Listing, Number, Numbering }
 import ./permutation
-import ./rows
-import ./value { Value }
+import ./rows { Rows }
+import ./value { Value, Vector }
 import ./digits
 import ./page { Page, put, put_number, put_value }
 
 // The comments are whole lines, each with its # and its line feed.
 pub data Document { comments: List<u8>, mesh: Mesh }
 
-// The points wait in the lists until the first line of another kind, which moves them into `body`.
-type Reader { numbers: Listing = Listing.new(), points: List<Point> = [], body: Body? = none }
+// The points are sorted at the first line of another kind, which begins `body`.
+type Reader { numbers: Listing = Listing.new(), points: List<Vector> = [], body: Body? = none }
 
-// `positions` is scratch space for one element.
-type Body { mesh: Mesh, positions: List<u32> = [] }
+type Body {
+  numbering: Numbering,
+  elements: Rows = Rows.new(),
+  kinds: Kinds = Kinds.new(),
+  loaded: List<u32> = [],
+  forces: List<Vector> = [],
+  has_load: Marks,
+}
 
 const point_form: LogLine = "`point NUMBER X Y Z`"
 const element_form: LogLine = "`element KIND POINT...`, where KIND begins with a letter"
@@ -26,7 +35,10 @@ pub fn read<E>(each_line: fn(fn([u8]) fails Invalid) fails E | Invalid) -> Docum
   comments = lines.read(each_line, (keyword, edit words) => reader.parse(keyword, edit words))
   _ = reader.close_points()
   body = take reader.body else panic("the points were just closed")
-  Document { comments, mesh: take body.mesh }
+  loads = Loads.new(take body.loaded, take body.forces)
+  mesh =
+    Mesh.new(take body.numbering, take reader.points, take body.elements, take body.kinds, loads)
+  Document { comments, mesh }
 }
 
 fn Reader.parse(edit self, keyword: [u8], edit words: Words) {
@@ -41,19 +53,16 @@ fn Reader.add_point(edit self, edit words: Words) {
   if @points.size >= permutation.max_size { fail Problem.too_large }
   (number, place) = number_and_vector(edit words, point_form)
   @numbers.push(number)
-  @points.push(Point { place })
+  @points.push(place)
 }
 
 fn Reader.close_points(edit self) -> edit Body fails Invalid {
   if @body is none {
-    mesh = Mesh.new(
-      replace(edit @numbers, Listing.new()),
-      replace(edit @points, []),
-    ) catch repeated {
+    sorted = replace(edit @numbers, Listing.new()).sort_along(edit @points) catch repeated {
       fail Invalid { problem: :repeated_point(repeated.number) }
     }
 
-    @body = Body { mesh }
+    @body = Body { numbering: sorted, has_load: Marks.new(@points.size) }
   }
 
   @body else panic("it was just set")
@@ -64,24 +73,24 @@ fn Body.add_element(edit self, edit words: Words) {
 
   // Otherwise a line that left out its kind would lose its first point.
   if not kind[0].is_letter() { fail Problem.expected(element_form) }
-  @positions.clear()
-  while words.next() is some(word) { @positions.push(@find(lines.to_number(word))) }
-  if @positions.is_empty() { fail Problem.expected(element_form) }
-  if @positions.size > rows.max_items - @mesh.elements.items.size { fail Problem.too_large }
-
-  // allow(slow-guard): the check only loops over this one element.
-  @mesh.add_element(kind, @positions)
+  var positions = List<u32>()
+  while words.next() is some(word) { positions.push(@find(lines.to_number(word))) }
+  if positions.is_empty() { fail Problem.expected(element_form) }
+  if positions.size > rows.max_items - @elements.items.size { fail Problem.too_large }
+  @elements.add(positions)
+  @kinds.add(kind)
 }
 
 fn Body.add_load(edit self, edit words: Words) {
   (number, load) = number_and_vector(edit words, load_form)
   position = @find(number)
-  if @mesh.points[position].load is not none { fail Problem.second_load(number) }
-  @mesh.set_load(position, load)
+  if @has_load.set(position) { fail Problem.second_load(number) }
+  @loaded.push(position)
+  @forces.push(load)
 }
 
 fn Body.find(self, number: Number) -> u32 {
-  @mesh.numbering.position(number) else fail Problem.unknown_point(number)
+  @numbering.position(number) else fail Problem.unknown_point(number)
 }
 
 // Reads the rest of a line that has the given form.
@@ -113,7 +122,7 @@ pub fn Document.write<E>(self, add: fn([u8]) fails E) {
     (edit out, from, to) => write_elements(@mesh, from, to, edit out),
   )
   lines.write_each(
-    @mesh.points.size,
+    @mesh.loads.forces.size,
     add,
     (edit out, from, to) => write_loads(@mesh, from, to, edit out),
   )
@@ -127,7 +136,7 @@ simd fn write_points(mesh: Mesh, from: Int, to: Int, edit output: Page) {
     var at = 0
     for position in from..to {
       at = put(edit out, at, "point ")
-      at = put_vector(edit out, at, mesh.numbering.number(position), mesh.points[position].place)
+      at = put_vector(edit out, at, mesh.numbering.number(position), mesh.points[position])
     }
 
     at
@@ -135,29 +144,44 @@ simd fn write_points(mesh: Mesh, from: Int, to: Int, edit output: Page) {
 }
 
 simd fn write_elements(mesh: Mesh, from: Int, to: Int, edit output: Page) {
-  for element in from..to {
-    row = mesh.elements.row(element)
-    start = "element {mesh.kind(element)} "
-    output.add_with(start.size + row.size * digits.room, (edit out) => {
-      var at = put(edit out, 0, start)
-      for position in row {
-        at = put_number(edit out, at, mesh.numbering.number(position), ' ')
-      }
+  mesh.kinds.each_run(from, to, (kind, first, end) => {
+    mentions = Int(mesh.elements.starts[end]) - mesh.elements.starts[first]
+    output.add_with(
+      (end - first) * ("element  ".size + kind.size) + mentions * digits.room,
+      (edit out) => {
+        var at = 0
+        for element in first..end {
+          at = put(edit out, at, "element ")
+          at = put(edit out, at, kind)
+          at = put(edit out, at, " ")
+          for position in mesh.elements.row(element) {
+            at = put_number(edit out, at, mesh.numbering.number(position), ' ')
+          }
 
-      out[at - 1] = '\n'
-      at
-    })
-  }
+          out[at - 1] = '\n'
+        }
+
+        at
+      },
+    )
+  })
 }
 
 simd fn write_loads(mesh: Mesh, from: Int, to: Int, edit output: Page) {
-  for position in from..to {
-    load = mesh.points[position].load else continue
-    output.add_with(vector_line_room, (edit out) => {
-      at = put(edit out, 0, "load ")
-      put_vector(edit out, at, mesh.numbering.number(position), load)
-    })
-  }
+  output.add_with((to - from) * vector_line_room, (edit out) => {
+    var at = 0
+    for load in from..to {
+      at = put(edit out, at, "load ")
+      at = put_vector(
+        edit out,
+        at,
+        mesh.numbering.number(mesh.loads.positions[load]),
+        mesh.loads.forces[load],
+      )
+    }
+
+    at
+  })
 }
 
 // Writes the rest of a point's or a load's line.

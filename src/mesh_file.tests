@@ -26,10 +26,12 @@ test "reads points, loads, elements and comments" {
   document = parse(sample)
   expect document.comments == "# in mm\n# a strut\n".bytes
   expect document.mesh.numbering.list() == [10, 20]
-  expect document.mesh.points.map(point => floats(point.place))
-    == [[0.0, 0.0, 0.0], [1.5, -2.0, 3000.0]]
-  expect document.mesh.points.map(point => point.load.map(floats)) == [none, [0.0, 0.0, -9.81]]
-  expect document.mesh.elements.row(0) == [1, 0] and document.mesh.kind(0) == "bar"
+  expect document.mesh.points.map(point => floats(point)) == [[0.0, 0.0, 0.0], [1.5, -2.0, 3000.0]]
+  expect [0, 1].map(at => document.mesh.loads.at(at).map(floats)) == [none, [0.0, 0.0, -9.81]]
+  expect document.mesh.elements.row(0) == [1, 0]
+  var kinds = Kinds.new()
+  kinds.add("bar")
+  expect document.mesh.kinds == kinds
 }
 
 test "a mesh may be empty" { expect parse("end").mesh.points.is_empty() }
@@ -103,9 +105,9 @@ test "any finite value reads back with the same bits" (bits: u64, is_negative: B
   spelled = if float.bits() == u64(1) << 63 { "-0" } else { "{float}" }
   text = "point 1 {spelled} -0 0.1\nload 1 5e-324 {F64.max_value()} {spelled}\nend\n"
   expect written(parse(text)) == text
-  again = parse(text).mesh.points[0]
-  load = floats(again.load else panic("the load is lost"))
-  expect floats(again.place).map(x => x.bits()) == [float.bits(), u64(1) << 63, 0.1.bits()]
+  again = parse(text).mesh
+  load = floats(again.loads.at(0) else panic("the load is lost"))
+  expect floats(again.points[0]).map(x => x.bits()) == [float.bits(), u64(1) << 63, 0.1.bits()]
   expect load == [5e-324, F64.max_value(), float] and load[2].bits() == float.bits()
 }
 

@@ -33,11 +33,12 @@ pub fn Rows.add(edit self, row: [u32]) {
 
 // Replaces each item with its entry in `labels`.
 pub fn Rows.relabel(edit self, labels: [u32]) {
-  proved require every item in @items { item < labels.size }
   claim @starts == old @starts and @items.size == (old @items).size
-  claim every i, item in old @items { @items[i] == labels[item] }
+  tested claim every i, item in old @items { @items[i] == labels[item] }
 
-  for edit item in @items { item = labels[item] }
+  @items.parallel_chunks(1 << 16, (_, edit part) => {
+    for edit item in part { item = labels[item] }
+  })
 }
 
 // Returns a row for each item in 0..width, which lists the rows here that have it.

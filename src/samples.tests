@@ -1,9 +1,12 @@
 // Meshes for the tests, and plain ways to look at them.
 import arrays
 import random
-import ./mesh { Vector }
+import ./kinds { Kinds }
+import ./loads { Loads }
+import ./mesh { Mesh }
+import ./numbering { Listing, Number }
 import ./rows { Rows }
-import ./value { Value }
+import ./value { Value, Vector }
 
 // With so few points, generated elements often touch, overlap and repeat a point.
 pub const point_count = 24
@@ -13,6 +16,15 @@ pub type Few = List<Position> where 1 <= it.size <= 5
 
 pub fn vector(x: Int, y: Int = 0, z: Int = 0) -> Vector {
   arrays.map([x, y, z], n => Value.parse("{n}") else panic("it's a number"))
+}
+
+// Each point's x is its number. `loaded` has positions, and the load's z is the same number.
+pub fn mesh_of(numbers: [Number], elements: [List<u32>], loaded: [u32] = []) -> Mesh {
+  var points = numbers.map(number => vector(number)), kinds = Kinds.new()
+  sorted = Listing.of(numbers).sort_along(edit points)
+  for _ in elements { kinds.add("any") }
+  forces = loaded.map(position => vector(0, 0, sorted.number(position)))
+  Mesh.new(sorted, points, to_rows(elements), kinds, Loads.new(copy loaded, forces))
 }
 
 pub fn to_lists(elements: [Element]) -> List<List<u32>> {

@@ -10,6 +10,8 @@ import masks
 // each: the first seven in the low halves of the bytes, and the others in the high halves.
 pub type Value { bits: u64 }
 
+pub type Vector = [Value; 3]
+
 const sign_bit: u64 = 1 << 63
 const text_tag: u64 = 0x7ff0_0000_0000_0000
 const max_characters = 13
