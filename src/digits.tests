@@ -14,3 +14,9 @@ test "a number of each length is written in full" {
 }
 
 test "any number is written in full" (number: Number) { expect written(number) == "{number}" }
+
+test "a number of up to 15 digits is scanned, whatever follows it" (number: Number, next: u8) {
+  digits = "{number}".first_bytes(each(1, 7, 8, 9, 15, 16))
+  text = concat([digits, [if next.is_digit() { ' ' } else { next }], "9".repeat(room)])
+  expect scan(text) == if digits.size < 16 { (digits.to_int() else 0, digits.size) } else { none }
+}

@@ -12,6 +12,13 @@ pub fn Kinds.count(self) -> Size { @runs.last()?.end else 0 }
 // Adds `count` more elements.
 pub fn Kinds.add(edit self, name: Str, count: Int = 1) { @add_run(@index_of(name), count) }
 
+pub inline fn Kinds.ends_with(self, name: [u8]) -> Bool {
+  @runs.last() is some(run) and @names[run.name].bytes == name
+}
+
+// Adds one more element of the last kind.
+pub inline fn Kinds.repeat_last(edit self) { @runs[@runs.size - 1].end += 1 }
+
 pub fn Kinds.append(edit self, more: Kinds) {
   names = more.names.map(name => @index_of(name))
   var start = 0

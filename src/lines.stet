@@ -1,4 +1,6 @@
 // What the mesh and mapping files share: lines of words, and a last line that says `end`.
+import cores
+import io
 import parallel
 import ./numbering { Number }
 import ./page { Page }
@@ -53,34 +55,198 @@ pub fn to_number(word: [u8]) -> Number {
   Number.of(digits) else fail Problem.bad_number
 }
 
-// Reads a file that `each_line` supplies a line at a time, so that its text is never all in memory.
-// `parse` gets the first word and the rest of each line that isn't blank, a comment or the `end`.
-// Returns the comments, as whole lines.
-pub fn read<E>(
-  each_line: fn(fn([u8]) fails Invalid) fails E | Invalid,
-  parse: fn([u8], edit Words) fails Problem | Invalid,
-) -> List<u8> {
-  var comments = List<u8>(), line_number = 0, has_ended = false
-  each_line(line => {
-    line_number += 1
-    var words = Words { line }
-    first = words.next() else return
-    if first.starts_with("#") {
-      comments.extend(line.trim())
-      comments.push('\n')
-    } else if has_ended or (first == "end" and words.next() is not none) {
-      fail Invalid { line: line_number, problem: :after_end }
+// A kind of file. `parse` is the plain way to read it, and says what's wrong with a line. `scan` is
+// the quick way, which takes many lines on any core, and may turn them down for any reason.
+pub trait Format {
+  // What `scan` has to know about the earlier lines, and what it makes of its own.
+  type Context: Owned + Copy
+  type Part: Owned + Copy
+
+  // Gets the first word and the rest of each line that isn't blank, a comment or the `end`.
+  parse(edit self, first: [u8], edit words: Words) fails Problem | Invalid
+
+  // Whether the context is the one for the rest of the file.
+  is_settled(self) -> Bool
+  context(self) -> Self.Context
+  pure scan(context: Self.Context, text: [u8], edit tally: Tally) -> Self.Part?
+
+  // Returns false, and changes nothing, if the part can't follow the earlier lines.
+  append(edit self, part: Self.Part) -> Bool
+}
+
+// The comments are whole lines, each with its # and its line feed.
+pub data Tally { line_count: Int = 0, comments: List<u8> = [] }
+
+// Counts the line at the start of `text`, and returns its size. The line is returned too, unless
+// it's blank or a comment.
+fn Tally.next_line(edit self, text: [u8]) -> (Int, [u8]?) {
+  @line_count += 1
+  (whole, rest) = text.cut('\n')
+  line = if rest is none { whole } else { whole.strip_suffix("\r") else whole }
+  size = whole.size + Int(rest is not none)
+  start = line.skip(0, blank)
+  if (line.get(start) else return (size, none)) != '#' { return (size, line) }
+  @comments.extend(line.trim())
+  @comments.push('\n')
+  (size, none)
+}
+
+// The loop of a format's `scan`. `quick` reads the line at the start of a text and returns its
+// size, or else changes nothing, and then `parse` gets that line. Returns false if `parse` does.
+pub inline fn Tally.scan<P: Owned>(
+  edit self,
+  text: [u8],
+  edit part: P,
+  quick: fn(edit P, [u8]) -> Int?,
+  parse: fn(edit P, [u8], edit Words) -> Bool,
+) -> Bool {
+  var at = 0
+  while at < text.size {
+    if quick(edit part, text[at..]) is some(size) {
+      @line_count += 1
+      at += size
+      continue
+    }
+
+    (size, line) = @next_line(text[at..])
+    at += size
+    var words = Words { line: line else continue }
+    first = words.next() else panic("the line isn't blank")
+    if not parse(edit part, first, edit words) { return false }
+  }
+
+  true
+}
+
+// A file that's being read. Its text is never all in memory.
+pub type Reading<F> { format: F, tally: Tally = Tally {}, has_ended: Bool = false }
+
+pub fn Reading.new<F>(take format: F) -> Reading<F> { Reading { format } }
+
+// Returns the format, with all that it has read, and the comments.
+pub fn Reading.finish<F>(take self) -> (F, List<u8>) {
+  if not @has_ended { fail Invalid { problem: :no_end } }
+  (take @format, take @tally.comments)
+}
+
+fn Reading.without_mark<F>(self, text: [u8]) -> [u8] {
+  from text
+
+  if @tally.line_count == 0 { text.strip_prefix("\u{feff}") else text } else { text }
+}
+
+// Reads some whole lines, one at a time.
+pub fn Reading.parse<F: Format + Owned>(edit self, given: [u8]) fails Invalid {
+  text = @without_mark(given)
+  var at = 0
+  while at < text.size {
+    (size, line) = @tally.next_line(text[at..])
+    at += size
+    var words = Words { line: line else continue }
+    first = words.next() else panic("the line isn't blank")
+    number = @tally.line_count
+    if @has_ended or (first == "end" and words.next() is not none) {
+      fail Invalid { line: number, problem: :after_end }
     } else if first == "end" {
-      has_ended = true
+      @has_ended = true
     } else {
-      parse(first, edit words) catch Problem(problem) {
-        fail Invalid { line: line_number, problem }
+      @format.parse(first, edit words) catch Problem(problem) {
+        fail Invalid { line: number, problem }
       }
     }
-  })
+  }
+}
 
-  if not has_ended { fail Invalid { problem: :no_end } }
-  comments
+data Scanned<P> { part: P, tally: Tally }
+
+fn scan<F: Format + Owned>(context: F.Context, text: [u8]) -> Scanned<F.Part>? {
+  var tally = Tally {}
+  part = try F.scan(context, text, edit tally)
+  Scanned { part, tally }
+}
+
+fn Reading.append<F: Format + Owned>(edit self, scanned: Scanned<F.Part>?) -> Bool {
+  Scanned { part, tally } = scanned else return false
+  if @has_ended or not @format.append(part) { return false }
+  @tally.line_count += tally.line_count
+  @tally.comments.extend(tally.comments)
+  true
+}
+
+// Reads some whole lines, on this core.
+pub fn Reading.add<F: Format + Owned>(edit self, text: [u8]) fails Invalid {
+  if not @append(scan<F>(@format.context(), text)) { @parse(text) }
+}
+
+// A chunk of this size is still in its core's cache when it's scanned.
+pub const chunk_size = 1 << 18
+
+// Until the context is settled, only so many chunks are started at once, as they may be wasted.
+const unsettled_chunks = 128
+
+// Reads a file on all cores, a chunk of `step` bytes at a time. `fetch` gets a range of its bytes.
+pub fn read_file<F: Format + Owned>(
+  take format: F,
+  size: Size,
+  step: Size,
+  fetch: concurrent fn(Int, Int) -> List<u8> fails io.Error,
+) -> Reading<F> fails io.Error | Invalid {
+  require step > 0
+
+  var reading = Reading.new(format), start = 0
+  while start < size {
+    was_settled = reading.format.is_settled()
+    context = reading.format.context()
+    remaining = (size - start).ceil_div(step)
+    first = start
+    starts = List.filled_by(
+      if was_settled { remaining } else { min(remaining, unsettled_chunks) },
+      chunk => first + chunk * step,
+    )
+    (reading, start) = cores.fold(
+      starts,
+      :in_order,
+      (reading, start),
+      from => scan<F>(context, Chunk.fetch(from, step, size, fetch).lines()),
+      (edit done, take scanned) => {
+        // What was scanned with an old context is scanned again in the next round.
+        if done.0.format.is_settled() != was_settled { return }
+        if not done.0.append(scanned) {
+          done.0.parse(Chunk.fetch(done.1, step, size, fetch).lines())
+        }
+
+        done.1 += step
+      },
+    )
+  }
+
+  reading
+}
+
+// The lines that begin in one range of a file.
+type Chunk { bytes: List<u8>, start: Int, end: Int }
+
+fn Chunk.lines(self) -> [u8] { @bytes[@start..@end] }
+
+fn Chunk.fetch(
+  from: Int,
+  step: Size,
+  size: Size,
+  fetch: fn(Int, Int) -> List<u8> fails io.Error,
+) -> Chunk {
+  // A line begins after a line feed, so this looks at the range that's one byte earlier.
+  offset = max(from - 1, 0)
+  last = min(from + step, size) - 1 - offset
+  var bytes = fetch(offset, min(from + step + step / 64, size))
+  start = if from == 0 { 0 } else { bytes[..last].find_or_end('\n') + 1 }
+  if start > last { return Chunk { bytes, start: 0, end: 0 } }
+  var end = last + bytes[last..].find_or_end('\n')
+  while end == bytes.size and offset + end < size {
+    bytes.extend(fetch(offset + end, min(offset + end + step, size)))
+    end += bytes[end..].find_or_end('\n')
+  }
+
+  Chunk { start, end: min(end + 1, bytes.size), bytes }
 }
 
 const batch_size = 1 << 16

@@ -4,7 +4,7 @@ import file_trees
 import io
 import system
 import ./improve { improve }
-import ./lines { Invalid }
+import ./lines { Format, Invalid, Reading }
 import ./mapping { Mapping }
 import ./mapping_file
 import ./mesh { Mesh }
@@ -40,12 +40,41 @@ fn reading<T: Owned>(path: Path, work: fn() -> T fails io.Error | Invalid) -> T 
   }
 }
 
+fn read_lines<F: Format + Owned>(path: Path, take format: F) -> Reading<F> {
+  file = io.open(path)
+  stat = file.stat()
+  if stat.kind is not :file or stat.size <= lines.chunk_size {
+    return read_stream(file.into_reader(), format)
+  }
+
+  lines.read_file(
+    format,
+    stat.size,
+    lines.chunk_size,
+    (from, to) => file.read_exact(from, to - from) else fail file.error(:busy),
+  )
+}
+
+// A pipe can only be read in order, and a small file isn't worth starting the cores for.
+fn read_stream<F: Format + Owned>(take input: io.Reader, take format: F) -> Reading<F> {
+  var so_far = Reading.new(format), wanted = lines.chunk_size
+  while input.fill(wanted) >= wanted {
+    size = (input.buffered().find_last('\n') else -1) + 1
+    so_far.add(input.buffered()[..size])
+    input.skip(size)
+    wanted = 2 * input.buffered().size + lines.chunk_size
+  }
+
+  so_far.add(input.buffered())
+  so_far
+}
+
 fn read_mesh(path: Path) -> Document {
-  reading(path, () => mesh_file.read(add_line => io.reader(path).each_line(add_line)))
+  reading(path, () => mesh_file.finish(read_lines(path, mesh_file.Reader.new())))
 }
 
 fn read_mapping(path: Path) -> Mapping {
-  reading(path, () => mapping_file.read(add_line => io.reader(path).each_line(add_line)))
+  reading(path, () => mapping_file.finish(read_lines(path, mapping_file.Reader.new())))
 }
 
 // The folder appears whole or not at all, so a mesh is never found beside another run's mapping.

@@ -1,5 +1,6 @@
 // The text format of a mapping: a line for each point, with its old number and then its new one.
-import ./lines { Invalid, Problem }
+import ./lines { Format, Invalid, Problem, Reading, Tally, Words }
+import ./quick
 import ./mapping { Mapping }
 import ./numbering { Listing, Number }
 import ./digits
@@ -8,16 +9,65 @@ import ./permutation
 
 const pair_form: LogLine = "`OLD NEW`"
 
-pub fn read<E>(each_line: fn(fn([u8]) fails Invalid) fails E | Invalid) -> Mapping {
-  var old_numbers = Listing.new(), new_numbers = List<Number>()
-  _ = lines.read(each_line, (first, edit words) => {
-    second = words.next() else fail Problem.expected(pair_form)
-    if words.next() is not none { fail Problem.expected(pair_form) }
-    if old_numbers.size >= permutation.max_size { fail Problem.too_large }
-    old_numbers.push(lines.to_number(first))
-    new_numbers.push(lines.to_number(second))
-  })
+pub type Reader { old_numbers: Listing = Listing.new(), new_numbers: List<Number> = [] }
 
+pub fn Reader.new() -> Reader { Reader {} }
+
+pub Reader is Format {
+  Context = ()
+  Part = Reader
+
+  fn parse(edit self, first: [u8], edit words: Words) fails Problem | Invalid {
+    @add_pair(first, edit words)
+  }
+
+  fn is_settled(self) -> Bool { true }
+  fn context(self) -> () { () }
+  fn scan(_context: (), text: [u8], edit tally: Tally) -> Reader? { scan_pairs(text, edit tally) }
+
+  fn append(edit self, part: Reader) -> Bool {
+    if part.new_numbers.size > permutation.max_size - @new_numbers.size { return false }
+    @old_numbers.append(part.old_numbers)
+    @new_numbers.extend(part.new_numbers)
+    true
+  }
+}
+
+fn Reader.add_pair(edit self, first: [u8], edit words: Words) {
+  second = words.next() else fail Problem.expected(pair_form)
+  if words.next() is not none { fail Problem.expected(pair_form) }
+  if @old_numbers.size >= permutation.max_size { fail Problem.too_large }
+  @old_numbers.push(lines.to_number(first))
+  @new_numbers.push(lines.to_number(second))
+}
+
+simd fn scan_pairs(text: [u8], edit tally: Tally) -> Reader? {
+  var pairs = Reader {}
+  pairs.new_numbers.reserve(text.size / 12)
+  is_read = tally.scan(
+    text,
+    edit pairs,
+    (edit part, line) => part.quick_pair(line),
+    (edit part, first, edit words) => {
+      part.add_pair(first, edit words) catch _ { return false }
+      true
+    },
+  )
+
+  if is_read { pairs } else { none }
+}
+
+inline fn Reader.quick_pair(edit self, line: [u8]) -> Int? {
+  (old_number, middle) = try quick.number(line, 0)
+  (new_number, end) = try quick.number(line, try quick.next_word(line, middle))
+  size = try quick.line_end(line, end)
+  @old_numbers.push(old_number)
+  @new_numbers.push(new_number)
+  size
+}
+
+pub fn finish(take reading: Reading<Reader>) -> Mapping {
+  (Reader { old_numbers, new_numbers }, _) = reading.finish()
   Mapping.of_pairs(old_numbers, new_numbers) catch repeated {
     fail Invalid { problem: :repeated_point(repeated.number) }
   }

@@ -1,5 +1,6 @@
 // The text format of a mesh, which README.md describes.
-import ./lines { Invalid, Problem, Words }
+import ./lines { Format, Invalid, Problem, Reading, Tally, Words }
+import ./quick
 import ./mesh { Mesh }
 import ./kinds { Kinds }
 import ./loads { Loads }
@@ -14,83 +15,193 @@ import ./page { Page, put, put_number, put_value }
 // The comments are whole lines, each with its # and its line feed.
 pub data Document { comments: List<u8>, mesh: Mesh }
 
-// The points are sorted at the first line of another kind, which begins `body`.
-type Reader { numbers: Listing = Listing.new(), points: List<Vector> = [], body: Body? = none }
-
-type Body {
-  numbering: Numbering,
+// What some lines of a file say. A load's point, or an element's, is given by its position.
+pub type Content {
+  numbers: Listing = Listing.new(),
+  points: List<Vector> = [],
   elements: Rows = Rows.new(),
   kinds: Kinds = Kinds.new(),
   loaded: List<u32> = [],
   forces: List<Vector> = [],
-  has_load: Marks,
 }
 
+// The points are sorted, and get their `numbering`, at the first line of another kind.
+pub type Reader {
+  all: Content = Content {},
+  numbering: Numbering? = none,
+  has_load: Marks = Marks.new(0),
+}
+
+const any_form: LogLine = "`point`, `element`, `load` or `end`"
 const point_form: LogLine = "`point NUMBER X Y Z`"
 const element_form: LogLine = "`element KIND POINT...`, where KIND begins with a letter"
 const load_form: LogLine = "`load POINT FX FY FZ`"
 
-pub fn read<E>(each_line: fn(fn([u8]) fails Invalid) fails E | Invalid) -> Document {
-  var reader = Reader {}
-  comments = lines.read(each_line, (keyword, edit words) => reader.parse(keyword, edit words))
-  _ = reader.close_points()
-  body = take reader.body else panic("the points were just closed")
-  loads = Loads.new(take body.loaded, take body.forces)
-  mesh =
-    Mesh.new(take body.numbering, take reader.points, take body.elements, take body.kinds, loads)
-  Document { comments, mesh }
+pub fn Reader.new() -> Reader { Reader {} }
+
+pub fn finish(take reading: Reading<Reader>) -> Document {
+  var (reader, comments) = reading.finish()
+  reader.close_points()
+  Reader { all, numbering, .. } = take reader
+  Content { points, elements, kinds, loaded, forces, .. } = take all
+  sorted = take numbering else panic("the points were just closed")
+  Document { comments, mesh: Mesh.new(sorted, points, elements, kinds, Loads.new(loaded, forces)) }
 }
 
-fn Reader.parse(edit self, keyword: [u8], edit words: Words) {
-  if keyword == "point" { return @add_point(edit words) }
-  if keyword == "element" { return @close_points().add_element(edit words) }
-  if keyword == "load" { return @close_points().add_load(edit words) }
-  fail Problem.expected("`point`, `element`, `load` or `end`")
+pub Reader is Format {
+  Context = Numbering?
+  Part = Content
+
+  fn parse(edit self, keyword: [u8], edit words: Words) fails Problem | Invalid {
+    if keyword == "element" or keyword == "load" { @close_points() }
+    @all.parse(@numbering, keyword, edit words)
+    if keyword == "load" and @all.loaded.last() is some(position) and @has_load.set(position) {
+      fail Problem.second_load((@numbering else panic("it was just set")).number(position))
+    }
+  }
+
+  fn is_settled(self) -> Bool { @numbering is not none }
+  fn context(self) -> Numbering? { @numbering }
+
+  fn scan(numbering: Numbering?, text: [u8], edit tally: Tally) -> Content? {
+    if numbering is some(known) {
+      scan_body(known, text, edit tally)
+    } else {
+      scan_points(text, edit tally)
+    }
+  }
+
+  fn append(edit self, part: Content) -> Bool {
+    if part.points.size > permutation.max_size - @all.points.size { return false }
+    if part.elements.items.size > rows.max_items - @all.elements.items.size { return false }
+    for at, position in part.loaded {
+      if @has_load.set(position) {
+        for earlier in part.loaded[..at] { @has_load.clear(earlier) }
+        return false
+      }
+    }
+
+    @all.numbers.append(part.numbers)
+    @all.points.extend(part.points)
+    @all.elements.append(part.elements)
+    @all.kinds.append(part.kinds)
+    @all.loaded.extend(part.loaded)
+    @all.forces.extend(part.forces)
+    true
+  }
 }
 
-fn Reader.add_point(edit self, edit words: Words) {
-  if @body is not none { fail Problem.late_point }
+fn Reader.close_points(edit self) fails Invalid {
+  if @numbering is not none { return }
+  @has_load = Marks.new(@all.points.size)
+  @numbering = replace(edit @all.numbers, Listing.new())
+      .sort_along(edit @all.points) catch repeated {
+    fail Invalid { problem: :repeated_point(repeated.number) }
+  }
+}
+
+fn Content.parse(edit self, numbering: Numbering?, keyword: [u8], edit words: Words) {
+  if numbering is some(known) { return @parse_body(known, keyword, edit words) }
+  if keyword != "point" { fail Problem.expected(any_form) }
   if @points.size >= permutation.max_size { fail Problem.too_large }
   (number, place) = number_and_vector(edit words, point_form)
   @numbers.push(number)
   @points.push(place)
 }
 
-fn Reader.close_points(edit self) -> edit Body fails Invalid {
-  if @body is none {
-    sorted = replace(edit @numbers, Listing.new()).sort_along(edit @points) catch repeated {
-      fail Invalid { problem: :repeated_point(repeated.number) }
-    }
-
-    @body = Body { numbering: sorted, has_load: Marks.new(@points.size) }
-  }
-
-  @body else panic("it was just set")
+fn Content.parse_body(edit self, numbering: Numbering, keyword: [u8], edit words: Words) {
+  if keyword == "point" { fail Problem.late_point }
+  if keyword == "element" { return @add_element(numbering, edit words) }
+  if keyword != "load" { fail Problem.expected(any_form) }
+  (number, force) = number_and_vector(edit words, load_form)
+  @loaded.push(find(numbering, number))
+  @forces.push(force)
 }
 
-fn Body.add_element(edit self, edit words: Words) {
-  kind = words.next()?.utf8() else fail Problem.expected(element_form)
-
-  // Otherwise a line that left out its kind would lose its first point.
-  if not kind[0].is_letter() { fail Problem.expected(element_form) }
+fn Content.add_element(edit self, numbering: Numbering, edit words: Words) {
+  kind = to_kind(words.next() else "".bytes) else fail Problem.expected(element_form)
   var positions = List<u32>()
-  while words.next() is some(word) { positions.push(@find(lines.to_number(word))) }
+  while words.next() is some(word) { positions.push(find(numbering, lines.to_number(word))) }
   if positions.is_empty() { fail Problem.expected(element_form) }
   if positions.size > rows.max_items - @elements.items.size { fail Problem.too_large }
   @elements.add(positions)
   @kinds.add(kind)
 }
 
-fn Body.add_load(edit self, edit words: Words) {
-  (number, load) = number_and_vector(edit words, load_form)
-  position = @find(number)
-  if @has_load.set(position) { fail Problem.second_load(number) }
-  @loaded.push(position)
-  @forces.push(load)
+// A kind begins with a letter. Otherwise a line that left out its kind would lose its first point.
+fn to_kind(word: [u8]) -> Str? {
+  if (try word.first()).is_letter() { word.utf8() } else { none }
 }
 
-fn Body.find(self, number: Number) -> u32 {
-  @numbering.position(number) else fail Problem.unknown_point(number)
+fn find(numbering: Numbering, number: Number) -> u32 {
+  numbering.position(number) else fail Problem.unknown_point(number)
+}
+
+simd fn scan_points(text: [u8], edit tally: Tally) -> Content? {
+  var content = Content {}
+  content.points.reserve(text.size / 32)
+  is_read = tally.scan(
+    text,
+    edit content,
+    (edit part, line) => part.quick_point(line),
+    (edit part, keyword, edit words) => {
+      part.parse(none, keyword, edit words) catch _ { return false }
+      true
+    },
+  )
+
+  if is_read { content } else { none }
+}
+
+simd fn scan_body(numbering: Numbering, text: [u8], edit tally: Tally) -> Content? {
+  var content = Content {}
+  content.elements.reserve(text.size / 32, text.size / 6)
+  is_read = tally.scan(
+    text,
+    edit content,
+    (edit part, line) => part.quick_element(numbering, line) else part.quick_load(numbering, line),
+    (edit part, keyword, edit words) => {
+      part.parse_body(numbering, keyword, edit words) catch _ { return false }
+      true
+    },
+  )
+
+  if is_read { content } else { none }
+}
+
+inline fn Content.quick_point(edit self, line: [u8]) -> Int? {
+  if not line.starts_with("point") { return none }
+  (number, place, size) = try quick.number_and_vector(line, "point".size)
+  @numbers.push(number)
+  @points.push(place)
+  size
+}
+
+inline fn Content.quick_load(edit self, numbering: Numbering, line: [u8]) -> Int? {
+  if not line.starts_with("load") { return none }
+  (number, force, size) = try quick.number_and_vector(line, "load".size)
+  @loaded.push(try numbering.position(number))
+  @forces.push(force)
+  size
+}
+
+inline fn Content.quick_element(edit self, numbering: Numbering, line: [u8]) -> Int? {
+  if not line.starts_with("element") { return none }
+  kind_start = try quick.next_word(line, "element".size)
+  kind_end = try quick.word_end(line, kind_start)
+  kind = line[kind_start..kind_end]
+  new_kind = if @kinds.ends_with(kind) { none } else { some(try to_kind(kind)) }
+  size = try @elements.add_with((edit positions) => {
+    var at = try quick.next_word(line, kind_end)
+    loop {
+      (number, end) = try quick.number(line, at)
+      positions.push(try numbering.position(number))
+      at = quick.next_word(line, end) else return quick.line_end(line, end)
+    }
+  })
+
+  if new_kind is some(name) { @kinds.add(name) } else { @kinds.repeat_last() }
+  size
 }
 
 // Reads the rest of a line that has the given form.

@@ -1,9 +1,13 @@
+import io
+import sim
+import ./samples
+
 fn floats(vector: Vector) -> List<F64> { vector.map(x => x.to_float()) }
 
 fn parse(text: [u8]) -> Document {
-  read(add_line => {
-    for line in text.lines() { add_line(line) }
-  })
+  var reading = Reading.new(Reader.new())
+  reading.parse(text)
+  finish(reading)
 }
 
 fn refusal(text: Str) -> Text {
@@ -116,4 +120,67 @@ test "a mesh that takes several batches is written in order" {
   for number in 1..=70_000 { text.add("point {number} {number} 0 0\n") }
   text.add("element bar 1 2\nelement bar 2 3\nelement mass 70000\nelement bar 3 4\nend\n")
   expect written(parse(text)) == text
+}
+
+fn in_chunks(text: [u8], step: Size) -> Document {
+  finish(lines.read_file(Reader.new(), text.size, step, (from, to) => copy text[from..to]))
+}
+
+fn outcome(work: fn() -> Document fails io.Error | Invalid) -> Text {
+  written(work() catch failure {
+    return match failure {
+      Invalid(e) => "{e}"
+      io.Error(e) => "{e}"
+    }
+  })
+}
+
+fn any_mesh() -> List<u8> {
+  base = sim.one_of([1, 95, 99_999_995, 999_999_999_999_990, Int.max_value() - 40])
+  spacing = sim.one_of([1, 1, 3])
+  stride = sim.one_of([1, 5])
+  numbers = List.filled_by(12, i => "{base + spacing * (i * stride % 12)}")
+  values = ["0", "-12.50", "0.000001", "1.25e+01", "1e-7", "+3", "0.1234567890123456789", "-0"]
+  var all = List<List<Text>>()
+  for number in numbers {
+    all.push(["point", number] + List.filled_by(3, _ => sim.one_of(values)))
+  }
+
+  for number in numbers {
+    kind = sim.one_of(["bar", "bar", "bar", "b\u{e9}am", "a_kind_with_a_long_name"])
+    all.push(["element", kind] + List.filled_by(1 + Sim.below(6), _ => sim.one_of(numbers)))
+    if Sim.below(3) == 0 {
+      all.push(["load", number] + List.filled_by(3, _ => sim.one_of(values)))
+    }
+  }
+
+  samples.any_layout(all)
+}
+
+test "a mesh in chunks of any size is read as it is a line at a time" (step: u8) {
+  text = any_mesh()
+  expect written(in_chunks(text, 1 + 2 * Int(step))) == written(parse(text))
+}
+
+test "a damaged mesh in chunks gets the answer that it does a line at a time" (step: u8) {
+  text = samples.damaged(any_mesh())
+  expect outcome(() => in_chunks(text, 1 + 2 * Int(step))) == outcome(() => parse(text))
+}
+
+test "lines that conflict across chunks are refused, with the right number" {
+  points = List.filled_by(20, i => "point {i + 1} 0 0 0\n").join("")
+  loads = List.filled_by(20, i => "load {i + 1} 0 0 0\n").join("")
+  filler = "# {"-".repeat(60)}\n".repeat(8)
+  line = each("load 3 0 0 0", "load 20 0 0 0", "point 21 0 0 0", "element bar 1 21", "end")
+  text = "{points}{loads}{line}\n{filler}element bar 1 2\n{filler}end\n"
+  refused = outcome(() => in_chunks(text, each(7, 100, 300)))
+  expect refused == refusal(text) and refused.starts_with("line ")
+}
+
+test "ordinary lines are read the quick way" {
+  spare = " ".repeat(40)
+  var content = Content {}
+  expect content.quick_point("point 123456789 -1.5 2e3 1.5e+00\r\n{spare}") == 34
+  expect content.quick_element(Numbering.consecutive(9), "element  bar\t1 9 \n{spare}") == 18
+  expect content.quick_load(Numbering.consecutive(9), "load 9 0 0 -9.81\n{spare}") == 17
 }

@@ -31,6 +31,34 @@ pub fn Rows.add(edit self, row: [u32]) {
   @starts.push(u32(@items.size))
 }
 
+pub fn Rows.reserve(edit self, rows: Int, items: Int) {
+  @starts.reserve(rows)
+  @items.reserve(items)
+}
+
+// Adds a row with the items that `fill` pushes, unless it returns none.
+pub inline fn Rows.add_with(edit self, fill: fn(edit List<u32>) -> Int?) -> Int? {
+  start = @items.size
+  answer = fill(edit @items)
+  if answer is none or @items.size > max_items {
+    @items.truncate(start)
+    return none
+  }
+
+  @starts.push(u32(@items.size))
+  answer
+}
+
+pub fn Rows.append(edit self, more: Rows) {
+  require @items.size + more.items.size <= max_items
+
+  offset = u32(@items.size)
+  first = @starts.size
+  @items.extend(more.items)
+  @starts.extend(more.starts[1..])
+  for edit start in @starts[first..] { start += offset }
+}
+
 // Replaces each item with its entry in `labels`.
 pub fn Rows.relabel(edit self, labels: [u32]) {
   claim @starts == old @starts and @items.size == (old @items).size

@@ -1,6 +1,7 @@
 // Meshes for the tests, and plain ways to look at them.
 import arrays
 import random
+import sim
 import ./kinds { Kinds }
 import ./loads { Loads }
 import ./mesh { Mesh }
@@ -122,4 +123,32 @@ pub fn ragged(width: Int, height: Int, seed: Int) -> List<List<u32>> {
 
   rng.shuffle(edit elements)
   scrambled(elements, size, seed)
+}
+
+// A file with these lines of words, and any blanks, comments and line endings.
+pub fn any_layout(lines: [List<Text>]) -> List<u8> {
+  var text = "{sim.one_of(["", "", "\u{feff}"])}"
+  ending = sim.one_of(["\n", "\n", "\r\n"])
+  for words in lines {
+    if Sim.below(8) == 0 { text.add(sim.one_of(["\n", " # a note \r\n", " ", "\t \n"])) }
+    text.add(words.join(sim.one_of([" ", " ", " ", "\t", "   "])))
+    text.add(sim.one_of(["", "", "", " "]) + ending)
+  }
+
+  (text + sim.one_of(["end", "end\n", "end\r\n# done"])).into_bytes()
+}
+
+// Changes, adds or removes a byte or two.
+pub fn damaged(take text: List<u8>) -> List<u8> {
+  for _ in 0..1 + Sim.below(2) {
+    at = Sim.below(text.size)
+    byte = sim.one_of(" \t\r\n#-.e019x\u{0}\u{e9}".bytes)
+    match Sim.below(3) {
+      0 => text[at] = byte
+      1 => text.insert(at, byte)
+      else => text.remove(at)
+    }
+  }
+
+  text
 }

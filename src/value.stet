@@ -104,8 +104,11 @@ pub fn Value.parse(word: [u8]) -> Value? {
     if Value.scan_scientific(padded) is some((value, size)) and size == word.size { return value }
   }
 
-  Value { bits: (try word.to_float()).bits() }
+  Value.parse_float(word)
 }
+
+// Like `parse`, for a word that's known not to be short.
+pub fn Value.parse_float(word: [u8]) -> Value? { Value { bits: (try word.to_float()).bits() } }
 
 // Writes the fewest digits that read back as the same float, and returns how many bytes that took.
 pub inline fn Value.write(self, edit out: [u8]) -> Int {
