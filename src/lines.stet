@@ -1,9 +1,7 @@
 // What the mesh and mapping files share: lines of words, and a last line that says `end`.
 import cores
 import io
-import parallel
 import ./numbering { Number }
-import ./page { Page }
 
 pub type Problem =
   | expected(form: LogLine)
@@ -247,23 +245,4 @@ fn Chunk.fetch(
   }
 
   Chunk { start, end: min(end + 1, bytes.size), bytes }
-}
-
-const batch_size = 1 << 16
-const piece_size = 1 << 11
-
-// Passes `add` the text that `format` makes for each range of 0..count, in order. It's made on all
-// cores, a batch at a time, so that little of it is in memory at once.
-pub fn write_each<E>(count: Size, add: fn([u8]) fails E, format: pure fn(edit Page, Int, Int)) {
-  for first in 0..count by batch_size {
-    end = min(first + batch_size, count)
-    pieces = parallel.filled_by((end - first).ceil_div(piece_size), piece => {
-      var output = Page.new()
-      start = first + piece * piece_size
-      format(edit output, start, min(start + piece_size, end))
-      output
-    })
-
-    for output in pieces { add(output.text()) }
-  }
 }

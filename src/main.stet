@@ -7,6 +7,7 @@ import ./improve { improve }
 import ./lines { Format, Invalid, Reading }
 import ./mapping { Mapping }
 import ./mapping_file
+import ./press
 import ./mesh { Mesh }
 import ./mesh_file { Document }
 
@@ -80,10 +81,19 @@ fn read_mapping(path: Path) -> Mapping {
 // The folder appears whole or not at all, so a mesh is never found beside another run's mapping.
 fn save_result(folder: Path, document: Document, mapping: Mapping) {
   options = system.TreeOptions { max_total_bytes: Size.largest(), mode: 0o666 }
-  file_trees.save_tree_with(folder, options, (edit tree) => {
-    tree.add_file(mesh_name, fill: add => document.write(add))
-    tree.add_file(mapping_name, fill: add => mapping_file.write(mapping, add))
-  }) catch e {
+  mesh_pages = document.page_count()
+  mapping_pages = mapping_file.page_count(mapping)
+  press.run(
+    mesh_pages + mapping_pages,
+    (index, edit output) => {
+      if index < mesh_pages { return document.write_page(index, edit output) }
+      mapping_file.write_page(mapping, index - mesh_pages, edit output)
+    },
+    () => file_trees.save_tree_with(folder, options, (edit tree) => {
+      tree.add_file(mesh_name, fill: add => press.pass_on(mesh_pages, add))
+      tree.add_file(mapping_name, fill: add => press.pass_on(mapping_pages, add))
+    }),
+  ) catch e {
     fail Failure { cause: :unwritable, message: "{folder}: {e}" }
   }
 }
@@ -124,7 +134,12 @@ fn restore(folder: Path) {
   }
 
   document.mesh.renumber(undo)
-  print(add => document.write(add))
+  pages = document.page_count()
+  press.run(
+    pages,
+    (index, edit output) => document.write_page(index, edit output),
+    () => print(add => press.pass_on(pages, add)),
+  )
 }
 
 fn describe_size(mesh: Mesh) -> Text {

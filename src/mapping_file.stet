@@ -73,14 +73,15 @@ pub fn finish(take reading: Reading<Reader>) -> Mapping {
   }
 }
 
-pub fn write<E>(mapping: Mapping, add: fn([u8]) fails E) {
-  add("# old new\n")
-  lines.write_each(
-    mapping.size(),
-    add,
-    (edit out, from, to) => write_pairs(mapping, from, to, edit out),
-  )
-  add("end\n")
+const pairs_per_page = 1 << 15
+
+pub fn page_count(mapping: Mapping) -> Int { mapping.size() / pairs_per_page + 1 }
+
+pub fn write_page(mapping: Mapping, index: Int, edit output: Page) {
+  if index == 0 { output.add("# old new\n") }
+  from = index * pairs_per_page
+  write_pairs(mapping, from, min(from + pairs_per_page, mapping.size()), edit output)
+  if index == page_count(mapping) - 1 { output.add("end\n") }
 }
 
 simd fn write_pairs(mapping: Mapping, from: Int, to: Int, edit output: Page) {

@@ -220,24 +220,44 @@ fn next_value(edit words: Words, form: LogLine) -> Value {
   Value.parse(words.next() else fail Problem.expected(form)) else fail Problem.bad_value
 }
 
-pub fn Document.write<E>(self, add: fn([u8]) fails E) {
-  add(@comments)
-  lines.write_each(
-    @mesh.points.size,
-    add,
-    (edit out, from, to) => write_points(@mesh, from, to, edit out),
+// A page has about half a megabyte.
+const vectors_per_page = 12_000
+const mentions_per_page = 60_000
+
+// How many pages the points, the elements and the loads have.
+fn Document.sections(self) -> (Int, Int, Int) {
+  (
+    @mesh.points.size / vectors_per_page + 1,
+    @mesh.elements.items.size / mentions_per_page + 1,
+    @mesh.loads.forces.size / vectors_per_page + 1,
   )
-  lines.write_each(
-    @mesh.elements.count(),
-    add,
-    (edit out, from, to) => write_elements(@mesh, from, to, edit out),
-  )
-  lines.write_each(
-    @mesh.loads.forces.size,
-    add,
-    (edit out, from, to) => write_loads(@mesh, from, to, edit out),
-  )
-  add("end\n")
+}
+
+pub fn Document.page_count(self) -> Int {
+  (points, elements, loads) = @sections()
+  points + elements + loads
+}
+
+pub fn Document.write_page(self, index: Int, edit output: Page) {
+  (points, elements, _) = @sections()
+  if index == 0 { output.add(@comments) }
+  if index < points {
+    from = index * vectors_per_page
+    write_points(@mesh, from, min(from + vectors_per_page, @mesh.points.size), edit output)
+  } else if index < points + elements {
+    from = (index - points) * mentions_per_page
+    write_elements(
+      @mesh,
+      @mesh.elements.rows_before(from),
+      @mesh.elements.rows_before(from + mentions_per_page),
+      edit output,
+    )
+  } else {
+    from = (index - points - elements) * vectors_per_page
+    write_loads(@mesh, from, min(from + vectors_per_page, @mesh.loads.forces.size), edit output)
+  }
+
+  if index == @page_count() - 1 { output.add("end\n") }
 }
 
 const vector_line_room = "point ".size + digits.room + 3 * value.room

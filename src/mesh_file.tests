@@ -85,9 +85,9 @@ test "a damaged file is read or refused, with no panic" (position: u8, byte: u8)
 }
 
 fn written(document: Document) -> Text {
-  var text = List<u8>()
-  document.write(bytes => text.extend(bytes))
-  text.utf8_lossy()
+  var output = Page.new()
+  for index in 0..document.page_count() { document.write_page(index, edit output) }
+  output.text().utf8_lossy()
 }
 
 test "writes comments, points in order, elements and then loads" {
@@ -115,10 +115,13 @@ test "any finite value reads back with the same bits" (bits: u64, is_negative: B
   expect load == [5e-324, F64.max_value(), float] and load[2].bits() == float.bits()
 }
 
-test "a mesh that takes several batches is written in order" {
+test "a mesh that takes several pages is written in order" {
   var text = ""
   for number in 1..=70_000 { text.add("point {number} {number} 0 0\n") }
-  text.add("element bar 1 2\nelement bar 2 3\nelement mass 70000\nelement bar 3 4\nend\n")
+  text.add("element bar 1 2\nelement bar 2 3\nelement mass 70000\nelement bar 3 4\n")
+  text.add("element rigid{" 7".repeat(2 * mentions_per_page)}\nelement bar 4 5\n")
+  for number in 1..=vectors_per_page { text.add("load {number} 0 0 1\n") }
+  text.add("end\n")
   expect written(parse(text)) == text
 }
 

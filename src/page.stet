@@ -7,6 +7,8 @@ pub type Page { bytes: List<u8> = [], size: Size = 0 }
 
 pub fn Page.new() -> Page { Page {} }
 
+pub fn Page.clear(edit self) { @size = 0 }
+
 pub fn Page.text(self) -> [u8] { @bytes[..@size] }
 
 // Lets `fill` write up to `most` bytes. It returns how many of them to keep.

@@ -14,6 +14,11 @@ pub fn Rows.count(self) -> Size { @starts.size - 1 }
 
 pub inline fn Rows.row(self, index: Int) -> [u32] { @items[@starts[index]..@starts[index + 1]] }
 
+// How many rows begin before this item.
+pub fn Rows.rows_before(self, item: Int) -> Int {
+  @starts[..@count()].partition_point(start => start < item)
+}
+
 // Visits the chosen rows in order, and fetches those that are coming up into the cache.
 pub inline fn Rows.visit_rows(self, chosen: [u32], visit: fn([u32])) {
   for at, index in chosen {
