@@ -31,7 +31,7 @@ pub inline fn scan(text: [u8]) -> (Int, Int)? {
 
 // Returns the number that the first `count` bytes spell. Each step joins neighboring groups of
 // digits, and what overflows isn't needed.
-inline fn value_of(bytes: u64, count: Int) -> Int {
+pub inline fn value_of(bytes: u64, count: Int) -> Int {
   require 1 <= count <= 8
 
   ones = (bytes <<% (64 - 8 * count)) & 0x0f0f_0f0f_0f0f_0f0f

@@ -1,5 +1,8 @@
 // Many short lists of indexes, stored end to end, as in a sparse matrix's compressed rows.
 
+import parallel
+import ./radix
+
 pub const max_items = 0xffff_ffff
 
 // Row r is items[starts[r]..starts[r + 1]].
@@ -22,8 +25,12 @@ pub fn Rows.rows_before(self, item: Int) -> Int {
 // Visits the chosen rows in order, and fetches those that are coming up into the cache.
 pub inline fn Rows.visit_rows(self, chosen: [u32], visit: fn([u32])) {
   for at, index in chosen {
-    if chosen.get(at + 16) is some(later) { @starts.prefetch(later) }
-    if chosen.get(at + 8) is some(sooner) { @items.prefetch(@starts[sooner]) }
+    if chosen.get(at + 24) is some(later) { @starts.prefetch(later) }
+    if chosen.get(at + 12) is some(sooner) {
+      @items.prefetch(@starts[sooner])
+      @items.prefetch(Int(@starts[Int(sooner) + 1]) - 1)
+    }
+
     visit(@row(index))
   }
 }
@@ -74,28 +81,88 @@ pub fn Rows.relabel(edit self, labels: [u32]) {
   })
 }
 
-// Returns a row for each item in 0..width, which lists the rows here that have it.
-pub fn Rows.transposed(self, width: Size) -> Rows {
-  // This holds each new row's size, and then the place for its next item.
-  var cursors = List.filled(width, u32(0))
-  for item in @items { cursors[item] += 1 }
-  var starts: List<u32> = [0], total = u32(0)
-  starts.reserve_exact(width)
-  for edit cursor in cursors {
-    total += replace(edit cursor, total)
-    starts.push(total)
-  }
+const rows_per_part = 1 << 13
 
-  var items = List.filled(total, u32(0))
-  for index in 0..@count() {
-    for at in @starts[index]..@starts[index + 1] {
-      if @items.get(Int(at) + 32) is some(later) { cursors.prefetch(later) }
-      if @items.get(Int(at) + 16) is some(sooner) { items.prefetch(cursors[sooner]) }
-      item = @items[at]
-      items[cursors[item]] = u32(index)
-      cursors[item] += 1
-    }
-  }
+// Returns the chosen rows in that order, with each item replaced by its entry in `labels`.
+pub fn Rows.gathered(self, chosen: [u32], labels: [u32]) -> Rows {
+  var starts = List.filled(chosen.size + 1, u32(0))
+  starts[..chosen.size].parallel_chunks(rows_per_part, (first, edit sizes) => {
+    for at, edit size in sizes { size = u32(@row(chosen[first + at]).size) }
+  })
+
+  radix.counts_to_starts(edit starts)
+  var items = List.filled(starts[chosen.size], u32(0))
+  bounds = List.filled_by(
+    chosen.size.ceil_div(rows_per_part) + 1,
+    part => Int(starts[min(part * rows_per_part, chosen.size)]),
+  )
+  parallel.parts(edit items, bounds, (part, edit own) => {
+    var at = 0
+    @visit_rows(chosen.chunk_up_to(part, rows_per_part), row => {
+      own[at..at + row.size].copy_from(row)
+      at += row.size
+    })
+
+    for edit item in own { item = labels[item] }
+  })
 
   Rows { starts, items }
+}
+
+const rows_per_group = 16
+
+// Returns a row for each item in 0..width, which lists the rows here that have it.
+//
+// The items are cut into at most 32 blocks. Each is done on one core, which looks only at the
+// groups of rows that touch it. That's quick if the rows are roughly in order of their items.
+pub fn Rows.transposed(self, width: Size) -> Rows {
+  shift = max(u64(width).bit_width() - 5, 10)
+  touched = parallel.filled_by(@count().ceil_div(rows_per_group), group => {
+    first = group * rows_per_group
+    blocks_of(@items[@starts[first]..@starts[min(first + rows_per_group, @count())]], shift)
+  })
+
+  var starts = List.filled(width + 1, u32(0))
+  starts[..width].parallel_chunks(1 << shift, (low, edit sizes) => {
+    @visit_groups(touched, low >> shift, (first, end) => {
+      for item in @items[@starts[first]..@starts[end]] {
+        if edit sizes.get(item - low) is some(size) { size += 1 }
+      }
+    })
+  })
+
+  radix.counts_to_starts(edit starts)
+  var items = List.filled(starts[width], u32(0))
+  bounds =
+    List.filled_by(width.ceil_div(1 << shift) + 1, block => Int(starts[min(block << shift, width)]))
+  parallel.parts(edit items, bounds, (block, edit own) => {
+    low = block << shift
+    var cursors = starts[low..min(low + (1 << shift), width)].map(start => start - starts[low])
+    @visit_groups(touched, block, (first, end) => {
+      for index in first..end {
+        for item in @row(index) {
+          edit cursor = cursors.get(item - low) else continue
+          own[cursor] = u32(index)
+          cursor += 1
+        }
+      }
+    })
+  })
+
+  Rows { starts, items }
+}
+
+simd fn blocks_of(items: [u32], shift: Int) -> u32 {
+  require 0 <= shift < 32
+
+  var blocks = u32(0)
+  for item in items { blocks |= u32(1) <<% Int((item >> shift) & 31) }
+  blocks
+}
+
+inline fn Rows.visit_groups(self, touched: [u32], block: Int, visit: fn(Int, Int)) {
+  for group, blocks in touched {
+    first = group * rows_per_group
+    if ((blocks >> block) & 1) == 1 { visit(first, min(first + rows_per_group, @count())) }
+  }
 }

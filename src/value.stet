@@ -5,6 +5,7 @@
 // decimal, without its needless zeros, is already the shortest way to write its float.
 import hint
 import masks
+import ./digits
 
 // These are the bits of a finite float, or else the sign, `text_tag` and 13 characters of four bits
 // each: the first seven in the low halves of the bytes, and the others in the high halves.
@@ -144,4 +145,28 @@ pub fn Value.to_float(self) -> F64 {
   var text = [u8(0); room]
   size = @write(edit text)
   text[..size].to_float() else panic("a value is written as a number")
+}
+
+const scales: List<F64> = List.filled_by(max_characters + 1, whole => 10.0.powi(whole - 15))
+
+// Quickly returns the value, to about twelve digits.
+pub inline fn Value.estimate(self) -> F64 {
+  if (@bits & text_tag) != text_tag { return F64.from_bits(@bits) }
+  first = @bits & first_characters
+  last = (@bits >> 4) & last_characters
+
+  // The point and the padding are read as zeros, so the fraction comes out ten times too small.
+  first_others = ((first + 2 * each_byte) >> 4) & each_byte
+  last_others = ((last + 2 * each_byte) >> 4) & each_byte
+  whole = if first_others != 0 {
+    first_others.trailing_zeros() / 8
+  } else {
+    7 + min(last_others.trailing_zeros() / 8, 6)
+  }
+
+  spelled = digits.value_of(first & ~(first_others * 15), 7) * 100_000_000
+    + digits.value_of(last & ~(last_others * 15), 8)
+  shrunk = F64(spelled) * scales[whole]
+  whole_part = F64((shrunk + 0.5).to_int_clamped(0, 1 << 50))
+  (whole_part + (shrunk - whole_part) * 10.0) * F64(1 - 2 * Int(@bits >> 63))
 }

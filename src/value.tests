@@ -40,6 +40,9 @@ test "any spelling is written as its float would be" (whole: u8) {
     ])
 
     expect rewritten(word) == plainly_rewritten(word)
+    if Value.parse(word) is some(found) {
+      expect (found.estimate() - found.to_float()).abs() <= 1e-12 * found.to_float().abs()
+    }
   }
 }
 
