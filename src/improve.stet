@@ -1,9 +1,12 @@
 // Decides whether a mesh is renumbered. None of the claims here rely on how the search works.
+import parallel
 import ./mapping { Mapping }
 import ./mesh { Mesh, bandwidth_under, is_bandwidth, is_renumbered, joins_same_points }
 import ./numbering { Numbering }
 import ./permutation { Permutation }
 import ./search
+import ./graph { Graph }
+import ./nearby
 
 pub data Outcome { mapping: Mapping, old_bandwidth: Int, new_bandwidth: Int }
 
@@ -17,7 +20,7 @@ pub fn improve(edit mesh: Mesh) -> Outcome {
   claim result.new_bandwidth < result.old_bandwidth or identical(mesh, old mesh)
 
   size = mesh.points.size
-  order = search.propose(mesh.elements, size)
+  order = proposed_order(mesh)
   moves = Permutation.of_sources(order) else panic("the search lists each point once")
   candidate = Mapping.new(mesh.numbering, Numbering.consecutive(size), moves)
   old_bandwidth = mesh.bandwidth()
@@ -31,4 +34,10 @@ pub fn improve(edit mesh: Mesh) -> Outcome {
 
   mesh.renumber(candidate)
   Outcome { mapping: candidate, old_bandwidth, new_bandwidth }
+}
+
+fn proposed_order(mesh: Mesh) -> List<u32> {
+  layout = Permutation.of_targets(nearby.order(mesh.points)) else panic("a sort keeps each point")
+  graph = Graph.new(mesh.elements, layout)
+  parallel.map(search.propose(graph), point => graph.position(point))
 }

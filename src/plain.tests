@@ -1,17 +1,21 @@
 // A plain version of the whole search, which the fast one has to agree with. It lists each point's
 // neighbors, runs every sweep to its end, and shares no code with the program.
 
-type Neighbors = List<List<u32>>
-data Sweep { layers: List<List<u32>>, order: List<u32>, bandwidth: Int }
+pub type Neighbors = List<List<u32>>
+pub data Sweep { layers: List<List<u32>>, order: List<u32>, bandwidth: Int }
 
-// Returns the positions of the points in their proposed order.
-pub fn propose(elements: [List<u32>], size: Size) -> List<u32> {
+pub fn neighbors_in(elements: [List<u32>], size: Size) -> Neighbors {
   var sets = List.filled(size, Set<u32>())
   for element in elements {
     for point in element { sets[point].extend(element.filter(other => other != point)) }
   }
 
-  neighbors = sets.map(set => set.keys())
+  sets.map(set => set.keys())
+}
+
+// Returns the positions of the points in their proposed order.
+pub fn propose(elements: [List<u32>], size: Size) -> List<u32> {
+  neighbors = neighbors_in(elements, size)
   var order = List<u32>(), is_listed = List.filled(size, false)
   for first in 0..size {
     if is_listed[first] { continue }
@@ -25,7 +29,8 @@ pub fn propose(elements: [List<u32>], size: Size) -> List<u32> {
   order
 }
 
-fn trials(neighbors: Neighbors, piece: [u32]) -> List<Sweep> {
+// Returns every sweep of the piece, of which the last eight are from the further starts.
+pub fn trials(neighbors: Neighbors, piece: [u32]) -> List<Sweep> {
   var done: List<Sweep> = [sweep(neighbors, by_priority(neighbors, piece)[0])]
   loop {
     near = done[done.size - 1]

@@ -2,6 +2,8 @@
 import arrays
 import random
 import sim
+import ./graph { Graph }
+import ./permutation { Permutation }
 import ./kinds { Kinds }
 import ./loads { Loads }
 import ./mesh { Mesh }
@@ -31,7 +33,7 @@ pub fn mesh_of(numbers: [Number], elements: [List<u32>], loaded: [u32] = []) -> 
 pub fn to_lists(elements: [Element]) -> List<List<u32>> {
   elements.map(element => match element {
     :bar(a, b) => [u32(a), u32(b)].list()
-    :other(positions) => positions.map(position => u32(position))
+    :other(few) => few.map(position => u32(position))
   })
 }
 
@@ -39,6 +41,23 @@ pub fn to_rows(elements: [List<u32>]) -> Rows {
   var rows = Rows.new()
   for element in elements { rows.add(element) }
   rows
+}
+
+// The graph's own indexes are scrambled, since no answer may depend on them.
+pub fn graph_of(elements: [List<u32>], size: Size) -> Graph {
+  var layout = List.filled_by(size, point => u32(point)), rng = random.new(elements.size)
+  rng.shuffle(edit layout)
+  Graph.new(to_rows(elements), Permutation.of_targets(layout) else panic("it's a permutation"))
+}
+
+pub fn positions(graph: Graph, points: [u32]) -> List<u32> {
+  points.map(point => graph.position(point))
+}
+
+pub fn point_at(graph: Graph, position: u32) -> u32 {
+  u32(
+    graph.priorities.find_where(priority => u32.wrap(priority) == position) else panic("it's there")
+  )
 }
 
 // Returns the other points that share an element with this one.

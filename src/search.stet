@@ -2,93 +2,120 @@
 //
 // This only proposes an order. Whether it's used is decided by measuring it afresh.
 import parallel
-import ./pieces { Piece }
-import ./rows { Rows }
-import ./sweep { Sweep, priority }
+import ./graph { Graph }
+import ./race { Race }
 
-// How many more starts are tried at each end of a piece.
-const starts_per_end = 4
+// A connected piece, whose points are `size` in a row from `start`. `lowest` is its first position.
+data Piece { lowest: u32, start: u32, size: u32 }
 
-// Below this many points, a sweep takes less time than waking another core.
-const parallel_size = 2000
+type Search {
+  race: Race = Race.new(),
+  points: List<u32> = [],  // those of the pieces so far, in their proposed order
+  pieces: List<Piece> = [],
+  ranks: List<u32>,  // each point's place in its piece, by the order that they came in
+}
 
-data Trial { start: u32, bandwidth: Size }
+// Returns the graph's points in their proposed order, with the pieces in order of their first
+// positions. A point with no connections is a piece too.
+pub fn propose(graph: Graph) -> List<u32> {
+  var search = Search { ranks: List.filled(graph.size(), u32(0)) }
 
-// Returns the positions of the points in their proposed order, one piece after another.
-pub fn propose(elements: Rows, point_count: Size) -> List<u32> {
+  // Most meshes are one piece, and then the points needn't be sorted to find where each starts.
+  if best_connected(graph) is some(first) { search.add_piece(graph, first) }
+  if search.points.size == graph.size() { return take search.points }
+  var is_placed = List.filled(graph.size(), false), others = List<u32>()
+  for point in search.points { is_placed[point] = true }
+  for point, placed in is_placed {
+    if not placed { others.push(u32(point)) }
+  }
+
+  parallel.sort_by(edit others, point => graph.priorities[point])
+  for first in others {
+    if is_placed[first] { continue }
+    start = search.points.size
+    search.add_piece(graph, first)
+    for point in search.points[start..] { is_placed[point] = true }
+  }
+
+  search.pieces.sort_by_int(piece => piece.lowest)
   var order = List<u32>()
-  order.reserve_exact(point_count)
-  pieces.for_each(elements, point_count, piece => {
-    for point in best_order(piece) { order.push(piece.positions[point]) }
-  })
+  order.reserve_exact(graph.size())
+  for piece in search.pieces {
+    order.extend(search.points[piece.start..piece.start + piece.size])
+  }
 
   order
 }
 
-// The order that a piece came in is a candidate too. A regular block that's numbered row by row
-// beats any sweep, and it shouldn't be spoiled because another piece needs work.
-fn best_order(piece: Piece) -> List<u32> {
-  var given = List.filled_by(piece.size(), point => u32(point))
-  given.sort_by_int(point => piece.positions[point])
-  var ranks = List.filled(piece.size(), 0), given_bandwidth = 0
-  for at, point in given { ranks[point] = at }
-  for element in 0..piece.elements.count() {
-    own = piece.elements.row(element).map(point => ranks[point])
-    given_bandwidth = max(given_bandwidth, (own.max() else 0) - (own.min() else 0))
+// Returns the point with the best priority, among those that have neighbors.
+fn best_connected(graph: Graph) -> u32? {
+  var best: u32? = none, lowest = u64.max_value()
+  for point, priority in graph.priorities {
+    if priority < lowest and graph.degree(u32(point)) > 0 {
+      (best, lowest) = (u32(point), priority)
+    }
   }
 
-  // Nothing can beat this, which spares lone points and single bars the search.
-  if given_bandwidth <= 1 { return given }
-  best = best_trial(piece)
-  if best.bandwidth >= given_bandwidth { return given }
-  Sweep.new(piece, best.start).order.reversed()
+  best
 }
 
-fn best_trial(piece: Piece) -> Trial {
-  var trials = List<Trial>()
-  (near, far) = find_ends(piece, edit trials)
-  var starts = List<u32>()
-  for start in spread_over_end(far) + spread_over_end(near) {
-    if not trials.any(trial => trial.start == start) { starts.push_unique(start) }
-  }
-
-  if piece.size() < parallel_size {
-    trials.append(starts.map(start => try_start(piece, start)))
+// `first` is the piece's point with the best priority.
+fn Search.add_piece(edit self, graph: Graph, first: u32) {
+  start = @points.size
+  if graph.degree(first) == 0 {
+    @points.push(first)
   } else {
-    trials.append(parallel.map(starts, start => try_start(piece, start)))
+    best = @race.run(graph, first)
+    @points.extend(best.order)
+    edit own = @points[start..]
+
+    // The order that a piece came in is a candidate too. A regular block that's numbered row by row
+    // beats any sweep, and it shouldn't be spoiled because another piece needs work.
+    if is_surely_wider(graph, own, best.bandwidth) {
+      own.reverse()
+    } else {
+      own.sort_by_int(point => graph.position(point))
+      for rank, point in own { @ranks[point] = u32(rank) }
+      if has_wider_gap(graph, own, best.bandwidth, point => @ranks[point]) {
+        own.copy_from(best.order)
+        own.reverse()
+      }
+    }
   }
 
-  trials.min_by(trial => trial.bandwidth) else panic("finding the ends tries two starts")
-}
-
-fn try_start(piece: Piece, start: u32) -> Trial {
-  Trial { start, bandwidth: Sweep.new(piece, start).bandwidth }
-}
-
-// Returns sweeps from two opposite edges of the piece. As in George and Liu's method, it keeps
-// starting again from the last layer until that gives no more layers. Each sweep counts as a trial.
-fn find_ends(piece: Piece, edit trials: List<Trial>) -> (Sweep, Sweep) {
-  var start = u32(0)
-  for point in 1..piece.size() {
-    if priority(piece, u32(point)) < priority(piece, start) { start = u32(point) }
+  size = @points.size - start
+  lowest = if size == graph.size() {
+    0
+  } else {
+    graph.position(@points[start..].min_by(point => graph.position(point)) else first)
   }
 
-  var near = Sweep.new(piece, start)
-  trials.push(Trial { start, bandwidth: near.bandwidth })
-  loop {
-    start = near.order[near.last_layer..].min_by(point => priority(piece, point))
-      else panic("a layer has a point")
-    far = Sweep.new(piece, start)
-    trials.push(Trial { start, bandwidth: far.bandwidth })
-    if far.layer_count <= near.layer_count { return (near, far) }
-    near = far
-  }
+  @pieces.push(Piece { lowest, start: u32(start), size: u32(size) })
 }
 
-// Picks points evenly from where a sweep ended. The last layer may be just a corner, so this takes
-// in at least the last 32nd of the piece.
-fn spread_over_end(done: Sweep) -> List<u32> {
-  size = done.order.size
-  end = done.order.last_items(max(size - done.last_layer, max(size / 32, starts_per_end)))
-  List.filled_by(starts_per_end, i => end[i * end.size / starts_per_end])
+// Whether the order that a piece came in is wider than `width`, even with all the other pieces'
+// points taken out of its widest gap. That spares a large piece from being sorted.
+fn is_surely_wider(graph: Graph, piece: [u32], width: Int) -> Bool {
+  others = graph.size() - piece.size
+  others < piece.size
+    and has_wider_gap(graph, piece, width + others, point => graph.position(point))
+}
+
+inline fn has_wider_gap(graph: Graph, piece: [u32], width: Int, number: fn(u32) -> u32) -> Bool {
+  for point in piece {
+    own = graph.memberships.row(point)
+    for at, element in own {
+      // Each element is looked at from its first point, and only once if it lists that twice.
+      row = graph.elements.row(element)
+      if row[0] != point or (at > 0 and own[at - 1] == element) { continue }
+      var low = number(point), high = low
+      for other in row {
+        (low, high) = (min(low, number(other)), max(high, number(other)))
+      }
+
+      if high - low > width { return true }
+    }
+  }
+
+  false
 }

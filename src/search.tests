@@ -1,9 +1,14 @@
 import ./plain
 import ./samples { Element, point_count }
 
+fn proposed(elements: [List<u32>], size: Size) -> List<u32> {
+  graph = samples.graph_of(elements, size)
+  samples.positions(graph, propose(graph))
+}
+
 fn proposed_bandwidth(elements: [List<u32>], size: Size) -> Int {
   var ranks = List.filled(size, 0)
-  for at, position in propose(samples.to_rows(elements), size) { ranks[position] = at }
+  for at, position in proposed(elements, size) { ranks[position] = at }
   spans = elements.map(element => element.map(point => ranks[point]).sorted())
   spans.map(span => span[span.size - 1] - span[0]).max() else 0
 }
@@ -12,7 +17,7 @@ test "each piece is as it was, or in a better, reversed Cuthill-McKee order" (
   given: List<Element>,
 ) {
   elements = samples.to_lists(given)
-  order = propose(samples.to_rows(elements), point_count)
+  order = proposed(elements, point_count)
   var at = 0
   for piece in samples.plain_pieces(elements, point_count) {
     part = order[at..at + piece.size].reversed()
@@ -34,7 +39,7 @@ test "a scrambled chain and a scrambled ring get the best bandwidth there is" (s
   expect proposed_bandwidth(samples.scrambled(chain + [[99, 0]], 100, seed), 100) == 2
 }
 
-test "a scrambled strip is numbered along its length, on one core or on several" {
+test "a scrambled strip is numbered along its length" {
   length = each(40, 400)
   strip = samples.scrambled(samples.grid(length, 8), length * 8, each(0..4))
 
@@ -42,44 +47,17 @@ test "a scrambled strip is numbered along its length, on one core or on several"
   expect proposed_bandwidth(strip, length * 8) <= 16
 }
 
-test "the search for an edge moves on from a point that's in the middle" {
-  // Point 0 has the fewest neighbors, but it hangs from the middle of the strip.
-  strip = samples.grid(21, 2).map(element => element.map(point => point + 1))
-  pieces.for_each(samples.to_rows(strip + [[0, 11]]), 43, piece => {
-    var trials = List<Trial>()
-    (near, far) = find_ends(piece, edit trials)
-    expect piece.positions[trials[0].start] == 0
-    expect [near, far].map(end => piece.positions[end.order[0]]) == [1, 21]
-  })
-}
-
-test "the further starts can beat those that found the edges" {
-  var wins = 0
-  for seed in 0..10 {
-    elements = samples.scrambled(samples.grid(20, 8), 160, seed)
-    pieces.for_each(samples.to_rows(elements), 160, piece => {
-      var trials = List<Trial>()
-      _ = find_ends(piece, edit trials)
-      best = best_trial(piece).bandwidth
-      expect trials.all(trial => best <= trial.bandwidth)
-      wins += Int(trials.all(trial => best < trial.bandwidth))
-    })
-  }
-
-  expect wins > 0
-}
-
 test "a piece that's well numbered keeps its order, beside one that isn't" {
-  order = propose(samples.to_rows(samples.grid(6, 10) + [[60, 62], [62, 61]]), 63)
+  order = proposed(samples.grid(6, 10) + [[60, 62], [62, 61]], 63)
   expect order == List.filled_by(60, point => u32(point)) + [61, 62, 60]
 }
 
 test "the order is the plain search's" (given: List<Element>) {
   elements = samples.to_lists(given)
-  expect propose(samples.to_rows(elements), point_count) == plain.propose(elements, point_count)
+  expect proposed(elements, point_count) == plain.propose(elements, point_count)
 }
 
 test "the order is the plain search's, on ragged meshes" (seed: u16) {
   elements = samples.ragged(16, 10, seed)
-  expect propose(samples.to_rows(elements), 160) == plain.propose(elements, 160)
+  expect proposed(elements, 160) == plain.propose(elements, 160)
 }

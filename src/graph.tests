@@ -1,0 +1,34 @@
+import ./samples { Element, graph_of, point_count, positions }
+
+fn has_plain_degrees(graph: Graph, elements: [List<u32>]) -> Bool {
+  List.filled_by(graph.size(), point => u32(point)).all(point => {
+    graph.degree(point) == samples.neighbors(elements, graph.position(point)).size
+  })
+}
+
+test "a graph's elements and degrees match a plain version" (given: List<Element>) {
+  elements = samples.to_lists(given)
+  graph = graph_of(elements, point_count)
+  found = List.filled_by(graph.elements.count(), at => positions(graph, graph.elements.row(at)))
+  expect found.sorted() == elements.sorted()
+  expect has_plain_degrees(graph, elements)
+}
+
+test "degrees are right where large elements overlap" (
+  given: List<Element>,
+  spans: List<(u8, u8)>,
+) {
+  large = spans.first_items(3).map(((first, size)) => {
+    List.filled_by(large_size + 1, i => u32((first + i % (size % 12 + 1)) % point_count))
+  })
+
+  elements = large + samples.to_lists(given)
+  expect has_plain_degrees(graph_of(elements, point_count), elements)
+}
+
+test "an element that ties many points together is quick" {
+  set_time_limit(120s)
+  size = 200_000
+  graph = graph_of([List.filled_by(size, point => u32(point))], size)
+  expect graph.size() == size and graph.priorities.all(priority => priority >> 32 == size - 1)
+}
