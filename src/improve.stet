@@ -4,6 +4,7 @@ import ./mapping { Mapping }
 import ./mesh { Mesh, bandwidth_under, is_bandwidth, is_renumbered, joins_same_points }
 import ./numbering { Numbering }
 import ./permutation { Permutation }
+import ./party { Plan }
 import ./search
 import ./graph { Graph }
 import ./nearby
@@ -39,5 +40,5 @@ pub fn improve(edit mesh: Mesh) -> Outcome {
 fn proposed_order(mesh: Mesh) -> List<u32> {
   layout = Permutation.of_targets(nearby.order(mesh.points)) else panic("a sort keeps each point")
   graph = Graph.new(mesh.elements, layout)
-  parallel.map(search.propose(graph), point => graph.position(point))
+  parallel.map(search.propose(graph, Plan.for_machine()), point => graph.position(point))
 }

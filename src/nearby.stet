@@ -11,7 +11,9 @@ const max_axis_bits = 14
 // Space is cut into cells, and `codes` has the bits that each slice adds to its cells' keys.
 data Axis { low: F64, scale: F64, codes: List<u32> }
 
-// Returns the points' positions, in the Z-order of about as many cells as there are points.
+// Returns the points' positions, in order of about as many cells as there are points. Those are in
+// slabs across the mesh's longest side, as a sweep's layers tend to be, and in Z-order within a
+// slab.
 pub fn order(points: [Vector]) -> List<u32> {
   if points.is_empty() { return [] }
   bits = min(u64(points.size).bit_width(), radix.max_key_bits)
@@ -31,23 +33,29 @@ inline fn key(axes: [Axis], point: Vector) -> u32 {
 
 fn fit_axes(points: [Vector], bits: Int) -> List<Axis> {
   spans = List.filled_by(3, k => span(points, k))
-  var codes = List.filled(3, List.filled(1, u32(0)))
 
   // Each bit of the key halves the cells along their longest side.
-  for bit in reverse 0..bits {
-    sides = List.filled_by(3, k => if codes[k].size == 1 << max_axis_bits {
+  var cuts = List<Int>(), slices = [1; 3]
+  for _ in 0..bits {
+    sides = List.filled_by(3, k => if slices[k] == 1 << max_axis_bits {
       -1.0
     } else {
-      spans[k].1 / F64(codes[k].size)
+      spans[k].1 / F64(slices[k])
     })
 
     longest = sides.find_max_by(side => side) else panic("there are three sides")
-    codes[longest] = codes[longest].flat_map(code => [code, code | (u32(1) << bit)].list())
+    slices[longest] *= 2
+    cuts.push(longest)
+  }
+
+  var codes = List.filled(3, List.filled(1, u32(0)))
+  for at, k in cuts.sorted_by(cut => cut != cuts[0]) {
+    codes[k] = codes[k].flat_map(code => [code, code | (u32(1) << (bits - 1 - at))].list())
   }
 
   List.filled_by(3, k => Axis {
     low: spans[k].0,
-    scale: F64(codes[k].size) / spans[k].1,
+    scale: F64(slices[k]) / spans[k].1,
     codes: codes[k],
   })
 }

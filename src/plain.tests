@@ -54,7 +54,7 @@ fn by_priority(neighbors: Neighbors, points: [u32]) -> List<u32> {
   points.sorted_by(point => (neighbors[point].size, point))
 }
 
-fn sweep(neighbors: Neighbors, start: u32) -> Sweep {
+pub fn sweep(neighbors: Neighbors, start: u32) -> Sweep {
   var layers: List<List<u32>> = [[start]], reached = Set.of([start])
   loop {
     var next = List<u32>()

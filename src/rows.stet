@@ -22,15 +22,16 @@ pub fn Rows.rows_before(self, item: Int) -> Int {
   @starts[..@count()].partition_point(start => start < item)
 }
 
+pub inline fn Rows.prefetch(self, index: Int) {
+  @items.prefetch(@starts[index])
+  @items.prefetch(Int(@starts[index + 1]) - 1)
+}
+
 // Visits the chosen rows in order, and fetches those that are coming up into the cache.
 pub inline fn Rows.visit_rows(self, chosen: [u32], visit: fn([u32])) {
   for at, index in chosen {
     if chosen.get(at + 24) is some(later) { @starts.prefetch(later) }
-    if chosen.get(at + 12) is some(sooner) {
-      @items.prefetch(@starts[sooner])
-      @items.prefetch(Int(@starts[Int(sooner) + 1]) - 1)
-    }
-
+    if chosen.get(at + 12) is some(sooner) { @prefetch(sooner) }
     visit(@row(index))
   }
 }

@@ -3,13 +3,14 @@
 // This only proposes an order. Whether it's used is decided by measuring it afresh.
 import parallel
 import ./graph { Graph }
+import ./party { Party, Plan }
 import ./race { Race }
 
 // A connected piece, whose points are `size` in a row from `start`. `lowest` is its first position.
 data Piece { lowest: u32, start: u32, size: u32 }
 
 type Search {
-  race: Race = Race.new(),
+  race: Race,
   points: List<u32> = [],  // those of the pieces so far, in their proposed order
   pieces: List<Piece> = [],
   ranks: List<u32>,  // each point's place in its piece, by the order that they came in
@@ -17,8 +18,12 @@ type Search {
 
 // Returns the graph's points in their proposed order, with the pieces in order of their first
 // positions. A point with no connections is a piece too.
-pub fn propose(graph: Graph) -> List<u32> {
-  var search = Search { ranks: List.filled(graph.size(), u32(0)) }
+pub fn propose(graph: Graph, plan: Plan) -> List<u32> {
+  party.with_helpers(graph, plan, () => order_pieces(graph, Race.new(Party.new(graph, plan))))
+}
+
+fn order_pieces(graph: Graph, take race: Race) -> List<u32> {
+  var search = Search { race, ranks: List.filled(graph.size(), u32(0)) }
 
   // Most meshes are one piece, and then the points needn't be sorted to find where each starts.
   if best_connected(graph) is some(first) { search.add_piece(graph, first) }

@@ -1,9 +1,9 @@
 import ./plain
 import ./samples { Element, point_count }
 
-fn proposed(elements: [List<u32>], size: Size) -> List<u32> {
+fn proposed(elements: [List<u32>], size: Size, plan: Plan = Plan { helpers: 0 }) -> List<u32> {
   graph = samples.graph_of(elements, size)
-  samples.positions(graph, propose(graph))
+  samples.positions(graph, propose(graph, plan))
 }
 
 fn proposed_bandwidth(elements: [List<u32>], size: Size) -> Int {
@@ -60,4 +60,11 @@ test "the order is the plain search's" (given: List<Element>) {
 test "the order is the plain search's, on ragged meshes" (seed: u16) {
   elements = samples.ragged(16, 10, seed)
   expect proposed(elements, 160) == plain.propose(elements, 160)
+}
+
+test "the order is the plain search's, however the helpers take turns" (seed: u16, patience: u8) {
+  elements = samples.ragged(8, 6, seed)
+  plan = Plan { helpers: 1 + seed % 3, shared_size: 2, patience: patience % 4 }
+  expected = plain.propose(elements, 48)
+  simulate(() => { expect proposed(elements, 48, plan) == expected })
 }

@@ -1,11 +1,13 @@
+import ./party { Plan }
+import ./plain
 import ./samples { Element, graph_of, point_at, point_count, positions }
 
 test "a sweep, worked by hand" {
   // 1 has more neighbors than 2 and 3, which tie.
   graph = graph_of([[0, 1], [0, 3], [0, 2], [1, 4], [1, 5], [2, 6], [3, 6]], 7)
-  var sweep = Sweep.new(graph)
-  sweep.begin(point_at(graph, 0))
-  sweep.advance(graph)
+  var sweep = Sweep.new(graph), party = Party.new(graph, Plan { helpers: 0 })
+  sweep.begin(point_at(graph, 0), edit party)
+  sweep.advance(graph, edit party)
   expect positions(graph, sweep.order) == [0, 2, 3, 1, 6, 4, 5]
   expect sweep.layer_count == 3 and sweep.last_layer == 4 and sweep.bandwidth == 3
 }
@@ -17,11 +19,11 @@ test "a sweep from any start matches the textbook's, however it's paused" (
 ) {
   elements = samples.to_lists(given)
   graph = graph_of(elements, point_count)
-  var sweep = Sweep.new(graph)
+  var sweep = Sweep.new(graph), party = Party.new(graph, Plan { helpers: 0 })
   for piece in samples.plain_pieces(elements, point_count) {
     start = piece[Int(choice) % piece.size]
-    sweep.begin(point_at(graph, start))
-    while not sweep.is_finished() { sweep.advance(graph, 1 + stride % 8) }
+    sweep.begin(point_at(graph, start), edit party)
+    while not sweep.is_finished { sweep.advance(graph, edit party, 1 + stride % 8) }
     layers = samples.plain_layers(elements, start)
     expect positions(graph, sweep.order) == layers.flatten()
     expect sweep.layer_count == layers.size
@@ -30,13 +32,33 @@ test "a sweep from any start matches the textbook's, however it's paused" (
   }
 }
 
-test "a sweep can be used more times than there are stamps" {
+test "there can be more sweeps than stamps" {
   graph = graph_of([[0, 1], [1, 2]], 3)
-  var sweep = Sweep.new(graph)
+  var sweep = Sweep.new(graph), party = Party.new(graph, Plan { helpers: 0 })
   for turn in 0..600 {
-    sweep.begin(point_at(graph, 0))
+    sweep.begin(point_at(graph, 0), edit party)
     if turn % 255 != 0 { continue }
-    sweep.advance(graph)
+    sweep.advance(graph, edit party)
     expect positions(graph, sweep.order) == [0, 1, 2]
   }
+}
+
+test "a layer of several batches, and large groups, match the plain search's" {
+  // The hub's neighbors have from 0 to 39 more, of which some have yet another.
+  var elements = List<List<u32>>(), size = u32(301)
+  for spoke in 1..=300 {
+    elements.push([0, u32(spoke)])
+    for leaf in 0..(if spoke % 7 == 0 { spoke % 40 } else { 1 }) {
+      elements.push([u32(spoke), size])
+      if leaf % 3 == 1 { elements.push([size, size - 1]) }
+      size += 1
+    }
+  }
+
+  graph = graph_of(elements, size)
+  var sweep = Sweep.new(graph), party = Party.new(graph, Plan { helpers: 0 })
+  sweep.begin(point_at(graph, 0), edit party)
+  sweep.advance(graph, edit party)
+  expected = plain.sweep(plain.neighbors_in(elements, size), 0)
+  expect positions(graph, sweep.order) == expected.order and sweep.bandwidth == expected.bandwidth
 }
