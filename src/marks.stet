@@ -18,3 +18,15 @@ pub inline fn Marks.set(edit self, position: u32) -> Bool {
   @words[position / 64] |= u64(1) << (position % 64)
   was_set
 }
+
+// Counts the positions that are set in at least one of these, which all have the same size.
+pub fn count_in_any(all: [Marks]) -> Int {
+  var count = 0
+  for at in 0..(all.first()?.words.size else 0) {
+    var word = u64(0)
+    for one in all { word |= one.words[at] }
+    count += word.count_ones()
+  }
+
+  count
+}

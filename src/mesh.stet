@@ -28,7 +28,7 @@ pub fn Mesh.new(
   take loads: Loads,
 ) -> Mesh {
   require numbering.size == points.size
-  require every position in elements.items { position < points.size }
+  require elements.are_below(points.size)
   require every position in loads.positions { position < points.size }
 
   Mesh { numbering, points, elements, kinds, loads }
@@ -40,17 +40,9 @@ pub fn Mesh.renumber(edit self, mapping: Mapping) {
   tested claim is_renumbered(old self, mapping, self)
   tested claim joins_same_points(old self, self)
 
-  edit points = @points
-  edit elements = @elements
-  edit loads = @loads
-  _ = parallel.both_complete(
-    () => mapping.moves.apply(edit points),
-    () => {
-      loads.follow(mapping.moves)
-      elements.relabel(mapping.moves.targets)
-    },
-  )
-
+  mapping.moves.apply(edit @points)
+  @loads.follow(mapping.moves)
+  @elements.relabel(mapping.moves.targets)
   @numbering = mapping.after
 }
 

@@ -1,12 +1,18 @@
 // A rearrangement of the positions 0..n, which can be applied to a list in place.
+import parallel
 import ./marks { Marks }
+import ./shuffle
 
 // Positions are stored as u32s, which halves the memory that a large mesh needs for them.
 pub const max_size = 0xffff_ffff
 
+// A list of up to this many items fits in the cache, and is handled on one core.
+const short_size = 1 << 16
+
 // The item at position i moves to targets[i].
 pub type Permutation { pub readonly targets: List<u32> }
-  claim @targets.size <= max_size and every target in @targets { target < @targets.size }
+  claim @targets.size <= max_size
+  tested claim every target in @targets { target < @targets.size }
   tested claim Set.of(@targets).size == @targets.size
 
 pub fn Permutation.identity(size: Size) -> Permutation {
@@ -21,11 +27,18 @@ pub fn Permutation.of_targets(take targets: List<u32>) -> Permutation? {
   require targets.size <= max_size
   claim if result is some(permutation) { permutation.targets == old targets }
 
-  var taken = Marks.new(targets.size)
-  for target in targets {
-    if target >= targets.size or taken.set(target) { return none }
-  }
+  // There are as many targets as positions, so if none is left out, none is repeated either.
+  parts = targets.chunks(max(targets.size.ceil_div(4), short_size)).list()
+  taken = parallel.map(parts, part => {
+    var own = Marks.new(targets.size)
+    for target in part {
+      if target < targets.size { _ = own.set(target) }
+    }
 
+    own
+  })
+
+  if marks.count_in_any(taken) < targets.size { return none }
   Permutation { targets }
 }
 
@@ -40,55 +53,27 @@ pub fn Permutation.inverse(self) -> Permutation {
   claim result.targets.size == @targets.size
   tested claim every i, target in @targets { result.targets[target] == i }
 
-  var sources = List.filled(@targets.size, u32(0))
-  for source, target in @targets {
-    if @targets.get(source + 32) is some(later) { sources.prefetch(later) }
-    sources[target] = u32(source)
-  }
-
+  var sources = parallel.filled_by(@targets.size, i => u32(i))
+  @apply(edit sources)
   Permutation { targets: sources }
 }
 
-// An item that has been picked up, and where it's going.
-data Carried<T> { item: T, target: u32 }
-
-// How many items are carried at once. Each step along a cycle waits for a cache miss, so many
-// cycles, or parts of one, are followed in turn.
-const hands = 32
-
-// Moves each item to its target. Its scratch space is one bit for each item.
+// Moves each item to its target, with no second copy of them.
 pub fn Permutation.apply<T: Plain>(self, edit items: [T]) {
   require items.size == @targets.size
   tested claim every i in 0..items.size { identical(items[@targets[i]], (old items)[i]) }
 
-  var picked_up = Marks.new(items.size), carried = List<Carried<T>>(), next = 0
-  loop {
-    while carried.size < hands and next < items.size {
-      if not picked_up.set(u32(next)) {
-        carried.push(Carried { item: items[next], target: @targets[next] })
-      }
+  if items.size > short_size {
+    return shuffle.to_targets(edit items, @targets, shuffle.Sizes {})
+  }
 
-      next += 1
-    }
-
-    if carried.is_empty() { return }
-    for hand in reverse 0..carried.size {
-      at = carried[hand].target
-      displaced = replace(edit items[at], carried[hand].item)
-
-      // Only one item goes to each place, so if this one's is gone, a hand started from here.
-      if picked_up.set(at) {
-        carried.swap_remove(hand)
-        continue
-      }
-
-      target = @targets[at]
-      carried[hand] = Carried { item: displaced, target }
-      @targets.prefetch(target)
-
-      // An item may straddle two cache lines.
-      items.prefetch(target)
-      items.prefetch(Int(target) + 1)
+  // Each cycle is followed from its first position, which holds the item that's being carried.
+  var is_placed = Marks.new(items.size)
+  for first in 0..items.size {
+    var at = u32(first)
+    while not is_placed.set(at) {
+      at = @targets[at]
+      items.swap(first, at)
     }
   }
 }

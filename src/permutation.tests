@@ -32,10 +32,19 @@ test "the identity moves nothing" (keys: List<u8>) {
   expect items == keys
 }
 
-test "more cycles than there are hands, long and short, are all followed" (seed: u8) {
+test "long and short cycles are all followed" (seed: u8) {
   var keys = List.filled_by(250, i => u8(i)), rng = random.new(seed)
   for at in 0..250 by Int(seed) + 1 { rng.shuffle(edit keys[at..min(at + seed + 1, 250)]) }
   var items = copy keys
   sorting(keys).apply(edit items)
   expect items == keys.sorted()
+}
+
+test "a long list is checked in parts, and moved in blocks" {
+  size = short_size + 1001
+  var targets = List.filled_by(size, i => u32(i * 7919 % size))
+  inverse = (Permutation.of_targets(targets) else panic("it's a permutation")).inverse()
+  for source, target in targets { expect inverse.targets[target] == source }
+  targets[size - 1] = each(targets[0], u32(size))
+  expect Permutation.of_targets(targets) is none
 }

@@ -72,6 +72,18 @@ pub fn Rows.append(edit self, more: Rows) {
   for edit start in @starts[first..] { start += offset }
 }
 
+pub fn Rows.are_below(self, limit: Int) -> Bool {
+  tested claim result == every item in @items { item < limit }
+
+  parallel.map(@items.chunks(1 << 16).list(), highest).all(item => item < limit)
+}
+
+simd fn highest(items: [u32]) -> u32 {
+  var most = u32(0)
+  for item in items { most = max(most, item) }
+  most
+}
+
 // Replaces each item with its entry in `labels`.
 pub fn Rows.relabel(edit self, labels: [u32]) {
   claim @starts == old @starts and @items.size == (old @items).size

@@ -117,10 +117,10 @@ inline fn Found.make_room(edit self, size: Int) {
 const short_row = 12
 
 inline fn Mentions.list(edit self, rows: Rows, chosen: [u32], owners: [u8]) {
-  for index in chosen.first_items(16) { rows.prefetch(index) }
+  for index in chosen.first_items(48) { rows.prefetch(index) }
   var size = 0
   for at, index in chosen {
-    if chosen.get(at + 16) is some(later) { rows.prefetch(later) }
+    if chosen.get(at + 48) is some(later) { rows.prefetch(later) }
     row = rows.row(index)
     @all.make_room(size + row.size + 16)
     start = Int(rows.starts[index])
