@@ -14,12 +14,18 @@ pub data Graph {
   // Points with fewer neighbors go first, and then those with lower numbers. So the high half of a
   // priority is the point's count of neighbors, and the low half is its position in the mesh.
   priorities: List<u64>,
+
+  // Takes each element back to its place in the mesh.
+  origins: Permutation,
 }
 
 // `layout` has the position of the point that gets each index. Any layout gives the same answers.
-pub fn Graph.new(given: Rows, layout: Permutation) -> Graph {
-  elements = laid_out(given, layout.inverse().targets)
-  memberships = elements.transposed(layout.targets.size)
+// The elements are the largest part of a mesh, so the graph takes them, and later gives them back.
+pub fn Graph.new(take given: Rows, take layout: Permutation) -> Graph {
+  given.relabel(layout.inverse().targets)
+  origins = by_first_point(given, layout.targets.size)
+  elements = given.gathered(origins.targets)
+  memberships = elements.transposed(layout.targets.size, given.into_spare())
   var priorities = List.filled(layout.targets.size, u64(0))
   priorities.parallel_chunks(max(priorities.size.ceil_div(4), 1 << 14), (first, edit part) => {
     count_neighbors(elements, memberships, first, edit part)
@@ -28,7 +34,15 @@ pub fn Graph.new(given: Rows, layout: Permutation) -> Graph {
     }
   })
 
-  Graph { elements, memberships, priorities }
+  Graph { elements, memberships, priorities, origins }
+}
+
+// Returns the elements in their original order, with the points at their positions in `order`.
+pub fn Graph.into_elements(take self, take order: Permutation) -> Rows {
+  Graph { elements, memberships, origins, .. } = take self
+  var relabeled = elements
+  relabeled.relabel(order.inverse().targets)
+  relabeled.gathered(origins.inverse().targets, memberships.into_spare())
 }
 
 pub fn Graph.size(self) -> Size { @priorities.size }
@@ -37,16 +51,15 @@ pub inline fn Graph.position(self, point: u32) -> u32 { u32(@priorities[point] &
 
 pub inline fn Graph.degree(self, point: u32) -> u32 { u32(@priorities[point] >> 32) }
 
-// Puts the elements in order of their first points.
-fn laid_out(elements: Rows, indexes: [u32]) -> Rows {
-  all_bits = u64(indexes.size).bit_width()
+fn by_first_point(elements: Rows, point_count: Size) -> Permutation {
+  all_bits = u64(point_count).bit_width()
   bits = min(all_bits, radix.max_key_bits)
   order = radix.sorted_indexes(
     elements.count(),
     bits,
-    element => indexes[elements.row(element)[0]] >> (all_bits - bits),
+    element => elements.row(element)[0] >> (all_bits - bits),
   )
-  elements.gathered(order, indexes)
+  Permutation.of_targets(order) else panic("a sort keeps each element")
 }
 
 // An element with more points than this is counted once for all the points that share it.

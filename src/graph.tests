@@ -14,6 +14,15 @@ test "a graph's elements and degrees match a plain version" (given: List<Element
   expect has_plain_degrees(graph, elements)
 }
 
+test "a graph gives its elements back, with their points renumbered" (given: List<Element>) {
+  elements = samples.to_lists(given)
+  graph = graph_of(elements, point_count)
+  turned = List.filled_by(point_count, at => samples.point_at(graph, u32((at + 1) % point_count)))
+  expected = elements.map(row => row.map(at => (at + point_count - 1) % point_count))
+  order = Permutation.of_targets(turned) else panic("it's a permutation")
+  expect graph.into_elements(order) == samples.to_rows(expected)
+}
+
 test "degrees are right where large elements overlap" (
   given: List<Element>,
   spans: List<(u8, u8)>,

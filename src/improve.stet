@@ -1,10 +1,11 @@
-// Decides whether a mesh is renumbered. None of the claims here rely on how the search works.
+// Decides whether a mesh is renumbered.
 import parallel
 import ./mapping { Mapping }
 import ./mesh { Mesh, bandwidth_under, is_bandwidth, is_renumbered, joins_same_points }
 import ./numbering { Numbering }
 import ./permutation { Permutation }
 import ./party { Plan }
+import ./rows { Rows }
 import ./search
 import ./graph { Graph }
 import ./nearby
@@ -17,28 +18,32 @@ pub fn improve(edit mesh: Mesh) -> Outcome {
   tested claim joins_same_points(old mesh, mesh)
   tested claim is_bandwidth((old mesh).elements, (old mesh).numbering.list(), result.old_bandwidth)
   tested claim is_bandwidth(mesh.elements, mesh.numbering.list(), result.new_bandwidth)
-  claim result.new_bandwidth <= result.old_bandwidth
-  claim result.new_bandwidth < result.old_bandwidth or identical(mesh, old mesh)
+  tested claim result.new_bandwidth <= result.old_bandwidth
+  tested claim result.new_bandwidth < result.old_bandwidth or identical(mesh, old mesh)
 
-  size = mesh.points.size
-  order = proposed_order(mesh)
-  moves = Permutation.of_sources(order) else panic("the search lists each point once")
-  candidate = Mapping.new(mesh.numbering, Numbering.consecutive(size), moves)
   old_bandwidth = mesh.bandwidth()
-  var relabeled = copy mesh.elements
-  relabeled.relabel(candidate.moves.targets)
-  new_bandwidth = bandwidth_under(relabeled, candidate.after)
+  layout = Permutation.of_targets(nearby.order(mesh.points)) else panic("a sort keeps each point")
+  var (moves, elements) = reordered(Graph.new(mesh.take_elements(), layout))
+  numbers = Numbering.consecutive(mesh.points.size)
+  new_bandwidth = bandwidth_under(elements, numbers)
   if new_bandwidth >= old_bandwidth {
+    elements.relabel(moves.inverse().targets)
+    mesh.put_elements(elements)
     unchanged = Mapping.identity(mesh.numbering)
     return Outcome { mapping: unchanged, old_bandwidth, new_bandwidth: old_bandwidth }
   }
 
-  mesh.renumber(candidate)
-  Outcome { mapping: candidate, old_bandwidth, new_bandwidth }
+  mapping = Mapping.new(mesh.numbering, numbers, moves)
+  mesh.renumber(mapping)
+  mesh.put_elements(elements)
+  Outcome { mapping, old_bandwidth, new_bandwidth }
 }
 
-fn proposed_order(mesh: Mesh) -> List<u32> {
-  layout = Permutation.of_targets(nearby.order(mesh.points)) else panic("a sort keeps each point")
-  graph = Graph.new(mesh.elements, layout)
-  parallel.map(search.propose(graph, Plan.for_machine()), point => graph.position(point))
+// Returns the moves that the search proposes, and the elements as they would be after them.
+fn reordered(take graph: Graph) -> (Permutation, Rows) {
+  found = search.propose(graph, Plan.for_machine())
+  order = Permutation.of_targets(found) else panic("the search lists each point once")
+  sources = parallel.map(order.targets, point => graph.position(point))
+  elements = graph.into_elements(order)
+  (Permutation.of_sources(sources) else panic("each point has its own position"), elements)
 }

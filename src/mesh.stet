@@ -34,6 +34,15 @@ pub fn Mesh.new(
   Mesh { numbering, points, elements, kinds, loads }
 }
 
+// Leaves the mesh with no elements, until `put_elements` is called.
+pub fn Mesh.take_elements(edit self) -> Rows { replace(edit @elements, Rows.new()) }
+
+pub fn Mesh.put_elements(edit self, take elements: Rows) {
+  require elements.are_below(@points.size)
+
+  @elements = elements
+}
+
 // Gives each point its new number, and moves it to its place in the new order.
 pub fn Mesh.renumber(edit self, mapping: Mapping) {
   require mapping.before == @numbering

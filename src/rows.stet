@@ -27,15 +27,6 @@ pub inline fn Rows.prefetch(self, index: Int) {
   @items.prefetch(Int(@starts[index + 1]) - 1)
 }
 
-// Visits the chosen rows in order, and fetches those that are coming up into the cache.
-pub inline fn Rows.visit_rows(self, chosen: [u32], visit: fn([u32])) {
-  for at, index in chosen {
-    if chosen.get(at + 24) is some(later) { @starts.prefetch(later) }
-    if chosen.get(at + 12) is some(sooner) { @prefetch(sooner) }
-    visit(@row(index))
-  }
-}
-
 pub fn Rows.add(edit self, row: [u32]) {
   require @items.size + row.size <= max_items
   claim @items == old @items + row
@@ -96,30 +87,55 @@ pub fn Rows.relabel(edit self, labels: [u32]) {
 
 const rows_per_part = 1 << 13
 
-// Returns the chosen rows in that order, with each item replaced by its entry in `labels`.
-pub fn Rows.gathered(self, chosen: [u32], labels: [u32]) -> Rows {
+// Gives up the rows' memory. A later table of the same size can use it, which is quicker than
+// getting more from the system.
+pub fn Rows.into_spare(take self) -> List<u32> { take @items }
+
+// Returns the chosen rows in that order.
+pub fn Rows.gathered(self, chosen: [u32], take items: List<u32> = []) -> Rows {
   var starts = List.filled(chosen.size + 1, u32(0))
   starts[..chosen.size].parallel_chunks(rows_per_part, (first, edit sizes) => {
     for at, edit size in sizes { size = u32(@row(chosen[first + at]).size) }
   })
 
   radix.counts_to_starts(edit starts)
-  var items = List.filled(starts[chosen.size], u32(0))
+  if items.size != starts[chosen.size] { items = List.filled(starts[chosen.size], 0) }
   bounds = List.filled_by(
     chosen.size.ceil_div(rows_per_part) + 1,
     part => Int(starts[min(part * rows_per_part, chosen.size)]),
   )
-  parallel.parts(edit items, bounds, (part, edit own) => {
-    var at = 0
-    @visit_rows(chosen.chunk_up_to(part, rows_per_part), row => {
-      own[at..at + row.size].copy_from(row)
-      at += row.size
-    })
-
-    for edit item in own { item = labels[item] }
-  })
-
+  parallel.parts(
+    edit items,
+    bounds,
+    (part, edit own) => @copy_rows(chosen.chunk_up_to(part, rows_per_part), edit own),
+  )
   Rows { starts, items }
+}
+
+// Nearly every read here misses the cache, so many are kept under way at once.
+simd fn Rows.copy_rows(self, chosen: [u32], edit out: [u32]) {
+  var size = 0
+  for at, index in chosen {
+    if chosen.get(at + 48) is some(later) { @starts.prefetch(later) }
+    if chosen.get(at + 24) is some(sooner) { @prefetch(sooner) }
+    size += @copy_row(index, edit out[size..])
+  }
+}
+
+// A short row is copied in one step, along with whatever follows it.
+const short_row = 12
+
+// Copies a row to the front of `out`, and returns its size.
+pub inline fn Rows.copy_row(self, index: Int, edit out: [u32]) -> Int {
+  row = @row(index)
+  start = Int(@starts[index])
+  if row.size <= short_row and start + short_row <= @items.size and short_row <= out.size {
+    out[..short_row].copy_from(@items[start..start + short_row])
+  } else {
+    out[..row.size].copy_from(row)
+  }
+
+  row.size
 }
 
 const rows_per_group = 16
@@ -128,7 +144,7 @@ const rows_per_group = 16
 //
 // The items are cut into at most 32 blocks. Each is done on one core, which looks only at the
 // groups of rows that touch it. That's quick if the rows are roughly in order of their items.
-pub fn Rows.transposed(self, width: Size) -> Rows {
+pub fn Rows.transposed(self, width: Size, take items: List<u32> = []) -> Rows {
   shift = max(u64(width).bit_width() - 5, 10)
   touched = parallel.filled_by(@count().ceil_div(rows_per_group), group => {
     first = group * rows_per_group
@@ -145,7 +161,7 @@ pub fn Rows.transposed(self, width: Size) -> Rows {
   })
 
   radix.counts_to_starts(edit starts)
-  var items = List.filled(starts[width], u32(0))
+  if items.size != starts[width] { items = List.filled(starts[width], 0) }
   bounds =
     List.filled_by(width.ceil_div(1 << shift) + 1, block => Int(starts[min(block << shift, width)]))
   parallel.parts(edit items, bounds, (block, edit own) => {

@@ -16,11 +16,11 @@ test "a transpose lists the rows that have each item, in one block or several" (
   expect lists(samples.to_rows(elements).transposed(expected.size)) == expected
 }
 
-test "rows are gathered and relabeled, in several parts" {
+test "rows are gathered, in several parts" {
   size = rows_per_part + 9
-  elements = List.filled_by(size, at => List.filled(1 + at % 3, u32(at % 5)))
+  elements =
+    List.filled_by(size, at => List.filled(if at % 99 == 0 { 20 } else { 1 + at % 3 }, u32(at)))
   chosen = List.filled_by(size, at => u32(at * 11 % size))
-  labels: List<u32> = [4, 3, 2, 1, 0]
-  expected = chosen.map(index => elements[index].map(item => labels[item]))
-  expect lists(samples.to_rows(elements).gathered(chosen, labels)) == expected
+  expected = chosen.map(index => copy elements[index])
+  expect lists(samples.to_rows(elements).gathered(chosen)) == expected
 }

@@ -113,26 +113,20 @@ inline fn Found.make_room(edit self, size: Int) {
   @owners.grow_to(2 * size, 0)
 }
 
-// A short row is copied in one step, along with whatever follows it.
-const short_row = 12
-
 inline fn Mentions.list(edit self, rows: Rows, chosen: [u32], owners: [u8]) {
   for index in chosen.first_items(48) { rows.prefetch(index) }
   var size = 0
   for at, index in chosen {
     if chosen.get(at + 48) is some(later) { rows.prefetch(later) }
-    row = rows.row(index)
-    @all.make_room(size + row.size + 16)
-    start = Int(rows.starts[index])
-    if row.size <= short_row and start + short_row <= rows.items.size {
-      @all.items[size..size + short_row].copy_from(rows.items[start..start + short_row])
+    count = rows.row(index).size
+    @all.make_room(size + count + 16)
+    if count <= 16 {
       @all.owners[size..size + 16].copy_from([owners[at]; 16])
     } else {
-      @all.items[size..size + row.size].copy_from(row)
-      @all.owners[size..size + row.size].fill(owners[at])
+      @all.owners[size..size + count].fill(owners[at])
     }
 
-    size += row.size
+    size += rows.copy_row(index, edit @all.items[size..])
   }
 
   @all.size = size
