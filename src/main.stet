@@ -126,8 +126,14 @@ fn apply(path: Path, folder: Path) {
 }
 
 fn restore(folder: Path) {
+  // Reading the mapping takes scratch space, so it goes first. A fault in the mesh is still the one
+  // that's reported.
+  undo = read_mapping("{folder}/{mapping_name}").reversed() catch failure {
+    _ = read_mesh("{folder}/{mesh_name}")
+    fail failure
+  }
+
   var document = read_mesh("{folder}/{mesh_name}")
-  undo = read_mapping("{folder}/{mapping_name}").reversed()
   if undo.before != document.mesh.numbering {
     message = "{folder}: the new numbers in {mapping_name} aren't the points of {mesh_name}"
     fail Failure { cause: :bad_input, message }

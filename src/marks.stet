@@ -12,6 +12,12 @@ pub fn Marks.clear(edit self, position: u32) {
   @words[position / 64] &= ~(u64(1) << (position % 64))
 }
 
+// Clears them all, given the ones that are set.
+pub fn Marks.clear_all(edit self, set: [u32]) {
+  if set.size > @words.size / 8 { return @words.fill(0) }
+  for position in set { @clear(position) }
+}
+
 // Returns whether it was set already.
 pub inline fn Marks.set(edit self, position: u32) -> Bool {
   was_set = @has(position)

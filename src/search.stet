@@ -54,14 +54,17 @@ fn order_pieces(graph: Graph, take race: Race) -> List<u32> {
 
 // Returns the point with the best priority, among those that have neighbors.
 fn best_connected(graph: Graph) -> u32? {
-  var best: u32? = none, lowest = u64.max_value()
-  for point, priority in graph.priorities {
-    if priority < lowest and graph.degree(u32(point)) > 0 {
-      (best, lowest) = (u32(point), priority)
+  firsts = List.filled_by(graph.size().ceil_div(1 << 16), part => part << 16)
+  bests = parallel.map(firsts, first => {
+    var best = first, lowest = u64.max_value()
+    for at, priority in graph.priorities[first..].first_items(1 << 16) {
+      if priority < lowest and priority >> 32 > 0 { (best, lowest) = (first + at, priority) }
     }
-  }
 
-  best
+    u32(best)
+  })
+
+  bests.filter(point => graph.degree(point) > 0).min_by(point => graph.priorities[point])
 }
 
 // `first` is the piece's point with the best priority.
@@ -70,22 +73,20 @@ fn Search.add_piece(edit self, graph: Graph, first: u32) {
   if graph.degree(first) == 0 {
     @points.push(first)
   } else {
-    best = @race.run(graph, first)
-    @points.extend(best.order)
-    edit own = @points[start..]
+    edit best = @race.run(graph, first)
 
     // The order that a piece came in is a candidate too. A regular block that's numbered row by row
     // beats any sweep, and it shouldn't be spoiled because another piece needs work.
-    if is_surely_wider(graph, own, best.bandwidth) {
-      own.reverse()
-    } else {
-      own.sort_by_int(point => graph.position(point))
-      for rank, point in own { @ranks[point] = u32(rank) }
-      if has_wider_gap(graph, own, best.bandwidth, point => @ranks[point]) {
-        own.copy_from(best.order)
-        own.reverse()
-      }
+    var own = best.take_order()
+    own.reverse()
+    if not is_surely_wider(graph, own, best.bandwidth) {
+      var given = copy own
+      given.sort_by_int(point => graph.position(point))
+      for rank, point in given { @ranks[point] = u32(rank) }
+      if not has_wider_gap(graph, given, best.bandwidth, point => @ranks[point]) { own = given }
     }
+
+    if start == 0 { @points = own } else { @points.append(own) }
   }
 
   size = @points.size - start

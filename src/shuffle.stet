@@ -48,18 +48,18 @@ pub fn to_targets<T: Plain>(edit items: [T], targets: [u32], sizes: Sizes) {
 
   // A region's full blocks go at its front.
   var filled = List.filled(region_count, 0)
-  var moves = List<Int?>.filled(items.size >> sizes.block_bits, none)
+  var sources = List<Int?>.filled(items.size >> sizes.block_bits, none)
   for k, stripe in stripes {
     for at, region in stripe.regions {
-      moves[((k * stripe_size) >> sizes.block_bits) + at] =
-        (Int(region) << sizes.region_bits) + filled[region]
+      to = (Int(region) << sizes.region_bits) + filled[region]
+      sources[to >> sizes.block_bits] = ((k * stripe_size) >> sizes.block_bits) + at
       filled[region] += 1 << sizes.block_bits
     }
   }
 
   _ = parallel.both_complete(
-    () => move_blocks(edit items, moves, sizes.block_bits),
-    () => move_blocks(edit places, moves, sizes.block_bits),
+    () => move_blocks(edit items, sources, sizes.block_bits),
+    () => move_blocks(edit places, sources, sizes.block_bits),
   )
   items.parallel_chunks(1 << sizes.region_bits, (first, edit own) => {
     region = first >> sizes.region_bits
@@ -104,23 +104,32 @@ fn pack<T: Plain>(
   Stripe { regions, items: waiting, places: waiting_places, counts }
 }
 
-// `moves` says at which item each block has to begin, or is none if its items aren't needed.
-fn move_blocks<T: Plain>(edit items: [T], moves: [Int?], block_bits: Bits) {
+// `sources` says which block has to go in the place of each, if any does.
+fn move_blocks<T: Plain>(edit items: [T], sources: [Int?], block_bits: Bits) {
   block = 1 << block_bits
-  var pending = copy moves, carried = List<T>(), displaced = List<T>()
-  for first in 0..pending.size {
-    var to = pending[first].take() else continue
-    carried.clear()
-    carried.extend(items[first * block..][..block])
-    while pending[to >> block_bits].take() is some(next) {
-      displaced.clear()
-      displaced.extend(items[to..to + block])
-      items[to..to + block].copy_from(carried)
-      swap(edit carried, edit displaced)
-      to = next
-    }
+  var pending = copy sources, is_needed = List.filled(sources.size, false), held = List<T>()
+  for source in sources {
+    if source is some(from) { is_needed[from] = true }
+  }
 
-    items[to..to + block].copy_from(carried)
+  // The chains that begin at a free place go first, and then only cycles are left.
+  for is_cycle in [false, true] {
+    for first in 0..pending.size {
+      if is_needed[first] != is_cycle or pending[first] is none { continue }
+      held.clear()
+      if is_cycle { held.extend(items[first * block..][..block]) }
+      var to = first
+      while pending[to].take() is some(from) {
+        if pending[from] is some(next) { items.prefetch(next * block) }
+        if from == first {
+          items[to * block..][..block].copy_from(held)
+        } else {
+          items.copy_items(from * block, to * block, block)
+        }
+
+        to = from
+      }
+    }
   }
 }
 

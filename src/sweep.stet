@@ -18,12 +18,18 @@ pub type Sweep {
 pub fn Sweep.new(graph: Graph) -> Sweep { Sweep { reached: Marks.new(graph.size()) } }
 
 pub fn Sweep.begin(edit self, start: u32, edit party: Party) {
-  for point in @order { @reached.clear(point) }
+  @reached.clear_all(@order)
   _ = @reached.set(start)
   @order.clear()
   @order.push(start)
   @stamp = party.next_stamp()
   (@layer_count, @last_layer, @bandwidth, @is_finished) = (1, 0, 0, false)
+}
+
+// Hands over the order. The sweep has to begin again before it's used.
+pub fn Sweep.take_order(edit self) -> List<u32> {
+  @reached.clear_all(@order)
+  @order.take()
 }
 
 // Adds layers until it has `count` more points, or there are no more.
