@@ -1,5 +1,6 @@
 // The command line, the files and the exit codes. No other module reaches the outside world.
 import cli
+import cores
 import file_trees
 import io
 import system
@@ -44,7 +45,10 @@ fn reading<T: Owned>(path: Path, work: fn() -> T fails io.Error | Invalid) -> T 
 fn read_lines<F: Format + Owned>(path: Path, take format: F) -> Reading<F> {
   file = io.open(path)
   stat = file.stat()
-  if stat.kind is not :file or stat.size <= lines.chunk_size {
+  if stat.kind is not :file { return read_stream(file.into_reader(), format) }
+  if stat.size <= lines.chunk_size {
+    // A mesh this small is done sooner than the other cores could be started.
+    cores.at_most(1)
     return read_stream(file.into_reader(), format)
   }
 
@@ -56,7 +60,7 @@ fn read_lines<F: Format + Owned>(path: Path, take format: F) -> Reading<F> {
   )
 }
 
-// A pipe can only be read in order, and a small file isn't worth starting the cores for.
+// A pipe can only be read in order.
 fn read_stream<F: Format + Owned>(take input: io.Reader, take format: F) -> Reading<F> {
   var so_far = Reading.new(format), wanted = lines.chunk_size
   while input.fill(wanted) >= wanted {

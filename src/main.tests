@@ -135,6 +135,10 @@ test "restore refuses a mapping that can't be reversed, or doesn't fit the mesh"
       expect run_command("restore out") == refused(1, message)
     }
 
+    // If both files are invalid, it's the mesh that's reported.
+    write_file("out/mesh.txt", "mesh")
+    expect run_command("restore out")
+      == refused(1, "out/mesh.txt: line 1: expected `point`, `element`, `load` or `end`")
     expect run_command("restore x") == refused(2, "x/mesh.txt: no such file or folder")
   })
 }

@@ -20,7 +20,11 @@ pub fn Race.new(take party: Party) -> Race { Race { party } }
 pub fn Race.run(edit self, graph: Graph, first: u32) -> edit Sweep {
   @keep(0)
   @party.leave_piece()
-  (near, far) = @find_ends(graph, first)
+  first_end = @sweep_all(graph, first)
+
+  // If each point is a neighbor of all the others, as in a lone element, every sweep ties.
+  if graph.degree(first) == @entries[0].order.size - 1 { return @entries[0] }
+  (near, far) = @find_ends(graph, first_end)
   stride = @entries[0].order.size / 128 + 1
   for start in far.spread.list() + near.spread.list() {
     if not @entries.any(entry => entry.order[0] == start) { @enter(graph, start) }
@@ -35,8 +39,8 @@ pub fn Race.run(edit self, graph: Graph, first: u32) -> edit Sweep {
 
 // Sweeps from two opposite edges of the piece. As in George and Liu's method, it keeps starting
 // again from the last layer until that gives no more layers.
-fn Race.find_ends(edit self, graph: Graph, first: u32) -> (End, End) {
-  var near = @sweep_all(graph, first)
+fn Race.find_ends(edit self, graph: Graph, first: End) -> (End, End) {
+  var near = first
   loop {
     far = @sweep_all(graph, near.best)
     if far.layer_count <= near.layer_count { return (near, far) }

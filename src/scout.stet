@@ -109,8 +109,8 @@ pub simd fn Scout.explore(edit self, graph: Graph, edit errand: Errand) {
 
 inline fn Found.make_room(edit self, size: Int) {
   if size <= @items.size { return }
-  @items.grow_to(2 * size, 0)
-  @owners.grow_to(2 * size, 0)
+  @items.grow_to(size + size / 4, 0)
+  @owners.grow_to(size + size / 4, 0)
 }
 
 inline fn Mentions.list(edit self, rows: Rows, chosen: [u32], owners: [u8]) {
@@ -199,7 +199,7 @@ inline fn Scout.add_sorted(
     var end = min(start + (~masks.bitmask_x32(k => owners[k] == owners[0])).trailing_zeros(), size)
     if end - start > small_group {
       while end < size and @found.owners[end] == owners[0] { end += 1 }
-      sorted[start..end].sort_by(point => graph.priorities[point])
+      sort_many(graph, edit sorted[start..end])
     } else if end - start > 1 {
       // Counting the keys that are lower needs no branches.
       keys = @keys[start..start + small_group]
@@ -213,4 +213,11 @@ inline fn Scout.add_sorted(
 
     start = end
   }
+}
+
+fn sort_many(graph: Graph, edit points: [u32]) {
+  if points.size < 256 { return points.sort_by(point => graph.priorities[point]) }
+  points.sort_by_int(
+    point => (Int(graph.degree(point)) - (1 << 31)) * (1 << 32) + graph.position(point)
+  )
 }

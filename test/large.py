@@ -90,6 +90,20 @@ def row(size):
 rings = int(sys.argv[1]) if len(sys.argv) > 1 else 300
 check("housing", *housing(rings), limit=2.1 * AROUND * THROUGH)
 
+# A pipe is read in order, and a file in chunks on all cores. Neither the way nor the cores matter.
+with open("in.txt", "rb") as mesh:
+    subprocess.run(
+        [os.environ["PROGRAM"], "apply", "/dev/stdin", "piped"], input=mesh.read(), check=True,
+        stdout=subprocess.DEVNULL, env={**os.environ, "STET_CORES": "1"})
+for name in "mesh.txt", "mapping.txt":
+    assert filecmp.cmp(f"housing/{name}", f"piped/{name}", shallow=False), f"{name} differs"
+
+# A write that fails stops the cores that are making the later pages.
+with open("/dev/full", "w") as full:
+    stopped = subprocess.run(
+        [os.environ["PROGRAM"], "restore", "housing"], stdout=full, stderr=subprocess.PIPE)
+assert stopped.returncode == 3 and b"the output is incomplete" in stopped.stderr, stopped
+
 # Shapes that would make a careless version take quadratic time or memory.
 SIZE = 150_000
 check("chain", row(SIZE), [("bar", [p, p + 1]) for p in range(SIZE - 1)], limit=1)
