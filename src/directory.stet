@@ -3,7 +3,7 @@
 // The keys' span is cut into buckets of 2^shift numbers. below[b] is the index of the last key that
 // isn't above the start of bucket b.
 pub type Directory { pub readonly keys: List<Int>, shift: Shift, below: List<u32> }
-  tested claim @keys.is_empty()
+  claim @keys.is_empty()
     or (@keys[0] >= 0
       and @keys.is_sorted()
       and @below.size == ((@keys[@keys.size - 1] - @keys[0]) >> @shift) + 1)

@@ -8,9 +8,9 @@ import ./improve { improve }
 import ./lines { Format, Invalid, Reading }
 import ./mapping { Mapping }
 import ./mapping_file
-import ./press
 import ./mesh { Mesh }
 import ./mesh_file { Document }
+import ./press
 
 // Renumbers a structural mesh, so that connected points have numbers that are close together.
 type Command =

@@ -1,11 +1,11 @@
 // The text format of a mapping: a line for each point, with its old number and then its new one.
+import ./digits
 import ./lines { Format, Invalid, Problem, Reading, Tally, Words }
-import ./quick
 import ./mapping { Mapping }
 import ./numbering { Listing, Number }
-import ./digits
 import ./page { Page, put_number }
 import ./permutation
+import ./quick
 
 const pair_form: LogLine = "`OLD NEW`"
 

@@ -1,11 +1,11 @@
 // A structural model: points with their loads, and the elements that join them.
 import parallel
+import ./kinds { Kinds }
+import ./loads { Loads }
 import ./mapping { Mapping }
 import ./numbering { Number, Numbering }
 import ./rows { Rows }
 import ./value { Vector }
-import ./kinds { Kinds }
-import ./loads { Loads }
 
 pub type Mesh {
   pub readonly numbering: Numbering,

@@ -1,16 +1,16 @@
 // The text format of a mesh, which README.md describes.
-import ./lines { Format, Invalid, Problem, Reading, Tally, Words }
-import ./quick
-import ./mesh { Mesh }
+import ./digits
 import ./kinds { Kinds }
+import ./lines { Format, Invalid, Problem, Reading, Tally, Words }
 import ./loads { Loads }
 import ./marks { Marks }
+import ./mesh { Mesh }
 import ./numbering { Listing, Number, Numbering }
+import ./page { Page, put, put_number, put_value }
 import ./permutation
+import ./quick
 import ./rows { Rows }
 import ./value { Value, Vector }
-import ./digits
-import ./page { Page, put, put_number, put_value }
 
 // The comments are whole lines, each with its # and its line feed.
 pub data Document { comments: List<u8>, mesh: Mesh }

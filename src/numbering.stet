@@ -19,14 +19,14 @@ pub type Listing {
   pub readonly size: Size = 0,
   is_rising: Bool = true,
 }
-  tested claim are_runs(@firsts, @starts + [@size])
-  tested claim @last
+  claim are_runs(@firsts, @starts + [@size])
+  claim @last
     == if @firsts.last() is some(first) {
       first + @size - @starts[@starts.size - 1] - 1
     } else {
       -1
     }
-  tested claim @is_rising == are_apart(@firsts, @starts + [@size])
+  claim @is_rising == are_apart(@firsts, @starts + [@size])
 
 // `starts` ends with the end of the last run.
 spec fn are_runs(firsts: [Int], starts: [Int]) -> Bool {
@@ -95,8 +95,8 @@ pub fn Listing.sort_along<T: Plain>(take self, edit items: [T]) -> Numbering fai
 // Numbers in rising order, in runs as in a Listing.
 pub type Numbering { pub readonly size: Size, firsts: Directory, starts: Directory }
   claim @size <= permutation.max_size
-  tested claim are_runs(@firsts.keys, @starts.keys) and @starts.keys.last() == @size
-  tested claim are_apart(@firsts.keys, @starts.keys)
+  claim are_runs(@firsts.keys, @starts.keys) and @starts.keys.last() == @size
+  claim are_apart(@firsts.keys, @starts.keys)
 
 fn Numbering.of_rising(take listing: Listing) -> Numbering {
   require listing.is_rising, listing.size <= permutation.max_size
@@ -108,7 +108,7 @@ fn Numbering.of_rising(take listing: Listing) -> Numbering {
 pub fn Numbering.consecutive(size: Size, first: Number = 1) -> Numbering {
   require size <= permutation.max_size, size - 1 <= Int.max_value() - first
   claim result.size == size
-  tested claim every i in 0..size { result.number(i) == first + i }
+  claim every i in 0..size { result.number(i) == first + i }
 
   var listing = Listing {}
   if size > 0 { listing.push_run(first, size) }

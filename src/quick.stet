@@ -2,7 +2,6 @@
 //
 // Each function returns none for what's unusual or wrong, or too near that end, and the line is
 // then read the plain way. A word is returned with the place where it ends.
-import hint
 import masks
 import ./digits
 import ./numbering { Number }
@@ -54,7 +53,6 @@ inline fn next_value(line: [u8], end: Int) -> (Value, Int)? {
 }
 
 simd fn rare_value(line: [u8], at: Int) -> (Value, Int)? {
-  hint.no_inline()
   end = try word_end(line, at)
   if Value.scan_scientific(line[at..]) is some((found, size)) and at + size == end {
     return (found, end)

@@ -3,8 +3,8 @@
 // A sweep's bandwidth only grows as it goes on. So the sweeps race, and only the leader is
 // advanced. Once the leader has finished, none of the others could beat it.
 import ./graph { Graph }
-import ./sweep { Sweep }
 import ./party { Party }
+import ./sweep { Sweep }
 
 // How many more starts are tried at each end of a piece.
 const starts_per_end = 4

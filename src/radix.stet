@@ -68,6 +68,16 @@ fn sort_bucket(entries: [u32], starts: [List<u32>], bucket: Int, low_bits: Int, 
 
 // Replaces each count with the sum of those before it.
 pub fn counts_to_starts(edit counts: [u32]) {
+  claim every i in 0..counts.size {
+    every j in 0..i { counts[j] <= counts[i] }
+  }
+
   var total = u32(0)
-  for edit count in counts { total += replace(edit count, total) }
+  for at in 0..counts.size {
+    invariant every i in 0..at {
+      counts[i] <= total and every j in 0..i { counts[j] <= counts[i] }
+    }
+
+    total += replace(edit counts[at], total)
+  }
 }

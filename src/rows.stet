@@ -64,14 +64,28 @@ pub fn Rows.append(edit self, more: Rows) {
 }
 
 pub fn Rows.are_below(self, limit: Int) -> Bool {
-  tested claim result == every item in @items { item < limit }
+  claim result == every item in @items { item < limit }
 
-  parallel.map(@items.chunks(1 << 16).list(), highest).all(item => item < limit)
+  tops = parallel.filled_by(
+    @items.size.ceil_div(65_536),
+    part => highest(@items[part * 65_536..min(part * 65_536 + 65_536, @items.size)]),
+  )
+  prove every i in 0..@items.size { @items[i] <= tops[i / 65_536] }
+  tops.all(item => item < limit)
 }
 
 simd fn highest(items: [u32]) -> u32 {
+  claim every item in items { item <= result }
+  claim items.is_empty() or items.has(result)
+
   var most = u32(0)
-  for item in items { most = max(most, item) }
+  for at, item in items {
+    invariant every done in items[..at] { done <= most }
+    invariant if at == 0 { most == 0 } else { items.has(most) }
+
+    most = max(most, item)
+  }
+
   most
 }
 

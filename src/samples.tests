@@ -1,13 +1,12 @@
 // Meshes for the tests, and plain ways to look at them.
-import arrays
 import random
 import sim
 import ./graph { Graph }
-import ./permutation { Permutation }
 import ./kinds { Kinds }
 import ./loads { Loads }
 import ./mesh { Mesh }
 import ./numbering { Listing, Number }
+import ./permutation { Permutation }
 import ./rows { Rows }
 import ./value { Value, Vector }
 
@@ -17,9 +16,9 @@ pub type Position = u32 where it < point_count
 pub type Element = bar(Position, Position) | other(Few)
 pub type Few = List<Position> where 1 <= it.size <= 5
 
-pub fn vector(x: Int, y: Int = 0, z: Int = 0) -> Vector {
-  arrays.map([x, y, z], n => Value.parse("{n}") else panic("it's a number"))
-}
+fn value_of(n: Int) -> Value { Value.parse("{n}") else panic("it's a number") }
+
+pub fn vector(x: Int, y: Int = 0, z: Int = 0) -> Vector { [value_of(x), value_of(y), value_of(z)] }
 
 // Each point's x is its number. `loaded` has positions, and the load's z is the same number.
 pub fn mesh_of(numbers: [Number], elements: [List<u32>], loaded: [u32] = []) -> Mesh {

@@ -3,7 +3,6 @@
 //
 // That changes no answer. Two decimals of up to 15 digits never round to the same float, so such a
 // decimal, without its needless zeros, is already the shortest way to write its float.
-import hint
 import masks
 import ./digits
 
@@ -132,7 +131,6 @@ inline fn to_ascii(characters: u64) -> u64 {
 }
 
 fn write_float(float: F64, edit out: [u8]) -> Int {
-  hint.no_inline()
   var text = ""
 
   // add_f64 would drop the sign of a negative zero.
