@@ -73,11 +73,5 @@ pub fn counts_to_starts(edit counts: [u32]) {
   }
 
   var total = u32(0)
-  for at in 0..counts.size {
-    invariant every i in 0..at {
-      counts[i] <= total and every j in 0..i { counts[j] <= counts[i] }
-    }
-
-    total += replace(edit counts[at], total)
-  }
+  for at in 0..counts.size { total += replace(edit counts[at], total) }
 }

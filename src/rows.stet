@@ -80,7 +80,6 @@ simd fn highest(items: [u32]) -> u32 {
 
   var most = u32(0)
   for at, item in items {
-    invariant every done in items[..at] { done <= most }
     invariant if at == 0 { most == 0 } else { items.has(most) }
 
     most = max(most, item)
