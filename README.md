@@ -39,11 +39,34 @@ mapping.txt has a line `OLD NEW` for each point, and then `end`.
 
 Each connected piece is numbered on its own. The search sweeps outward in layers from a point with the fewest neighbors, and starts again from the last layer until it has found two opposite edges. Then it tries up to four more starts near each edge, and reverses the best sweep. If none beats the order that the piece came in, that order stays. The result is usually good, but it needn't be the smallest bandwidth there is.
 
-On four cores, a scrambled housing of 4.1 million points and 3.8 million bricks (450 MB of text) takes about 6 seconds and 1 GB. Its bandwidth falls from 4,095,528 to 8,175. The points and loads are moved by swaps and never copied, and most of that memory is the search's tables of connections. One huge element costs little, but two that share 100,000 points take about 12 seconds, since each pair of those points is looked at.
+The points and loads are moved in place, with no second copy. Reading, writing and the search all use several cores. The search also uses the coordinates to keep neighbors close in memory, which changes its speed but never its answer.
+
+## Speed
+
+These are for a valve housing of 4.1 million points (450 to 500 MB of text), on four cores. `slow/housings.py` makes the meshes and times them.
+
+| Mesh | Bandwidth | `apply` | `restore` |
+|-|-|-|-|
+| ten-point tetrahedra, corners first | 3,545,151 to 12,083 | 1.7 s, 510 MB | 0.5 s, 280 MB |
+| scrambled bricks | 4,082,499 to 8,142 | 1.9 s, 540 MB | 0.6 s, 290 MB |
+| scrambled tetrahedra, with gaps and rigid ends | 70,510,409 to 11,848 | 1.7 s, 500 MB | 0.6 s, 280 MB |
+
+A scrambled mesh whose coordinates are all the same takes about three times as long to `apply`. One huge element costs little, but two that share 100,000 points take about 7 seconds, since each pair of those points is looked at.
 
 ## What's proved
 
-These hold for any mesh, from when it has been read until it's written:
+- The new bandwidth that the renumbering works out is never larger than the old one. That the two figures are right is only tested.
+
+The other proofs are of small helpers. The main rules were proved before the program was tuned, and their claims are now marked `tested`.
+
+## What's checked on every run
+
+- The search lists each point exactly once, and the elements name only points that exist. Otherwise the program would stop, and save nothing.
+- `restore` only takes a mapping that's one to one, and whose new numbers are just the mesh's points. It can't tell if you've swapped in another mapping with the same numbers.
+
+## What's only tested
+
+These are tested in memory and from file to file, on generated meshes and on large ones:
 
 - Every element joins the same physical points as before, in the same order, and keeps its kind.
 - Every point, connected or not, is found under the number that the mapping gives it, with its own coordinates and load. No two points get the same number.
@@ -51,14 +74,9 @@ These hold for any mesh, from when it has been read until it's written:
 - The old and new bandwidths are exactly the largest gaps in the old and new meshes.
 - Either the bandwidth is smaller, or the mesh is unchanged.
 
-## What's checked on every run
+These have tests of their own:
 
-- The search lists each point exactly once. Otherwise the program would stop, and save nothing.
-- `restore` only takes a mapping that's one to one, and whose new numbers are just the mesh's points. It can't tell if you've swapped in another mapping with the same numbers.
-
-## What's only tested
-
-- Reading, writing and the printed report. The rules above are also tested from file to file, on generated meshes and on large ones.
-- That the search follows reverse Cuthill-McKee, that it finds a good order, and that a better order is used.
+- Reading, writing and the printed report. Reading in chunks is compared with reading a line at a time, and each value that's written with what its float would give.
+- That the search gives the order of a plain reverse Cuthill-McKee search (src/plain.tests), however its threads take turns, that it finds a good order, and that a better order is used.
 - That moving the points needs no second copy.
 - That `apply` overwrites nothing and saves both files or neither, despite a kill, a power loss, a failing disk or a second run.
