@@ -5,6 +5,7 @@
 // moved to their regions, and then each region is put in order. That takes two bytes of scratch
 // space for each item, and buffers for about one in 30.
 import parallel
+import ./blocks
 
 // A region has 2^region_bits items, and a block 2^block_bits.
 pub data Sizes { region_bits: Bits = 15, block_bits: Bits = 8 } where block_bits <= region_bits
@@ -26,8 +27,11 @@ data Stripe<T> {
 pub fn to_targets<T: Plain>(edit items: [T], targets: [u32], sizes: Sizes) {
   require items.size == targets.size, items.size > 0
 
+  block = 1 << sizes.block_bits
+  region_blocks = 1 << (sizes.region_bits - sizes.block_bits)
+  stripe_blocks = items.size.ceil_div(stripe_count * block)
   region_count = items.size.ceil_div(1 << sizes.region_bits)
-  stripe_size = items.size.ceil_div(stripe_count).round_up(1 << sizes.block_bits)
+  stripe_size = stripe_blocks * block
   var places = List.filled(items.size, u16(0))
   var stripes = List.filled(items.size.ceil_div(stripe_size), Stripe<T> {
     regions: [],
@@ -46,24 +50,18 @@ pub fn to_targets<T: Plain>(edit items: [T], targets: [u32], sizes: Sizes) {
     )
   })
 
-  // A region's full blocks go at its front.
-  var filled = List.filled(region_count, 0)
-  var sources = List<Int?>.filled(items.size >> sizes.block_bits, none)
-  for k, stripe in stripes {
-    for at, region in stripe.regions {
-      to = (Int(region) << sizes.region_bits) + filled[region]
-      sources[to >> sizes.block_bits] = ((k * stripe_size) >> sizes.block_bits) + at
-      filled[region] += 1 << sizes.block_bits
-    }
-  }
-
+  regions = List.filled_by(
+    items.size / block,
+    at => stripes[at / stripe_blocks].regions.get(at % stripe_blocks),
+  )
+  (sources, filled) = blocks.group(regions, region_count, region_blocks)
   _ = parallel.both_complete(
-    () => move_blocks(edit items, sources, sizes.block_bits),
-    () => move_blocks(edit places, sources, sizes.block_bits),
+    () => blocks.move(edit items, sources, block),
+    () => blocks.move(edit places, sources, block),
   )
   items.parallel_chunks(1 << sizes.region_bits, (first, edit own) => {
     region = first >> sizes.region_bits
-    packed = copy own[..filled[region]]
+    packed = copy own[..filled[region] * block]
     unpack(packed, places[first..first + packed.size], edit own)
     from = region << sizes.block_bits
     for stripe in stripes {
@@ -102,35 +100,6 @@ fn pack<T: Plain>(
   }
 
   Stripe { regions, items: waiting, places: waiting_places, counts }
-}
-
-// `sources` says which block has to go in the place of each, if any does.
-fn move_blocks<T: Plain>(edit items: [T], sources: [Int?], block_bits: Bits) {
-  block = 1 << block_bits
-  var pending = copy sources, is_needed = List.filled(sources.size, false), held = List<T>()
-  for source in sources {
-    if source is some(from) { is_needed[from] = true }
-  }
-
-  // The chains that begin at a free place go first, and then only cycles are left.
-  for is_cycle in [false, true] {
-    for first in 0..pending.size {
-      if is_needed[first] != is_cycle or pending[first] is none { continue }
-      held.clear()
-      if is_cycle { held.extend(items[first * block..][..block]) }
-      var to = first
-      while pending[to].take() is some(from) {
-        if pending[from] is some(next) { items.prefetch(next * block) }
-        if from == first {
-          items[to * block..][..block].copy_from(held)
-        } else {
-          items.copy_items(from * block, to * block, block)
-        }
-
-        to = from
-      }
-    }
-  }
 }
 
 inline fn unpack<T: Plain>(packed: [T], places: [u16], edit region: [T]) {
