@@ -33,6 +33,24 @@ pub proof fn blocks_are_apart<T: Exact>(before: [T], after: [T], index: Int, siz
   }
 }
 
+// A block of `count` blocks has those of the whole list.
+pub proof fn nested<T: Exact>(items: [T], outer: Size, count: Size, inner: Size, size: Size) {
+  require inner < count, count * size <= Size.largest()
+  claim identical(
+    block_at(block_at(items, outer, count * size), inner, size),
+    block_at(items, outer * count + inner, size),
+  )
+
+  prove (inner + 1) * size <= count * size
+  prove (outer * count + inner) * size == outer * (count * size) + inner * size
+}
+
+pub inline fn get<T: Plain>(items: [T], index: Size, size: Size) -> [T] {
+  claim identical(result, block_at(items, index, size)) and result.size == size
+
+  items[index * size..][..size]
+}
+
 pub inline fn put<T: Plain>(edit items: [T], index: Int, size: Size, block: [T]) {
   require index >= 0
   claim identical(block_at(items, index, size), block)
@@ -184,8 +202,7 @@ fn follow<T: Plain>(
 
   if pending[first] is none { return }
   held.clear()
-  held.extend(items[first * size..][..size])
-  prove identical(held, block_at(items, first, size))
+  held.extend(get(items, first, size))
   var to = first
   while pending[to].take() is some(from) {
     invariant to < pending.size and are_left(old pending, pending)

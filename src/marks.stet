@@ -2,9 +2,21 @@
 
 pub type Marks { words: List<u64> }
 
-pub fn Marks.new(size: Size) -> Marks { Marks { words: List.filled(size.ceil_div(64), u64(0)) } }
+pub spec fn Marks.holds(self, position: Int) -> Bool {
+  opaque
+
+  0 <= position < 64 * @words.size and has_bit(@words[position / 64], position % 64)
+}
+
+pub fn Marks.new(size: Size) -> Marks {
+  claim every position: u32 { not result.holds(position) }
+
+  Marks { words: List.filled(size.ceil_div(64), u64(0)) }
+}
 
 pub inline fn Marks.has(self, position: u32) -> Bool {
+  claim result == @holds(position)
+
   ((@words[position / 64] >> (position % 64)) & 1) == 1
 }
 
@@ -20,19 +32,63 @@ pub fn Marks.clear_all(edit self, set: [u32]) {
 
 // Returns whether it was set already.
 pub inline fn Marks.set(edit self, position: u32) -> Bool {
+  claim result == (old self).holds(position)
+  claim every other: u32 {
+    @holds(other) == (other == position or (old self).holds(other))
+  }
+
   was_set = @has(position)
+  proof set_bit_if(@words[position / 64], position % 64, true)
   @words[position / 64] |= u64(1) << (position % 64)
   was_set
 }
 
-// Counts the positions that are set in at least one of these, which all have the same size.
-pub fn count_in_any(all: [Marks]) -> Int {
-  var count = 0
-  for at in 0..(all.first()?.words.size else 0) {
-    var word = u64(0)
-    for one in all { word |= one.words[at] }
-    count += word.count_ones()
+// Whether each position below `size` is set in at least one of these.
+pub fn cover(all: [Marks], size: Size) -> Bool {
+  claim if result {
+    every position in 0..size {
+      any one in all { one.holds(position) }
+    }
   }
 
-  count
+  for at in 0..size.ceil_div(64) {
+    invariant every position in 0..min(64 * at, size) {
+      any one in all { one.holds(position) }
+    }
+
+    word = union_of_words(all, at)
+    if (~word).trailing_zeros() < min(size - 64 * at, 64) { return false }
+    prove every bit in 0..64 {
+      if bit < (~word).trailing_zeros() { has_bit(word, bit) }
+    }
+
+    prove every position in 64 * at..min(64 * at + 64, size) {
+      any one in all { one.holds(position) }
+    } by {
+      prove has_bit(word, position - 64 * at)
+    }
+  }
+
+  true
+}
+
+inline fn union_of_words(all: [Marks], at: Size) -> u64 {
+  claim every bit in 0..64 {
+    if has_bit(result, bit) {
+      any one in all { one.holds(64 * at + bit) }
+    }
+  }
+
+  var word = u64(0)
+  for next in all {
+    invariant every bit in 0..64 {
+      if has_bit(word, bit) {
+        any one in all { one.holds(64 * at + bit) }
+      }
+    }
+
+    word |= next.words[at]
+  }
+
+  word
 }
