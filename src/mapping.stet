@@ -10,8 +10,60 @@ pub type Mapping {
 }
   claim @before.size == @moves.targets.size and @after.size == @moves.targets.size
 
-  // No two points are ever given one number.
-  tested claim Set.of(@moves.targets.map(target => @after.number(target))).size == @before.size
+// The number that's given to the point at each position of `before`.
+pub spec fn Mapping.new_numbers(self) -> [Int] {
+  opaque
+
+  claim result.size == @before.size
+  claim every position, number in result { number == @after.numbers()[@moves.targets[position]] }
+
+  @moves.targets.map(target => @after.numbers()[target])
+}
+
+// No two points are ever given one number.
+pub proof fn numbers_stay_distinct(mapping: Mapping, a: Size, b: Size) {
+  require a < b < mapping.size()
+  claim mapping.new_numbers()[a] != mapping.new_numbers()[b]
+}
+
+// Whether the mapping gives the point `from` the number `to`.
+pub spec fn Mapping.gives(self, from: Int, to: Int) -> Bool {
+  any position in 0..@size() {
+    @before.numbers()[position] == from and @new_numbers()[position] == to
+  }
+}
+
+// Whether the lists have each of the mapping's pairs once, in any order, and nothing else.
+pub spec fn Mapping.is_listed(self, old_numbers: [Int], new_numbers: [Int]) -> Bool {
+  old_numbers.size == new_numbers.size
+    and old_numbers.all_distinct(number => number)
+    and (every i, number in old_numbers { @gives(number, new_numbers[i]) })
+    and every number in @before.numbers() { old_numbers.has(number) }
+}
+
+// Only one mapping has any list of pairs.
+pub proof fn pairs_decide(a: Mapping, b: Mapping, old_numbers: [Int], new_numbers: [Int]) {
+  require a.is_listed(old_numbers, new_numbers), b.is_listed(old_numbers, new_numbers)
+  claim identical(a, b)
+
+  same_members_sorted(a.before.numbers(), b.before.numbers(), (x, y) => x < y)
+  numbering.numbers_decide(a.before, b.before)
+  prove every position in 0..a.size() {
+    a.new_numbers()[position] == b.new_numbers()[position]
+  } by {
+    prove old_numbers.has(a.before.numbers()[position])
+  }
+
+  prove every number in a.after.numbers() { a.new_numbers().has(number) }
+  prove every number in b.after.numbers() { b.new_numbers().has(number) }
+  same_members_sorted(a.after.numbers(), b.after.numbers(), (x, y) => x < y)
+  numbering.numbers_decide(a.after, b.after)
+  prove every position in 0..a.size() {
+    a.moves.targets[position] == b.moves.targets[position]
+  } by {
+    prove a.new_numbers()[position] == b.new_numbers()[position]
+  }
+}
 
 pub fn Mapping.new(
   take before: Numbering,
@@ -26,6 +78,10 @@ pub fn Mapping.new(
 // Maps each old number to the new one at the same index. Fails if either list repeats a number.
 pub fn Mapping.of_pairs(take old_numbers: Listing, take new_numbers: List<Number>) -> Mapping {
   require old_numbers.size == new_numbers.size, old_numbers.size <= permutation.max_size
+  claim succeeds
+    == (old_numbers.numbers().all_distinct(number => number)
+      and new_numbers.all_distinct(number => number))
+  claim if succeeds { result.is_listed(old_numbers.numbers(), new_numbers) }
 
   before = old_numbers.sort_along(edit new_numbers)
   (after, moves) = numbering.sort(new_numbers)
@@ -39,10 +95,15 @@ pub fn Mapping.identity(kept: Numbering) -> Mapping {
 pub fn Mapping.size(self) -> Size { @before.size }
 
 pub inline fn Mapping.new_number(self, position: Int) -> Number {
+  claim result == @new_numbers()[position]
+
   @after.number(@moves.targets[position])
 }
 
 pub fn Mapping.reversed(take self) -> Mapping {
+  claim identical(result.before, @after) and identical(result.after, @before)
+  claim every position, target in @moves.targets { result.moves.targets[target] == position }
+
   Mapping { before, after, moves } = take self
   Mapping { before: after, after: before, moves: moves.inverse() }
 }
