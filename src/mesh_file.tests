@@ -31,7 +31,8 @@ test "reads points, loads, elements and comments" {
   expect document.comments == "# in mm\n# a strut\n".bytes
   expect document.mesh.numbering.list() == [10, 20]
   expect document.mesh.points.map(point => floats(point)) == [[0.0, 0.0, 0.0], [1.5, -2.0, 3000.0]]
-  expect [0, 1].map(at => document.mesh.loads.at(at).map(floats)) == [none, [0.0, 0.0, -9.81]]
+  expect document.mesh.loads.positions == [1]
+  expect document.mesh.loads.forces.map(force => floats(force)) == [[0.0, 0.0, -9.81]]
   expect document.mesh.elements.row(0) == [1, 0]
   var kinds = Kinds.new()
   kinds.add("bar")
@@ -110,7 +111,8 @@ test "any finite value reads back with the same bits" (bits: u64, is_negative: B
   text = "point 1 {spelled} -0 0.1\nload 1 5e-324 {F64.max_value()} {spelled}\nend\n"
   expect written(parse(text)) == text
   again = parse(text).mesh
-  load = floats(again.loads.at(0) else panic("the load is lost"))
+  expect again.loads.positions == [0]
+  load = floats(again.loads.forces[0])
   expect floats(again.points[0]).map(x => x.bits()) == [float.bits(), u64(1) << 63, 0.1.bits()]
   expect load == [5e-324, F64.max_value(), float] and load[2].bits() == float.bits()
 }

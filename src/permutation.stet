@@ -78,6 +78,11 @@ fn marked(positions: [u32], size: Size) -> Marks {
 // `sources` lists the old positions in their new order. Returns none unless it has each just once.
 pub fn Permutation.of_sources(take sources: List<u32>) -> Permutation? {
   require sources.size <= max_size
+  claim if result is some(moves) {
+    moves.targets.size == sources.size and every target, source in sources {
+      source < sources.size and moves.targets[source] == target
+    }
+  }
 
   (try Permutation.of_targets(sources)).inverse()
 }
