@@ -72,6 +72,17 @@ pub fn counts_to_starts(edit counts: [u32]) {
     every j in 0..i { counts[j] <= counts[i] }
   }
 
+  claim every i in 0..counts.size {
+    counts[i] == if i == 0 { 0 } else { counts[i - 1] + (old counts)[i - 1] }
+  }
+
   var total = u32(0)
-  for at in 0..counts.size { total += replace(edit counts[at], total) }
+  for at in 0..counts.size {
+    invariant total == if at == 0 { 0 } else { counts[at - 1] + (old counts)[at - 1] }
+    invariant every i in 0..at {
+      counts[i] == if i == 0 { 0 } else { counts[i - 1] + (old counts)[i - 1] }
+    }
+
+    total += replace(edit counts[at], total)
+  }
 }

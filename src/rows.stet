@@ -8,14 +8,29 @@ pub const max_items = 0xffff_ffff
 // Row r is items[starts[r]..starts[r + 1]].
 pub type Rows { pub readonly starts: List<u32>, pub readonly items: List<u32> }
   claim @starts.size >= 1 and @items.size <= max_items
+  claim @starts[0] == 0 and @starts[@starts.size - 1] == @items.size
   claim every start in @starts { start <= @items.size }
   claim every i in 1..@starts.size { @starts[i - 1] <= @starts[i] }
+
+// The rows as plain lists.
+pub spec fn Rows.lists(self) -> [[u32]] {
+  opaque
+
+  claim result.size == @starts.size - 1
+  claim every index, row in result { row == @items[@starts[index]..@starts[index + 1]] }
+
+  range_list(0, @starts.size - 1).map(index => @items[@starts[index]..@starts[index + 1]])
+}
 
 pub fn Rows.new() -> Rows { Rows { starts: [0], items: [] } }
 
 pub fn Rows.count(self) -> Size { @starts.size - 1 }
 
-pub inline fn Rows.row(self, index: Int) -> [u32] { @items[@starts[index]..@starts[index + 1]] }
+pub inline fn Rows.row(self, index: Int) -> [u32] {
+  claim result == @lists()[index]
+
+  @items[@starts[index]..@starts[index + 1]]
+}
 
 // How many rows begin before this item.
 pub fn Rows.rows_before(self, item: Int) -> Int {
@@ -91,7 +106,7 @@ simd fn highest(items: [u32]) -> u32 {
 // Replaces each item with its entry in `labels`.
 pub fn Rows.relabel(edit self, labels: [u32]) {
   claim @starts == old @starts and @items.size == (old @items).size
-  tested claim every i, item in old @items { @items[i] == labels[item] }
+  claim every i, item in old @items { item < labels.size and @items[i] == labels[item] }
 
   @items.parallel_chunks(1 << 16, (_, edit part) => {
     for edit item in part { item = labels[item] }
@@ -106,29 +121,81 @@ pub fn Rows.into_spare(take self) -> List<u32> { take @items }
 
 // Returns the chosen rows in that order.
 pub fn Rows.gathered(self, chosen: [u32], take items: List<u32> = []) -> Rows {
-  var starts = List.filled(chosen.size + 1, u32(0))
-  starts[..chosen.size].parallel_chunks(rows_per_part, (first, edit sizes) => {
-    for at, edit size in sizes { size = u32(@row(chosen[first + at]).size) }
-  })
+  claim result.count() == chosen.size
+  claim every at, index in chosen { index < @count() and result.lists()[at] == @lists()[index] }
 
-  radix.counts_to_starts(edit starts)
+  starts = @starts_for(chosen)
   if items.size != starts[chosen.size] { items = List.filled(starts[chosen.size], 0) }
   bounds = List.filled_by(
     chosen.size.ceil_div(rows_per_part) + 1,
     part => Int(starts[min(part * rows_per_part, chosen.size)]),
   )
-  parallel.parts(
-    edit items,
-    bounds,
-    (part, edit own) => @copy_rows(chosen.chunk_up_to(part, rows_per_part), edit own),
-  )
+  parallel.parts(edit items, bounds, (part, edit own) => {
+    invariant every at in 0..min(part * rows_per_part, chosen.size) {
+      items[starts[at]..starts[at + 1]] == @lists()[chosen[at]]
+    }
+
+    first = part * rows_per_part
+    end = min(first + rows_per_part, chosen.size)
+    @copy_rows(chosen[first..end], starts[first..=end], edit own)
+  })
+
   Rows { starts, items }
 }
 
+// Returns where each chosen row would start, and then where the last would end.
+fn Rows.starts_for(self, chosen: [u32]) -> List<u32> {
+  claim @have_room(chosen, result) and result[0] == 0 and result.sorted((a, b) => a < b)
+
+  var starts = List.filled(chosen.size + 1, u32(0))
+  @measure(chosen, edit starts[..chosen.size])
+  radix.counts_to_starts(edit starts)
+  starts
+}
+
+fn Rows.measure(self, chosen: [u32], edit sizes: [u32]) {
+  require sizes.size == chosen.size
+  claim every at, index in chosen { index < @count() and sizes[at] == @lists()[index].size }
+
+  sizes.parallel_chunks(rows_per_part, (first, edit part) => {
+    invariant every at in 0..min(first, chosen.size) {
+      chosen[at] < @count() and sizes[at] == @lists()[chosen[at]].size
+    }
+
+    for at, edit size in part {
+      invariant every done in first..first + at {
+        chosen[done] < @count() and part[done - first] == @lists()[chosen[done]].size
+      }
+
+      size = u32(@row(chosen[first + at]).size)
+    }
+  })
+}
+
+// Whether each chosen row just fits between its start and the next.
+spec fn Rows.have_room(self, chosen: [u32], starts: [u32]) -> Bool {
+  starts.size == chosen.size + 1 and every at, index in chosen {
+    index < @count() and starts[at + 1] - starts[at] == @lists()[index].size
+  }
+}
+
+// Copies each row to its start, where `out` begins at the first of those.
+//
 // Nearly every read here misses the cache, so many are kept under way at once.
-simd fn Rows.copy_rows(self, chosen: [u32], edit out: [u32]) {
+simd fn Rows.copy_rows(self, chosen: [u32], starts: [u32], edit out: [u32]) {
+  proved require @have_room(chosen, starts) and starts.sorted((a, b) => a < b)
+  claim every at, index in chosen {
+    starts[at + 1] - starts[0] <= out.size
+      and out[starts[at] - starts[0]..starts[at + 1] - starts[0]] == @lists()[index]
+  }
+
   var size = 0
   for at, index in chosen {
+    invariant size == starts[at] - starts[0] and size <= out.size
+    invariant every done in 0..at {
+      out[starts[done] - starts[0]..starts[done + 1] - starts[0]] == @lists()[chosen[done]]
+    }
+
     if chosen.get(at + 48) is some(later) { @starts.prefetch(later) }
     if chosen.get(at + 24) is some(sooner) { @prefetch(sooner) }
     size += @copy_row(index, edit out[size..])
@@ -140,6 +207,8 @@ const short_row = 12
 
 // Copies a row to the front of `out`, and returns its size.
 pub inline fn Rows.copy_row(self, index: Int, edit out: [u32]) -> Int {
+  claim result == @lists()[index].size and result <= out.size and out[..result] == @lists()[index]
+
   row = @row(index)
   start = Int(@starts[index])
   if row.size <= short_row and start + short_row <= @items.size and short_row <= out.size {
