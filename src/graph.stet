@@ -4,7 +4,7 @@
 // memory for every pair, and one rigid element can tie a hundred thousand points together.
 import ./permutation { Permutation }
 import ./radix
-import ./rows { Rows }
+import ./rows { Rows, is_relabeled, maps_to }
 
 // A graph has its own indexes for points and elements, in which neighbors are near each other.
 pub data Graph {
@@ -19,39 +19,90 @@ pub data Graph {
   origins: Permutation,
 }
 
+// The position in the mesh of each of the graph's points.
+pub spec fn Graph.positions(self) -> [u32] {
+  @priorities.map(priority => u32(priority & 0xffff_ffff))
+}
+
+// Whether the graph has just these elements, each with its points in their order.
+pub spec fn Graph.stands_for(self, given: Rows) -> Bool {
+  given.count() == @elements.count()
+    and given.count() == @origins.targets.size
+    and every element, origin in @origins.targets {
+      maps_to(@elements.lists()[element], @positions(), given.lists()[origin])
+    }
+}
+
 // `layout` has the position of the point that gets each index. Any layout gives the same answers.
 // The elements are the largest part of a mesh, so the graph takes them, and later gives them back.
 pub fn Graph.new(take given: Rows, take layout: Permutation) -> Graph {
+  claim result.stands_for(given) and result.positions() == layout.targets
+
+  spec original = given
   given.relabel(layout.inverse().targets)
+  spec laid_out = given
+  prove is_relabeled(laid_out, layout.targets, original)
+  proof rows.relabeling_goes_by_rows(laid_out, layout.targets, original)
   origins = by_first_point(given, layout.targets.size)
   elements = given.gathered(origins.targets)
   memberships = elements.transposed(layout.targets.size, given.into_spare())
-  var priorities = List.filled(layout.targets.size, u64(0))
+  priorities = prioritize(elements, memberships, layout.targets)
+  Graph { elements, memberships, priorities, origins }
+}
+
+fn prioritize(elements: Rows, memberships: Rows, positions: [u32]) -> List<u64> {
+  claim result.size == positions.size
+  claim every point, position in positions { result[point] & 0xffff_ffff == position }
+
+  var priorities = List.filled(positions.size, u64(0))
   priorities.parallel_chunks(max(priorities.size.ceil_div(4), 1 << 14), (first, edit part) => {
+    invariant every point in 0..min(first, positions.size) {
+      priorities[point] & 0xffff_ffff == positions[point]
+    }
+
     count_neighbors(elements, memberships, first, edit part)
     for at, edit priority in part {
-      priority = (priority << 32) | u64(layout.targets[first + at])
+      invariant every point in first..first + at {
+        part[point - first] & 0xffff_ffff == positions[point]
+      }
+
+      priority = (priority << 32) | u64(positions[first + at])
     }
   })
 
-  Graph { elements, memberships, priorities, origins }
+  priorities
 }
 
 // Returns the elements in their original order, with the points at their positions in `order`.
 pub fn Graph.into_elements(take self, take order: Permutation) -> Rows {
+  claim result.count() == @origins.targets.size
+  claim every element, origin in @origins.targets {
+    element < @elements.count()
+      and maps_to(result.lists()[origin], order.targets, @elements.lists()[element])
+  }
+
   Graph { elements, memberships, origins, .. } = take self
+  spec own = elements
   var relabeled = elements
   relabeled.relabel(order.inverse().targets)
+  prove is_relabeled(relabeled, order.targets, own)
+  proof rows.relabeling_goes_by_rows(relabeled, order.targets, own)
   relabeled.gathered(origins.inverse().targets, memberships.into_spare())
 }
 
 pub fn Graph.size(self) -> Size { @priorities.size }
 
-pub inline fn Graph.position(self, point: u32) -> u32 { u32(@priorities[point] & 0xffff_ffff) }
+pub inline fn Graph.position(self, point: u32) -> u32 {
+  claim point < @size() and result == @positions()[point]
+
+  u32(@priorities[point] & 0xffff_ffff)
+}
 
 pub inline fn Graph.degree(self, point: u32) -> u32 { u32(@priorities[point] >> 32) }
 
 fn by_first_point(elements: Rows, point_count: Size) -> Permutation {
+  claim result.targets.size == elements.count()
+
   all_bits = u64(point_count).bit_width()
   bits = min(all_bits, radix.max_key_bits)
   order = radix.sorted_indexes(

@@ -7,7 +7,7 @@ import ./nearby
 import ./numbering { Numbering }
 import ./party { Plan }
 import ./permutation { Permutation }
-import ./rows { Rows }
+import ./rows { Rows, is_relabeled }
 import ./search
 
 pub data Outcome { mapping: Mapping, old_bandwidth: Int, new_bandwidth: Int }
@@ -23,7 +23,7 @@ pub fn improve(edit mesh: Mesh) -> Outcome {
 
   old_bandwidth = mesh.bandwidth()
   layout = Permutation.of_targets(nearby.order(mesh.points)) else panic("a sort keeps each point")
-  var (moves, elements) = reordered(Graph.new(mesh.take_elements(), layout))
+  var (moves, elements) = reordered(mesh.take_elements(), layout)
   numbers = Numbering.consecutive(mesh.points.size)
   new_bandwidth = bandwidth_under(elements, numbers)
   if new_bandwidth >= old_bandwidth {
@@ -44,10 +44,24 @@ pub fn improve(edit mesh: Mesh) -> Outcome {
 }
 
 // Returns the moves that the search proposes, and the elements as they would be after them.
-fn reordered(take graph: Graph) -> (Permutation, Rows) {
+fn reordered(take given: Rows, take layout: Permutation) -> (Permutation, Rows) {
+  claim is_relabeled(given, result.0.targets, result.1)
+
+  spec original = given
+  graph = Graph.new(given, layout)
+  spec built = graph
   found = search.propose(graph, Plan.for_machine())
   order = Permutation.of_targets(found) else panic("the search lists each point once")
   sources = parallel.map(order.targets, point => graph.position(point))
+  spec points = order.targets
+  spec positions = sources
+  prove rows.maps_to(points, built.positions(), positions)
   elements = graph.into_elements(order)
-  (Permutation.of_sources(sources) else panic("each point has its own position"), elements)
+  moves = Permutation.of_sources(sources) else panic("each point has its own position")
+  prove every origin in built.origins.targets {
+    rows.maps_to(original.lists()[origin], moves.targets, elements.lists()[origin])
+  }
+
+  proof rows.relabeling_goes_by_rows(original, moves.targets, elements)
+  (moves, elements)
 }

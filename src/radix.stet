@@ -9,6 +9,7 @@ const chunk_size = 1 << 16
 // Returns 0..count in order of `key`, which is below 2^bits. Equal keys keep their order.
 pub inline fn sorted_indexes(count: Size, bits: Int, key: pure fn(Int) -> u32) -> List<u32> {
   require 0 <= bits <= max_key_bits
+  claim result.size == count
 
   // Each chunk is first sorted into buckets, by the high bits of its keys.
   low_bits = min(bits, 12)

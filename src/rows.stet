@@ -103,10 +103,41 @@ simd fn highest(items: [u32]) -> u32 {
   most
 }
 
+// Whether `after` has the entry in `labels` of each item of `before`.
+pub spec fn maps_to(before: [u32], labels: [u32], after: [u32]) -> Bool {
+  after.size == before.size
+    and every i, item in before { item < labels.size and after[i] == labels[item] }
+}
+
+pub spec fn is_relabeled(before: Rows, labels: [u32], after: Rows) -> Bool {
+  after.starts == before.starts and maps_to(before.items, labels, after.items)
+}
+
+pub proof fn relabeling_goes_by_rows(before: Rows, labels: [u32], after: Rows) {
+  claim is_relabeled(before, labels, after)
+    == (after.count() == before.count()
+      and every index, row in before.lists() { maps_to(row, labels, after.lists()[index]) })
+
+  if after.count() == before.count()
+      and every index, row in before.lists() { maps_to(row, labels, after.lists()[index]) } {
+    prove every index in 0..before.starts.size {
+      after.starts[index] == before.starts[index]
+        and maps_to(
+          before.items[..before.starts[index]],
+          labels,
+          after.items[..after.starts[index]],
+        )
+    } by {
+      if index > 0 {
+        prove maps_to(before.lists()[index - 1], labels, after.lists()[index - 1])
+      }
+    }
+  }
+}
+
 // Replaces each item with its entry in `labels`.
 pub fn Rows.relabel(edit self, labels: [u32]) {
-  claim @starts == old @starts and @items.size == (old @items).size
-  claim every i, item in old @items { item < labels.size and @items[i] == labels[item] }
+  claim is_relabeled(old self, labels, self)
 
   @items.parallel_chunks(1 << 16, (_, edit part) => {
     for edit item in part { item = labels[item] }
