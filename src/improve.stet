@@ -14,12 +14,17 @@ pub data Outcome { mapping: Mapping, old_bandwidth: Int, new_bandwidth: Int }
 
 // Renumbers the mesh from 1 up, if the search finds a numbering with a smaller bandwidth.
 pub fn improve(edit mesh: Mesh) -> Outcome {
-  tested claim is_renumbered(old mesh, result.mapping, mesh)
-  tested claim joins_same_points(old mesh, mesh)
-  tested claim is_bandwidth((old mesh).elements, (old mesh).numbering.list(), result.old_bandwidth)
-  tested claim is_bandwidth(mesh.elements, mesh.numbering.list(), result.new_bandwidth)
+  claim is_renumbered(old mesh, result.mapping, mesh)
+  claim joins_same_points(old mesh, mesh)
+  claim is_bandwidth((old mesh).elements, (old mesh).numbering.numbers(), result.old_bandwidth)
+  claim is_bandwidth(mesh.elements, mesh.numbering.numbers(), result.new_bandwidth)
   claim result.new_bandwidth <= result.old_bandwidth
-  tested claim result.new_bandwidth < result.old_bandwidth or identical(mesh, old mesh)
+  claim result.new_bandwidth < result.old_bandwidth or identical(mesh, old mesh)
+  claim if result.new_bandwidth < result.old_bandwidth {
+    mesh.numbering.numbers() == range_list(1, mesh.points.size + 1)
+  } else {
+    result.mapping.new_numbers() == mesh.numbering.numbers()
+  }
 
   old_bandwidth = mesh.bandwidth()
   layout = Permutation.of_targets(nearby.order(mesh.points)) else panic("a sort keeps each point")
@@ -28,8 +33,7 @@ pub fn improve(edit mesh: Mesh) -> Outcome {
   new_bandwidth = bandwidth_under(elements, numbers)
   if new_bandwidth >= old_bandwidth {
     elements.relabel(moves.inverse().targets)
-
-    // allow(slow-guard): it's checked once, on all cores.
+    prove identical(elements, (old mesh).elements)
     mesh.put_elements(elements)
     unchanged = Mapping.identity(mesh.numbering)
     return Outcome { mapping: unchanged, old_bandwidth, new_bandwidth: old_bandwidth }
@@ -37,8 +41,6 @@ pub fn improve(edit mesh: Mesh) -> Outcome {
 
   mapping = Mapping.new(mesh.numbering, numbers, moves)
   mesh.renumber(mapping)
-
-  // allow(slow-guard): it's checked once, on all cores.
   mesh.put_elements(elements)
   Outcome { mapping, old_bandwidth, new_bandwidth }
 }

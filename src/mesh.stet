@@ -3,8 +3,8 @@ import parallel
 import ./kinds { Kinds }
 import ./loads { Loads }
 import ./mapping { Mapping }
-import ./numbering { Number, Numbering }
-import ./rows { Rows }
+import ./numbering { Numbering }
+import ./rows { Rows, is_relabeled }
 import ./value { Vector }
 
 pub type Mesh {
@@ -17,8 +17,8 @@ pub type Mesh {
   pub readonly loads: Loads,
 }
   claim @points.size == @numbering.size
-  tested claim every position in @elements.items { position < @points.size }
-  tested claim every position in @loads.positions { position < @points.size }
+  claim every position in @elements.items { position < @points.size }
+  claim every position in @loads.positions { position < @points.size }
 
 pub fn Mesh.new(
   take numbering: Numbering,
@@ -38,7 +38,7 @@ pub fn Mesh.new(
 pub fn Mesh.take_elements(edit self) -> Rows { replace(edit @elements, Rows.new()) }
 
 pub fn Mesh.put_elements(edit self, take elements: Rows) {
-  require elements.are_below(@points.size)
+  proved require every position in elements.items { position < @points.size }
 
   @elements = elements
 }
@@ -46,8 +46,8 @@ pub fn Mesh.put_elements(edit self, take elements: Rows) {
 // Gives each point its new number, and moves it to its place in the new order.
 pub fn Mesh.renumber(edit self, mapping: Mapping) {
   require mapping.before == @numbering
-  tested claim is_renumbered(old self, mapping, self)
-  tested claim joins_same_points(old self, self)
+  claim is_renumbered(old self, mapping, self)
+  claim joins_same_points(old self, self)
 
   mapping.moves.apply(edit @points)
   @loads.follow(mapping.moves)
@@ -62,12 +62,11 @@ pub spec fn is_renumbered(before: Mesh, mapping: Mapping, after: Mesh) -> Bool {
   identical(before.numbering, mapping.before)
     and identical(after.numbering, mapping.after)
     and (every i, point in before.points { identical(after.points[targets[i]], point) })
-    and (every i in 0..before.points.size { after.loads.at(targets[i]) == before.loads.at(i) })
-    and after.elements.starts == before.elements.starts
-    and after.elements.items.size == before.elements.items.size
-    and (every i, position in before.elements.items {
-      after.elements.items[i] == targets[position]
+    and (every i in 0..before.points.size {
+      identical(after.loads.at(targets[i]), before.loads.at(i))
     })
+    and after.loads.forces.size == before.loads.forces.size
+    and is_relabeled(before.elements, targets, after.elements)
     and identical(after.kinds, before.kinds)
 }
 
@@ -77,7 +76,7 @@ pub spec fn joins_same_points(before: Mesh, after: Mesh) -> Bool {
     and after.elements.items.size == before.elements.items.size
     and every i, position in before.elements.items {
       identical(after.points[after.elements.items[i]], before.points[position])
-        and after.loads.at(after.elements.items[i]) == before.loads.at(position)
+        and identical(after.loads.at(after.elements.items[i]), before.loads.at(position))
     }
 }
 
@@ -90,17 +89,17 @@ pub fn there_and_back(edit mesh: Mesh, mapping: Mapping) {
 }
 
 pub fn Mesh.bandwidth(self) -> Int {
-  tested claim is_bandwidth(@elements, @numbering.list(), result)
+  claim is_bandwidth(@elements, @numbering.numbers(), result)
 
   bandwidth_under(@elements, @numbering)
 }
 
 // Whether no two points of one element have numbers that are more than `limit` apart.
-pub spec fn gaps_are_within(elements: Rows, numbers: [Number], limit: Int) -> Bool {
-  every element in 0..elements.count() { row_is_within(elements.row(element), numbers, limit) }
+pub spec fn gaps_are_within(elements: Rows, numbers: [Int], limit: Int) -> Bool {
+  every row in elements.lists() { row_is_within(row, numbers, limit) }
 }
 
-spec fn row_is_within(row: [u32], numbers: [Number], limit: Int) -> Bool {
+spec fn row_is_within(row: [u32], numbers: [Int], limit: Int) -> Bool {
   every a in row {
     every b in row {
       a < numbers.size and b < numbers.size and numbers[a] - numbers[b] <= limit
@@ -109,7 +108,7 @@ spec fn row_is_within(row: [u32], numbers: [Number], limit: Int) -> Bool {
 }
 
 // The bandwidth is the lowest limit that all the gaps are within, or 0 if there are no gaps.
-pub spec fn is_bandwidth(elements: Rows, numbers: [Number], width: Int) -> Bool {
+pub spec fn is_bandwidth(elements: Rows, numbers: [Int], width: Int) -> Bool {
   width >= 0
     and gaps_are_within(elements, numbers, width)
     and (width == 0 or not gaps_are_within(elements, numbers, width - 1))
@@ -119,19 +118,55 @@ const elements_per_part = 1 << 14
 
 // Returns the bandwidth that the elements have if their points have these numbers.
 pub fn bandwidth_under(elements: Rows, numbers: Numbering) -> Int {
+  claim is_bandwidth(elements, numbers.numbers(), result)
+
   widths = parallel.filled_by(elements.count().ceil_div(elements_per_part), part => {
     first = part * elements_per_part
-    var widest = 0
-    for element in first..min(first + elements_per_part, elements.count()) {
-      // Numbers rise with positions, so only the two ends have to be looked up.
-      (low, high) = ends(elements.row(element)) else continue
-      widest = max(widest, numbers.number(high) - numbers.number(low))
-    }
-
-    widest
+    widest_gap(elements, numbers, first, min(first + elements_per_part, elements.count()))
   })
 
+  prove every element, row in elements.lists() {
+    row_is_within(row, numbers.numbers(), widths[element / elements_per_part])
+  }
+
   widths.max() else 0
+}
+
+// Returns the bandwidth of the elements from..to.
+fn widest_gap(elements: Rows, numbers: Numbering, from: Size, to: Size) -> Int {
+  require to <= elements.count()
+  claim result >= 0
+  claim every element in from..to {
+    row_is_within(elements.lists()[element], numbers.numbers(), result)
+  }
+
+  claim result == 0 or any element in from..to {
+    not row_is_within(elements.lists()[element], numbers.numbers(), result - 1)
+  }
+
+  var widest = 0
+  for element in from..to {
+    invariant widest >= 0 and every done in from..element {
+      row_is_within(elements.lists()[done], numbers.numbers(), widest)
+    }
+
+    invariant widest == 0 or any done in from..element {
+      not row_is_within(elements.lists()[done], numbers.numbers(), widest - 1)
+    }
+
+    widest = max(widest, largest_gap(elements.row(element), numbers))
+  }
+
+  widest
+}
+
+inline fn largest_gap(row: [u32], numbers: Numbering) -> Int {
+  claim result >= 0 and row_is_within(row, numbers.numbers(), result)
+  claim result == 0 or not row_is_within(row, numbers.numbers(), result - 1)
+
+  // Numbers rise with positions, so only the two ends have to be looked up.
+  (low, high) = ends(row) else return 0
+  numbers.number(high) - numbers.number(low)
 }
 
 // Returns the lowest and the highest position.

@@ -1,5 +1,6 @@
 import sim
 import tasks
+import ./numbering { Number }
 import ./permutation { Permutation }
 import ./samples { mesh_of, vector }
 
