@@ -4,13 +4,43 @@ import cores
 import file_trees
 import io
 import system
-import ./improve { improve }
+import ./improve { Outcome, improve }
 import ./lines { Format, Invalid, Reading }
 import ./mapping { Mapping }
 import ./mapping_file
-import ./mesh { Mesh }
+import ./mesh { Mesh, is_bandwidth, is_renumbered, joins_same_points }
 import ./mesh_file { Document }
 import ./press
+
+// What's saved is the mesh that was read, renumbered by the mapping that's saved with it.
+claim before save_result(_, saved, mapping) {
+  last read_mesh returned given
+    and is_renumbered(given.mesh, mapping, saved.mesh)
+    and joins_same_points(given.mesh, saved.mesh)
+    and saved.comments == given.comments
+}
+
+// The report has the exact bandwidths of those two, and they're the same mesh unless it's smaller.
+claim before print_report(_, outcome) {
+  last read_mesh returned given
+    and last save_result(_, saved, _) returned _
+    and is_bandwidth(given.mesh.elements, given.mesh.numbering.numbers(), outcome.old_bandwidth)
+    and is_bandwidth(saved.mesh.elements, saved.mesh.numbering.numbers(), outcome.new_bandwidth)
+    and (outcome.new_bandwidth < outcome.old_bandwidth or identical(saved.mesh, given.mesh))
+}
+
+// What's restored is the very mesh that the mapping renumbered.
+claim before print_mesh(restored) {
+  last read_mapping returned mapping
+    and last read_mesh returned saved
+    and restored.comments == saved.comments
+    and every original: Mesh {
+      if is_renumbered(original, mapping, saved.mesh) { identical(restored.mesh, original) }
+    }
+}
+
+// No other code changes a file.
+claim never uses files except [files.read, save_result]
 
 // Renumbers a structural mesh, so that connected points have numbers that are close together.
 type Command =
@@ -117,11 +147,17 @@ fn measure(path: Path) {
 }
 
 fn apply(path: Path, folder: Path) {
+  claim if succeeds { save_result returned _ and print_report returned _ }
+
   var document = read_mesh(path)
   outcome = improve(edit document.mesh)
   save_result(folder, document, outcome.mapping)
+  print_report(document.mesh, outcome)
+}
+
+fn print_report(mesh: Mesh, outcome: Outcome) {
   print(add => {
-    add(describe_size(document.mesh))
+    add(describe_size(mesh))
     add("old bandwidth: {outcome.old_bandwidth}\nnew bandwidth: {outcome.new_bandwidth}\n")
     if outcome.new_bandwidth == outcome.old_bandwidth {
       add("No candidate had a smaller bandwidth, so the original numbering is kept.\n")
@@ -130,20 +166,29 @@ fn apply(path: Path, folder: Path) {
 }
 
 fn restore(folder: Path) {
+  // A mapping is refused just if its new numbers aren't the mesh's.
+  claim if last read_mapping returned mapping and last read_mesh returned saved {
+    (print_mesh called) == (mapping.after.numbers() == saved.mesh.numbering.numbers())
+  }
+
   // Reading the mapping takes scratch space, so it goes first. A fault in the mesh is still the one
   // that's reported.
-  undo = read_mapping("{folder}/{mapping_name}").reversed() catch failure {
+  mapping = read_mapping("{folder}/{mapping_name}") catch failure {
     _ = read_mesh("{folder}/{mesh_name}")
     fail failure
   }
 
+  undo = mapping.reversed()
   var document = read_mesh("{folder}/{mesh_name}")
-  if undo.before != document.mesh.numbering {
+  if not document.mesh.undo(undo) {
     message = "{folder}: the new numbers in {mapping_name} aren't the points of {mesh_name}"
     fail Failure { cause: :bad_input, message }
   }
 
-  document.mesh.renumber(undo)
+  print_mesh(document)
+}
+
+fn print_mesh(document: Document) {
   pages = document.page_count()
   press.run(
     pages,

@@ -35,6 +35,10 @@ pub spec fn Mapping.gives(self, from: Int, to: Int) -> Bool {
 
 // Whether the lists have each of the mapping's pairs once, in any order, and nothing else.
 pub spec fn Mapping.is_listed(self, old_numbers: [Int], new_numbers: [Int]) -> Bool {
+  opaque
+
+  claim if result { new_numbers.all_distinct(number => number) }
+
   old_numbers.size == new_numbers.size
     and old_numbers.all_distinct(number => number)
     and (every i, number in old_numbers { @gives(number, new_numbers[i]) })
@@ -42,8 +46,11 @@ pub spec fn Mapping.is_listed(self, old_numbers: [Int], new_numbers: [Int]) -> B
 }
 
 // Only one mapping has any list of pairs.
-pub proof fn pairs_decide(a: Mapping, b: Mapping, old_numbers: [Int], new_numbers: [Int]) {
+proof fn pairs_decide(a: Mapping, b: Mapping, old_numbers: [Int], new_numbers: [Int]) {
+  about a.is_listed(old_numbers, new_numbers), b.is_listed(old_numbers, new_numbers)
+
   require a.is_listed(old_numbers, new_numbers), b.is_listed(old_numbers, new_numbers)
+
   claim identical(a, b)
 
   same_members_sorted(a.before.numbers(), b.before.numbers(), (x, y) => x < y)
@@ -83,6 +90,11 @@ pub fn Mapping.of_pairs(take old_numbers: Listing, take new_numbers: List<Number
       and new_numbers.all_distinct(number => number))
   claim if succeeds { result.is_listed(old_numbers.numbers(), new_numbers) }
 
+  // A mapping's own pairs, in any order, are accepted, and give that very mapping.
+  claim every saved: Mapping {
+    if saved.is_listed(old_numbers.numbers(), new_numbers) { succeeds and identical(result, saved) }
+  }
+
   before = old_numbers.sort_along(edit new_numbers)
   (after, moves) = numbering.sort(new_numbers)
   Mapping { before, after, moves }
@@ -100,9 +112,14 @@ pub inline fn Mapping.new_number(self, position: Int) -> Number {
   @after.number(@moves.targets[position])
 }
 
+pub spec fn Mapping.is_reverse_of(self, other: Mapping) -> Bool {
+  identical(@before, other.after)
+    and identical(@after, other.before)
+    and every position, target in other.moves.targets { @moves.targets[target] == position }
+}
+
 pub fn Mapping.reversed(take self) -> Mapping {
-  claim identical(result.before, @after) and identical(result.after, @before)
-  claim every position, target in @moves.targets { result.moves.targets[target] == position }
+  claim result.is_reverse_of(self)
 
   Mapping { before, after, moves } = take self
   Mapping { before: after, after: before, moves: moves.inverse() }

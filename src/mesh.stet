@@ -80,12 +80,64 @@ pub spec fn joins_same_points(before: Mesh, after: Mesh) -> Bool {
     }
 }
 
-// Renumbering by a mapping, and then by its reverse, gives back just the mesh that there was.
-pub fn there_and_back(edit mesh: Mesh, mapping: Mapping) {
-  tested claim identical(mesh, old mesh)
+// Renumbers the mesh by the reverse of a mapping. Returns false if its numbers aren't the mesh's.
+pub fn Mesh.undo(edit self, reversal: Mapping) -> Bool {
+  claim result == (reversal.before.numbers() == (old @numbering).numbers())
+  claim every original: Mesh {
+    every mapping: Mapping {
+      if reversal.is_reverse_of(mapping) and is_renumbered(original, mapping, old self) {
+        identical(self, original)
+      }
+    }
+  }
 
-  mesh.renumber(mapping)
-  mesh.renumber(mapping.reversed())
+  proof if reversal.before.numbers() == @numbering.numbers() {
+    numbering.numbers_decide(reversal.before, @numbering)
+  }
+
+  if reversal.before != @numbering { return false }
+  @renumber(reversal)
+  prove every original: Mesh {
+    every mapping: Mapping {
+      if reversal.is_reverse_of(mapping) and is_renumbered(original, mapping, old self) {
+        identical(self, original)
+      }
+    }
+  } by {
+    reversal_is_exact(original, mapping, old self, reversal, self)
+  }
+
+  true
+}
+
+// Renumbering by a mapping, and then by its reverse, gives back just the mesh that there was.
+proof fn reversal_is_exact(
+  original: Mesh,
+  mapping: Mapping,
+  saved: Mesh,
+  undo: Mapping,
+  restored: Mesh,
+) {
+  require is_renumbered(original, mapping, saved), is_renumbered(saved, undo, restored)
+  require undo.is_reverse_of(mapping)
+  claim identical(restored, original)
+
+  prove every position: u32 {
+    identical(restored.loads.at(position), original.loads.at(position))
+  } by {
+    if position < original.points.size {
+      prove undo.moves.targets[mapping.moves.targets[position]] == position
+    }
+  }
+
+  loads.points_decide(restored.loads, original.loads)
+  prove every position in 0..original.points.size {
+    identical(restored.points[position], original.points[position])
+  } by {
+    prove undo.moves.targets[mapping.moves.targets[position]] == position
+  }
+
+  prove restored.elements.items == original.elements.items
 }
 
 pub fn Mesh.bandwidth(self) -> Int {

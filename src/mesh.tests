@@ -34,8 +34,6 @@ test "renumbering moves points with their loads, and the reverse puts them back"
 
   mesh.renumber(mapping.reversed())
   expect mesh == original
-  there_and_back(edit mesh, mapping)
-  expect mesh == original
 }
 
 // Turns a mesh's order around, with room for little more than the mesh and its mapping.
