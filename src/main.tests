@@ -1,4 +1,5 @@
 // These tests run the real main on a simulated machine.
+import sim
 import ./samples { Element, Position, point_count }
 import server/scenarios {
   CommandResult, check_all_or_nothing, check_concurrent, read_file, run_command, write_file,
@@ -204,5 +205,36 @@ test "every rule holds from file to file" (
     }
 
     expect run_command("restore out") == CommandResult { stdout: before.text() }
+  })
+}
+
+// Enough points that they're moved in blocks.
+const large_size = 70_000
+
+// The bytes that one point's coordinates take, or its load.
+const vector_size = 24
+
+// Every point has a load, and both are listed out of order. A bar joins point 1 to `far`.
+fn loaded_mesh(far: Int) -> Text {
+  numbers = List.filled_by(large_size, i => i * 7919 % large_size + 1)
+  numbers.map(number => "point {number} {number} 0 0\n").join("")
+    + "element bar 1 {far}\n"
+    + numbers.map(number => "load {number} 0 0 {number}\n").join("")
+    + "end\n"
+}
+
+// A copy that's made while the search isn't running wouldn't raise the peak. So this adds up all
+// that a command asks for, even scratch space and the simulated disk's. The budgets are in bytes
+// for each point, and are kept so tight that one more copy would break them. If a change moves a
+// figure, find out why before you reset it.
+test "neither command has room to copy the coordinates or the loads" with scenarios {
+  set_time_limit(120s)
+  (far, apply_budget, restore_budget) = each((large_size, 1172, 941), (2, 1107, 888))
+  with_tool(() => {
+    write_file("in", loaded_mesh(far))
+    for (command, budget) in [("apply in out", apply_budget), ("restore out", restore_budget)] {
+      used = sim.bytes_allocated(() => { expect run_command(command).exit_code == 0 })
+      expect budget - vector_size < used / large_size <= budget
+    }
   })
 }

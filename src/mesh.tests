@@ -1,6 +1,6 @@
 import sim
 import tasks
-import ./numbering { Number }
+import ./numbering { Listing, Number }
 import ./permutation { Permutation }
 import ./samples { mesh_of, vector }
 
@@ -36,25 +36,72 @@ test "renumbering moves points with their loads, and the reverse puts them back"
   expect mesh == original
 }
 
-// Turns a mesh's order around, with room for little more than the mesh and its mapping.
-fn renumber_in_little_memory(keeps_copy: Bool) -> F64 {
-  size = 500_000
-  tasks.isolated(limits: tasks.Limits { memory: 44 * size }, () => {
-    var points = List.filled(size, vector(0))
-    points[size - 1] = vector(499_999)
-    var mesh =
-      Mesh.new(Numbering.consecutive(size), points, Rows.new(), Kinds.new(), Loads.new([], []))
-    sources = List.filled_by(size, i => u32(size - 1 - i))
-    moves = Permutation.of_sources(sources) else panic("it's a permutation")
-    mapping = Mapping.new(mesh.numbering, mesh.numbering, moves)
-    spare = if keeps_copy { copy mesh.points } else { List<Vector>() }
-    mesh.renumber(mapping)
-    mesh.points[0][0].to_float() + F64(spare.count(point => point[1] != point[2]))
-  })
+const large_size = 500_000
+
+// Whether `work` can be done with this many bytes for each point, at its peak.
+fn fits(bytes_per_point: Int, work: pure fn() -> Bool) -> Bool {
+  limits = tasks.Limits { memory: bytes_per_point * large_size }
+  is_right = tasks.isolated(limits, work) catch tasks.StopReport { reason: :memory, .. } {
+    return false
+  }
+
+  expect is_right
+  true
+}
+
+// The last of these is the only one that isn't zero.
+fn many_vectors() -> List<Vector> {
+  var vectors = List.filled(large_size, vector(0))
+  vectors[large_size - 1] = vector(499_999)
+  vectors
+}
+
+fn is_turned(vectors: [Vector], spare: [Vector]) -> Bool {
+  vectors[0] == vector(499_999) and spare.all(one => one[1] == one[2])
+}
+
+// Turns the order of a large mesh around.
+fn turn(edit mesh: Mesh) {
+  sources = List.filled_by(large_size, i => u32(large_size - 1 - i))
+  moves = Permutation.of_sources(sources) else panic("it's a permutation")
+  mesh.renumber(Mapping.new(mesh.numbering, mesh.numbering, moves))
+}
+
+fn large_mesh(take loads: Loads) -> Mesh {
+  Mesh.new(Numbering.consecutive(large_size), many_vectors(), Rows.new(), Kinds.new(), loads)
 }
 
 test "renumbering fits in memory that a second copy of the points wouldn't" {
-  expect renumber_in_little_memory(keeps_copy: false) == 499_999.0
-  sim.allow_panics(1)
-  expect renumber_in_little_memory(keeps_copy: true) fails tasks.StopReport { reason: :memory, .. }
+  keeps_copy = each(false, true)
+  sim.allow_panics(Int(keeps_copy))
+  expect keeps_copy != fits(44, () => {
+    var mesh = large_mesh(Loads.new([], []))
+    spare = if keeps_copy { copy mesh.points } else { List<Vector>() }
+    turn(edit mesh)
+    is_turned(mesh.points, spare)
+  })
+}
+
+// The mesh and its mapping take 56 bytes for each point, so a copy would need 80 with no scratch.
+test "renumbering fits in memory that a second copy of the loads wouldn't" {
+  keeps_copy = each(false, true)
+  sim.allow_panics(Int(keeps_copy))
+  expect keeps_copy != fits(79, () => {
+    var mesh = large_mesh(Loads.new(List.filled_by(large_size, i => u32(i)), many_vectors()))
+    spare = if keeps_copy { copy mesh.loads.forces } else { List<Vector>() }
+    turn(edit mesh)
+    is_turned(mesh.loads.forces, spare)
+  })
+}
+
+test "a file's points are sorted in memory that a second copy wouldn't fit in" {
+  keeps_copy = each(false, true)
+  sim.allow_panics(Int(keeps_copy))
+  expect keeps_copy != fits(44, () => {
+    var points = many_vectors(), numbers = Listing.new()
+    for i in 1..=large_size { numbers.push(i % large_size + 1) }
+    spare = if keeps_copy { copy points } else { List<Vector>() }
+    _ = numbers.sort_along(edit points)
+    is_turned(points, spare)
+  })
 }
