@@ -24,13 +24,6 @@ pub proof fn blocks_are_apart<T: Exact>(before: [T], after: [T], index: Int, siz
   }
 
   claim others_are_kept(before, after, index, size)
-
-  prove every other: Int {
-    other == index or identical(block_at(after, other, size), block_at(before, other, size))
-  } by {
-    prove if other < index { other * size + size <= index * size }
-    prove if other > index { index * size + size <= other * size }
-  }
 }
 
 // A block of `count` blocks has those of the whole list.
@@ -40,9 +33,6 @@ pub proof fn nested<T: Exact>(items: [T], outer: Size, count: Size, inner: Size,
     block_at(block_at(items, outer, count * size), inner, size),
     block_at(items, outer * count + inner, size),
   )
-
-  prove (inner + 1) * size <= count * size
-  prove (outer * count + inner) * size == outer * (count * size) + inner * size
 }
 
 pub inline fn get<T: Plain>(items: [T], index: Size, size: Size) -> [T] {
@@ -57,7 +47,6 @@ pub inline fn put<T: Plain>(edit items: [T], index: Int, size: Size, block: [T])
   claim others_are_kept(old items, items, index, size)
 
   items[index * size..][..size].copy_from(block)
-  proof blocks_are_apart(old items, items, index, size)
 }
 
 inline fn copy_block<T: Plain>(edit items: [T], from: Size, to: Size, size: Size) {
@@ -65,7 +54,6 @@ inline fn copy_block<T: Plain>(edit items: [T], from: Size, to: Size, size: Size
   claim others_are_kept(old items, items, to, size)
 
   items.copy_items(from * size, to * size, size)
-  proof blocks_are_apart(old items, items, to, size)
 }
 
 // Each source is one of the places, and none is used twice.
@@ -89,7 +77,6 @@ pub inline fn set<T: Plain>(edit items: [T], index: Size, size: Size, at: Size, 
   claim others_are_kept(old items, items, index, size)
 
   items[index * size + at] = item
-  proof blocks_are_apart(old items, items, index, size)
 }
 
 // Plans to move each block to the front of its region, if it has one. A region has `room` blocks.
@@ -100,6 +87,7 @@ pub fn group(regions: [u32?], region_count: Size, room: Size) -> (List<Size?>, L
 
   var sources = List<Size?>.filled(regions.size, none), filled = List<Size>.filled(region_count, 0)
   for from, bound in regions {
+    // The blocks so far have a place each, and no later one has any yet.
     invariant are_moves(sources) and are_grouped(regions[..from], sources, filled, room)
     invariant every source in sources {
       if source is some(earlier) { earlier < from }
@@ -107,7 +95,6 @@ pub fn group(regions: [u32?], region_count: Size, room: Size) -> (List<Size?>, L
 
     region = bound else continue
     set(edit sources, region, room, filled[region], from)
-    prove block_at(sources, region, room)[filled[region]] == from
     filled[region] += 1
   }
 
@@ -172,11 +159,7 @@ fn needed(sources: [Size?]) -> List<Bool> {
   claim every at in 0..sources.size { result[at] == is_source(sources, at) }
 
   var is_needed = List.filled(sources.size, false)
-  for done, source in sources {
-    invariant every at in 0..sources.size {
-      is_needed[at] == any to in 0..done { sources[to] is some(from) and from == at }
-    }
-
+  for source in sources {
     if source is some(from) { is_needed[from] = true }
   }
 
@@ -272,7 +255,6 @@ proof fn needed_moves_are_cycles(sources: [Size?]) {
 
   places = range_list(0, sources.size).filter(at => sources.get(at) is some(some(_)))
   origins = places.map(at => if sources.get(at) is some(some(from)) { Int(from) } else { 0 })
-  prove every at in places { origins.has(at) }
   pigeonhole(places, at => at, origins)
   prove every to in 0..sources.size {
     if sources[to] is some(from) { origins.has(from) }

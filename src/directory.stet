@@ -46,7 +46,6 @@ pub fn Directory.new(take keys: List<Int>) -> Directory {
   var index = 0, below = List<u32>()
   for bucket in 0..=(span >> shift) {
     invariant below.size == bucket and index < keys.size and keys[index] - first <= bucket << shift
-    invariant every done, found in below { is_last_at_most(keys, first + (done << shift), found) }
 
     while keys.get(index + 1) is some(next) and next - first <= bucket << shift { index += 1 }
     below.push(u32(index))

@@ -42,7 +42,6 @@ pub fn Graph.new(take given: Rows, take layout: Permutation) -> Graph {
   given.relabel(layout.inverse().targets)
   spec laid_out = given
   prove is_relabeled(laid_out, layout.targets, original)
-  proof rows.relabeling_goes_by_rows(laid_out, layout.targets, original)
   origins = by_first_point(given, layout.targets.size)
   elements = given.gathered(origins.targets)
   memberships = elements.transposed(layout.targets.size, given.into_spare())
@@ -56,18 +55,8 @@ fn prioritize(elements: Rows, memberships: Rows, positions: [u32]) -> List<u64> 
 
   var priorities = List.filled(positions.size, u64(0))
   priorities.parallel_chunks(max(priorities.size.ceil_div(4), 1 << 14), (first, edit part) => {
-    invariant every point in 0..min(first, positions.size) {
-      priorities[point] & 0xffff_ffff == positions[point]
-    }
-
     count_neighbors(elements, memberships, first, edit part)
-    for at, edit priority in part {
-      invariant every point in first..first + at {
-        part[point - first] & 0xffff_ffff == positions[point]
-      }
-
-      priority = (priority << 32) | u64(positions[first + at])
-    }
+    for at, edit priority in part { priority = (priority << 32) | u64(positions[first + at]) }
   })
 
   priorities
@@ -86,7 +75,6 @@ pub fn Graph.into_elements(take self, take order: Permutation) -> Rows {
   var relabeled = elements
   relabeled.relabel(order.inverse().targets)
   prove is_relabeled(relabeled, order.targets, own)
-  proof rows.relabeling_goes_by_rows(relabeled, order.targets, own)
   relabeled.gathered(origins.inverse().targets, memberships.into_spare())
 }
 

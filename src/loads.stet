@@ -50,9 +50,6 @@ pub fn Loads.follow(edit self, moves: Permutation) {
 
   prove moved.all_distinct(p => p)
   sort(edit @positions, edit @forces)
-  prove every position, target in moves.targets {
-    moved.has(target) == (old @positions).has(u32(position))
-  }
 }
 
 // Sorts the positions, and moves each force along with its own.

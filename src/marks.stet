@@ -38,7 +38,6 @@ pub inline fn Marks.set(edit self, position: u32) -> Bool {
   }
 
   was_set = @has(position)
-  proof set_bit_if(@words[position / 64], position % 64, true)
   @words[position / 64] |= u64(1) << (position % 64)
   was_set
 }
@@ -58,15 +57,6 @@ pub fn cover(all: [Marks], size: Size) -> Bool {
 
     word = union_of_words(all, at)
     if (~word).trailing_zeros() < min(size - 64 * at, 64) { return false }
-    prove every bit in 0..64 {
-      if bit < (~word).trailing_zeros() { has_bit(word, bit) }
-    }
-
-    prove every position in 64 * at..min(64 * at + 64, size) {
-      any one in all { one.holds(position) }
-    } by {
-      prove has_bit(word, position - 64 * at)
-    }
   }
 
   true
@@ -80,15 +70,6 @@ inline fn union_of_words(all: [Marks], at: Size) -> u64 {
   }
 
   var word = u64(0)
-  for next in all {
-    invariant every bit in 0..64 {
-      if has_bit(word, bit) {
-        any one in all { one.holds(64 * at + bit) }
-      }
-    }
-
-    word |= next.words[at]
-  }
-
+  for next in all { word |= next.words[at] }
   word
 }

@@ -122,22 +122,7 @@ proof fn reversal_is_exact(
   require undo.is_reverse_of(mapping)
   claim identical(restored, original)
 
-  prove every position: u32 {
-    identical(restored.loads.at(position), original.loads.at(position))
-  } by {
-    if position < original.points.size {
-      prove undo.moves.targets[mapping.moves.targets[position]] == position
-    }
-  }
-
   loads.points_decide(restored.loads, original.loads)
-  prove every position in 0..original.points.size {
-    identical(restored.points[position], original.points[position])
-  } by {
-    prove undo.moves.targets[mapping.moves.targets[position]] == position
-  }
-
-  prove restored.elements.items == original.elements.items
 }
 
 pub fn Mesh.bandwidth(self) -> Int {
@@ -198,14 +183,6 @@ fn widest_gap(elements: Rows, numbers: Numbering, from: Size, to: Size) -> Int {
 
   var widest = 0
   for element in from..to {
-    invariant widest >= 0 and every done in from..element {
-      row_is_within(elements.lists()[done], numbers.numbers(), widest)
-    }
-
-    invariant widest == 0 or any done in from..element {
-      not row_is_within(elements.lists()[done], numbers.numbers(), widest - 1)
-    }
-
     widest = max(widest, largest_gap(elements.row(element), numbers))
   }
 

@@ -73,12 +73,7 @@ pub fn Listing.of(numbers: [Number]) -> Listing {
   claim result.numbers() == numbers
 
   var listing = Listing {}
-  for at, number in numbers {
-    invariant listing.numbers() == numbers[..at]
-
-    listing.push(number)
-  }
-
+  for number in numbers { listing.push(number) }
   listing
 }
 
@@ -149,10 +144,7 @@ pub fn Listing.sort_along<T: Plain>(take self, edit items: [T]) -> Numbering fai
     }
   }
 
-  if @is_rising {
-    proof spelled_rises(@firsts, @starts + [@size])
-    return Numbering.of_rising(self)
-  }
+  if @is_rising { return Numbering.of_rising(self) }
 
   (sorted, moves) = sort(@into_list())
   moves.apply(edit items)

@@ -65,10 +65,6 @@ fn marked(positions: [u32], size: Size) -> Marks {
 
   var own = Marks.new(size)
   for position in positions {
-    invariant every other: u32 {
-      if own.holds(other) { positions.has(other) }
-    }
-
     if position < size { _ = own.set(position) }
   }
 
@@ -115,7 +111,6 @@ fn Permutation.follow_cycles<T: Plain>(self, edit items: [T]) {
 
   var is_placed = Marks.new(items.size)
   for first in 0..items.size {
-    invariant every i in 0..first { is_placed.holds(i) }
     invariant every i, target in @targets {
       is_placed.holds(target) == is_placed.holds(i)
         and identical(items[if is_placed.holds(i) { Int(target) } else { i }], (old items)[i])

@@ -78,12 +78,5 @@ pub fn counts_to_starts(edit counts: [u32]) {
   }
 
   var total = u32(0)
-  for at in 0..counts.size {
-    invariant total == if at == 0 { 0 } else { counts[at - 1] + (old counts)[at - 1] }
-    invariant every i in 0..at {
-      counts[i] == if i == 0 { 0 } else { counts[i - 1] + (old counts)[i - 1] }
-    }
-
-    total += replace(edit counts[at], total)
-  }
+  for at in 0..counts.size { total += replace(edit counts[at], total) }
 }

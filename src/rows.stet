@@ -127,10 +127,6 @@ pub proof fn relabeling_goes_by_rows(before: Rows, labels: [u32], after: Rows) {
           labels,
           after.items[..after.starts[index]],
         )
-    } by {
-      if index > 0 {
-        prove maps_to(before.lists()[index - 1], labels, after.lists()[index - 1])
-      }
     }
   }
 }
@@ -189,17 +185,7 @@ fn Rows.measure(self, chosen: [u32], edit sizes: [u32]) {
   claim every at, index in chosen { index < @count() and sizes[at] == @lists()[index].size }
 
   sizes.parallel_chunks(rows_per_part, (first, edit part) => {
-    invariant every at in 0..min(first, chosen.size) {
-      chosen[at] < @count() and sizes[at] == @lists()[chosen[at]].size
-    }
-
-    for at, edit size in part {
-      invariant every done in first..first + at {
-        chosen[done] < @count() and part[done - first] == @lists()[chosen[done]].size
-      }
-
-      size = u32(@row(chosen[first + at]).size)
-    }
+    for at, edit size in part { size = u32(@row(chosen[first + at]).size) }
   })
 }
 
@@ -223,9 +209,6 @@ simd fn Rows.copy_rows(self, chosen: [u32], starts: [u32], edit out: [u32]) {
   var size = 0
   for at, index in chosen {
     invariant size == starts[at] - starts[0] and size <= out.size
-    invariant every done in 0..at {
-      out[starts[done] - starts[0]..starts[done + 1] - starts[0]] == @lists()[chosen[done]]
-    }
 
     if chosen.get(at + 48) is some(later) { @starts.prefetch(later) }
     if chosen.get(at + 24) is some(sooner) { @prefetch(sooner) }

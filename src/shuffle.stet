@@ -103,6 +103,7 @@ fn pack_stripes<T: Plain>(
     at => stripes[at / stripe_blocks].regions.get(at % stripe_blocks),
   )
 
+  // The stripes' full blocks are just those of the list that are bound for a region.
   prove are_bound(regions, items, places, wanted, sizes) by {
     prove every at in 0..regions.size {
       identical(
@@ -132,9 +133,9 @@ fn pack_stripes<T: Plain>(
     prove (k * stripe_blocks + at + 1) * block <= items.size
     prove (k * stripe_blocks + at) / stripe_blocks == k
       and (k * stripe_blocks + at) % stripe_blocks == at
-    blocks.nested(places, k, stripe_blocks, at, block)
   }
 
+  // Each item is carried by the stripe that it began in.
   prove every i, target in targets {
     is_in_transit(stripes, regions, places, sizes.address(target), sizes)
   } by {
@@ -165,7 +166,6 @@ fn move_to_regions<T: Plain>(
 
   block = sizes.block()
   room = 1 << (sizes.region_bits - sizes.block_bits)
-  prove room * block == sizes.region()
   (sources, filled) = blocks.group(regions, items.size.ceil_div(sizes.region()), room)
   _ = parallel.both_complete(
     () => blocks.move(edit items, sources, block),
@@ -216,12 +216,8 @@ fn unpack_regions<T: Plain>(
     }
 
     region = first >> sizes.region_bits
-    prove first == region * sizes.region()
-    prove identical(own, block_at(old items, region, sizes.region()))
     prove every place in 0..own.size {
       sizes.address(u32(first + place)) == (u32(region), u16(place))
-    } by {
-      address_is_unique(sizes, region, place)
     }
 
     unpack_region(
@@ -254,6 +250,7 @@ fn unpack_region<T: Plain>(
     has_arrived(places, count, place, sizes) or is_waiting(stripes, region, place, sizes)
   }
 
+  // This isn't a requirement, since a pass of a parallel loop can't prove one about its own items.
   claim if is_sound { identical(items, goal) }
 
   block = sizes.block()
@@ -263,8 +260,6 @@ fn unpack_region<T: Plain>(
       if is_sound and has_arrived(places, at, place, sizes) { identical(items[place], goal[place]) }
     }
 
-    prove (at + 1) * block <= count * block
-    prove identical(block_at(packed, at, block), block_at(old items, at, block))
     unpack(blocks.get(packed, at, block), blocks.get(places, at, block), edit items)
   }
 
@@ -292,12 +287,5 @@ inline fn unpack<T: Plain>(packed: [T], places: [u16], edit region: [T]) {
       or any at in 0..places.size { places[at] == place and identical(region[place], packed[at]) }
   }
 
-  for done, to in places {
-    invariant every place in 0..region.size {
-      (not lists(places[..done], place) and identical(region[place], (old region)[place]))
-        or any at in 0..done { places[at] == place and identical(region[place], packed[at]) }
-    }
-
-    region[to] = packed[done]
-  }
+  for at, place in places { region[place] = packed[at] }
 }

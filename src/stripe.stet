@@ -38,9 +38,10 @@ fn pack<T: Plain>(
     // At least as many items have been picked up as put down, so none is overwritten.
     invariant stripe.regions.size * block + stripe.counts.sum() == at
     invariant every later in at..items.size { identical(items[later], (old items)[later]) }
-    invariant stripe.counts.size == region_count
+
+    // Each item that has been picked up is still there, and has its right place.
     invariant are_labeled(stripe.regions, items, places, wanted, sizes)
-    invariant stripe.is_labeled(wanted, sizes)
+      and stripe.is_labeled(wanted, sizes)
     invariant every done in 0..at { stripe.carries(places, sizes.address(targets[done]), sizes) }
 
     (region, place) = sizes.address(target)
@@ -76,8 +77,6 @@ inline fn Stripe.pick_up<T: Plain>(
   blocks.set(edit @items, region, sizes.block(), count, item)
   blocks.set(edit @places, region, sizes.block(), count, place)
   @counts[region] = count + 1
-  prove unfinished(@places, region, count + 1, sizes)
-    == unfinished(old @places, region, count, sizes) + [place]
 }
 
 // Moves a block that's full to the stripe's front.

@@ -34,9 +34,6 @@ proof fn runs_agree(firsts: [Int], starts: [Int], other_firsts: [Int], other_sta
   other_start = other_starts[other_count - 1]
   prove start == 0 or numbers[start - 1] + 1 < numbers[start]
   prove other_start == 0 or numbers[other_start - 1] + 1 < numbers[other_start]
-  prove start == other_start
-  prove spelled(firsts[..count - 1], starts[..count]) == numbers[..start]
-  prove spelled(other_firsts[..other_count - 1], other_starts[..other_count]) == numbers[..start]
   runs_agree(
     firsts[..count - 1],
     starts[..count],

@@ -27,12 +27,6 @@ spec fn lists(places: [u16], place: Int) -> Bool {
   any other in places { other == place }
 }
 
-proof fn address_is_unique(sizes: Sizes, region: Size, place: Size) {
-  require place < sizes.region(), region * sizes.region() + place <= u32.max_value()
-  claim sizes.address(u32(region * sizes.region() + place)).0 == region
-  claim sizes.address(u32(region * sizes.region() + place)).1 == place
-}
-
 spec fn unfinished<T: Exact>(items: [T], region: Int, count: u32, sizes: Sizes) -> [T] {
   block = block_at(items, region, sizes.block())
   block[..min(Int(count), block.size)]
