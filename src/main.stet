@@ -23,10 +23,14 @@ claim before save_result(_, saved, mapping) {
 // The report has the exact bandwidths of those two, and they're the same mesh unless it's smaller.
 claim before print_report(_, outcome) {
   last read_mesh returned given
-    and last save_result(_, saved, _) returned _
+    and last save_result(_, saved, applied) returned _
     and is_bandwidth(given.mesh.elements, given.mesh.numbering.numbers(), outcome.old_bandwidth)
     and is_bandwidth(saved.mesh.elements, saved.mesh.numbering.numbers(), outcome.new_bandwidth)
-    and (outcome.new_bandwidth < outcome.old_bandwidth or identical(saved.mesh, given.mesh))
+    and if outcome.new_bandwidth < outcome.old_bandwidth {
+      saved.mesh.numbering.numbers() == range_list(1, saved.mesh.points.size + 1)
+    } else {
+      identical(saved.mesh, given.mesh) and applied.new_numbers() == given.mesh.numbering.numbers()
+    }
 }
 
 // What's restored is the very mesh that the mapping renumbered.
@@ -166,6 +170,8 @@ fn print_report(mesh: Mesh, outcome: Outcome) {
 }
 
 fn restore(folder: Path) {
+  claim if succeeds { print_mesh returned _ }
+
   // A mapping is refused just if its new numbers aren't the mesh's.
   claim if last read_mapping returned mapping and last read_mesh returned saved {
     (print_mesh called) == (mapping.after.numbers() == saved.mesh.numbering.numbers())
