@@ -39,7 +39,7 @@ mapping.txt has a line `OLD NEW` for each point, and then `end`.
 
 Each connected piece is numbered on its own. The search sweeps outward in layers from a point with the fewest neighbors, and starts again from the last layer until it has found two opposite edges. Then it tries up to four more starts near each edge, and reverses the best sweep. If none beats the order that the piece came in, that order stays. The result is usually good, but it needn't be the smallest bandwidth there is.
 
-The points and loads are moved in place, with no second copy. Reading, writing and the search all use several cores. The search also uses the coordinates to keep neighbors close in memory, which changes its speed but never its answer.
+The points and loads are moved in place, with no second copy. The buffers for that hold about one in 30 of them, and up to 32,768 for each core. Reading, writing and the search all use several cores. The search also uses the coordinates to keep neighbors close in memory, which changes its speed but never its answer.
 
 ## Speed
 
@@ -55,28 +55,30 @@ A scrambled mesh whose coordinates are all the same takes about three times as l
 
 ## What's proved
 
-- The new bandwidth that the renumbering works out is never larger than the old one. That the two figures are right is only tested.
+These hold for a mesh of any size, from when it has been read until it's handed over to be written. They're proved of the code that `apply` and `restore` run, whatever order the search proposes. The claims in src/main.stet state them.
 
-The other proofs are of small helpers. The main rules were proved before the program was tuned, and their claims are now marked `tested`.
+- Every element joins the same physical points as before, in the same order, and keeps its kind.
+- Every point, connected or not, is found under the number that the mapping gives it, with its own coordinates and load. No two points get the same number, and no load is lost or doubled.
+- The old and new bandwidths are exactly the largest gaps in the old and new meshes.
+- Either the bandwidth is smaller and the numbers run from 1 with no gaps, or the mesh is unchanged and the mapping gives each point its own number.
+- Given a renumbered mesh and its mapping, `restore` gets back the identical mesh. Once it has read both files, it refuses them just if the mapping's new numbers aren't the mesh's. So it can't tell if you've swapped in another mapping with the same numbers.
+
+Three parts of reading are proved too, given the numbers that were found in the text:
+
+- Sorting keeps each point's coordinates with its number, and each load with its point. A list of points is refused just if it repeats a number.
+- A number is looked up as the point that has it, or as none if there's no such point.
+- A mapping's pairs, in any order, give back that very mapping. They're refused just if a number is repeated on one side.
+
+The proofs are about runs that finish, and don't rule out a stop on an internal check. They take the standard library's claims on trust.
 
 ## What's checked on every run
 
-- The search lists each point exactly once, and the elements name only points that exist. Otherwise the program would stop, and save nothing.
-- `restore` only takes a mapping that's one to one, and whose new numbers are just the mesh's points. It can't tell if you've swapped in another mapping with the same numbers.
+- The search lists each point exactly once. The mesh that was read names only points that exist, and has at most one load for each. Otherwise the program would stop, and save nothing.
 
 ## What's only tested
 
-These are tested in memory and from file to file, on generated meshes and on large ones:
-
-- Every element joins the same physical points as before, in the same order, and keeps its kind.
-- Every point, connected or not, is found under the number that the mapping gives it, with its own coordinates and load. No two points get the same number.
-- Renumbering by a mapping and then by its reverse gives back the identical mesh.
-- The old and new bandwidths are exactly the largest gaps in the old and new meshes.
-- Either the bandwidth is smaller, or the mesh is unchanged.
-
-These have tests of their own:
-
-- Reading, writing and the printed report. Reading in chunks is compared with reading a line at a time, and each value that's written with what its float would give.
+- Turning text into a mesh or a mapping and back, and the wording of the report. Reading in chunks is compared with reading a line at a time, and each value that's written with what its float would give. The proved rules are also tested from file to file, on generated meshes and on large ones.
+- That a valid mesh never trips an internal check.
 - That the search gives the order of a plain reverse Cuthill-McKee search (src/plain.tests), however its threads take turns, that it finds a good order, and that a better order is used.
-- That moving the points needs no second copy.
+- That the coordinates and loads need no second copy. Sorting and renumbering are run in too little memory for one. All that `apply` and `restore` allocate is also held to a budget that one more copy, made anywhere, would break.
 - That `apply` overwrites nothing and saves both files or neither, despite a kill, a power loss, a failing disk or a second run.
