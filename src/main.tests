@@ -144,6 +144,40 @@ test "restore refuses a mapping that can't be reversed, or doesn't fit the mesh"
   })
 }
 
+// A mesh that takes several reads, with its version at its start and again at its end.
+fn long_mesh(version: Int) -> Text {
+  "point 1 {version} 0 0\n{"\n".pad_start(1000).repeat(600)}load 1 {version} 0 0\nend\n"
+}
+
+// Runs the command, with `change` done just before one of its file operations.
+fn run_during(command: Str, operation: Int, change: concurrent fn()) -> CommandResult {
+  sim.pause_at_file_operation(operation, 1m, () => run_command(command), _ => change()).0
+}
+
+test "apply refuses a mesh that's overwritten while it's being read" with scenarios {
+  with_tool(() => {
+    write_file("in", long_mesh(1))
+    result = run_during("apply in out", 4, () => write_file("in", long_mesh(2)))
+    expect read_file("out/mesh.txt") is none
+    expect result == refused(2, "in: it has changed since it was read")
+  })
+}
+
+test "restore refuses a folder that another run's takes the place of meanwhile" with scenarios {
+  with_tool(() => {
+    _ = run_command("apply chain out")
+    write_file("other", chain.replace("bar 2 4", "bar 2 3"))
+    _ = run_command("apply other next")
+    result = run_during("restore out", 5, () => {
+      for name in ["mesh.txt", "mapping.txt"] {
+        write_file("out/{name}", read_file("next/{name}") else panic("it was saved"))
+      }
+    })
+
+    expect result == refused(2, "out/mapping.txt: it has changed since it was read")
+  })
+}
+
 // A mesh whose point p is at x = p, and has the number numbers[p].
 data Model { numbers: List<Int>, elements: List<List<u32>>, loaded: List<Position> }
 
