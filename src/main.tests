@@ -144,9 +144,9 @@ test "restore refuses a mapping that can't be reversed, or doesn't fit the mesh"
   })
 }
 
-// A mesh that takes several reads, with its version at its start and again at its end.
-fn long_mesh(version: Int) -> Text {
-  "point 1 {version} 0 0\n{"\n".pad_start(1000).repeat(600)}load 1 {version} 0 0\nend\n"
+// A mesh that may take several reads, with its version at its start and again at its end.
+fn long_mesh(version: Int, kilobytes: Int = 600) -> Text {
+  "point 1 {version} 0 0\n{"\n".pad_start(1000).repeat(kilobytes)}load 1 {version} 0 0\nend\n"
 }
 
 // Runs the command, with `change` done just before one of its file operations.
@@ -175,6 +175,69 @@ test "restore refuses a folder that another run's takes the place of meanwhile" 
     })
 
     expect result == refused(2, "out/mapping.txt: it has changed since it was read")
+  })
+}
+
+// Fills the folder `in`, by writing over its files or by putting new ones in their place.
+fn write_version(version: Int, kilobytes: Int, is_in_place: Bool) {
+  for (name, text) in [
+    ("mesh.txt", long_mesh(version, kilobytes)),
+    ("mapping.txt", "{version} 1\nend\n"),
+  ] {
+    if is_in_place {
+      write_file("in/{name}", text)
+    } else {
+      scenarios.main_host().run_function(() => {
+        io.save("in/{name}", text) catch e { panic("{e}") }
+      })
+    }
+  }
+}
+
+// All that a command tells the user, and saves in the folder that stands for OUT.
+fn answer(command: Str, out: Str) -> (CommandResult, Text?) {
+  (run_command(command.replace("OUT", out)), read_file("{out}/mesh.txt"))
+}
+
+test "whenever its input changes, a command answers for one version, or says so" with scenarios {
+  set_time_limit(120s)
+  command = each("measure in/mesh.txt", "apply in/mesh.txt OUT", "restore in")
+  (old_size, new_size) = each((1, 1), (1, 2), (2, 1), (600, 600), (600, 700), (600, 300))
+  is_in_place = each(true, false)
+  with_tool(() => {
+    write_version(2, new_size, true)
+    later = answer(command, "later")
+    write_version(1, old_size, true)
+    earlier = answer(command, "earlier")
+    expect earlier.0.exit_code == 0 and later.0.exit_code == 0
+
+    // A file that's open can still be read to its end when another takes its name.
+    var allowed = [earlier, later].list()
+    changed = "it has changed since it was read"
+    if is_in_place { allowed.push((refused(2, "in/mesh.txt: {changed}"), none)) }
+    if command == "restore in" {
+      allowed.push((refused(2, "in/mapping.txt: {changed}"), none))
+    }
+
+    var operation = 1
+    loop {
+      write_version(1, old_size, true)
+      sim.sleep(1s)
+      (given, change) = sim.pause_at_file_operation(
+        operation,
+        1m,
+        () => answer(command, "out{operation}"),
+        _ => write_version(2, new_size, is_in_place),
+      )
+
+      expect allowed.has(given)
+      if change is none {
+        expect given == earlier
+        break
+      }
+
+      operation += 1
+    }
   })
 }
 
