@@ -12,6 +12,7 @@
 5. The bandwidth that I'm told is the largest gap between the numbers of two points that share an element.
 6. Coordinates and loads are rearranged without a second copy.
 7. I never get half a result, or a mesh beside another run's mapping, and no file of mine is overwritten.
+8. If my input changes during a run, I get the answer for one version of it, or I'm told that it changed.
 
 ## Other rules
 - A new numbering runs from 1 with no gaps. Closing the gaps between numbers counts as a smaller bandwidth, where it makes one.
@@ -21,4 +22,5 @@
 - A mesh is written with its comments first, then its points by number, its elements in their original order, and its loads by point. Comments aren't edited, even if they mention a point.
 - Values are read as 64-bit floats, and written with the fewest digits that give the same float, so `1.50` becomes `1.5`. `restore` gives back the same bytes only for a file that was already laid out and spelled that way.
 - Point numbers go up to 2^63 - 1. A mesh can have 2^32 - 1 points, and as many mentions of points in elements.
+- A file counts as changed if its size or its time has. So one that's only touched during a run is refused, and a write that keeps both isn't noticed.
 - `apply` prints its report after it has saved the folder, so the folder stays if the report can't be printed.

@@ -17,7 +17,7 @@ Renumbers a structural mesh by reverse Cuthill-McKee, so that connected points h
 
 Its folder mustn't exist yet, and appears whole or not at all. If no candidate has a smaller bandwidth, it says so, and saves the mesh with the numbers that it had.
 
-The exit code is 1 for an invalid file, 2 for a wrong command line or a file that can't be read, and 3 for output that can't be written.
+The exit code is 1 for an invalid file, 2 for a wrong command line or a file that can't be read or changes while it's being read, and 3 for output that can't be written.
 
 ## The files
 
@@ -61,7 +61,7 @@ These hold for a mesh of any size, from when it has been read until it's handed 
 - Every point, connected or not, is found under the number that the mapping gives it, with its own coordinates and load. No two points get the same number, and no load is lost or doubled.
 - The old and new bandwidths are exactly the largest gaps in the old and new meshes.
 - Either the bandwidth is smaller and the numbers run from 1 with no gaps, or the mesh is unchanged and the mapping gives each point its own number.
-- Given a renumbered mesh and its mapping, `restore` gets back the identical mesh. Once it has read both files, it refuses them just if the mapping's new numbers aren't the mesh's. So it can't tell if you've swapped in another mapping with the same numbers.
+- Given a renumbered mesh and its mapping, `restore` gets back the identical mesh. Once it has read both files, and found that the mapping didn't change meanwhile, it refuses them just if the mapping's new numbers aren't the mesh's. So it can't tell if you've swapped in another mapping with the same numbers.
 
 Three parts of reading are proved too, given the numbers that were found in the text:
 
@@ -82,3 +82,4 @@ The proofs are about runs that finish, and don't rule out a stop on an internal 
 - That the search gives the order of a plain reverse Cuthill-McKee search (src/plain.tests), however its threads take turns, that it finds a good order, and that a better order is used.
 - That the coordinates and loads need no second copy. Sorting and renumbering are run in too little memory for one. All that `apply` and `restore` allocate is also held to a budget that one more copy, made anywhere, would break.
 - That `apply` overwrites nothing and saves both files or neither, despite a kill, a power loss, a failing disk or a second run.
+- That a file that changes during a run never gives an answer that mixes two versions of it.

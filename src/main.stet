@@ -76,21 +76,32 @@ fn reading<T: Owned>(path: Path, work: fn() -> T fails io.Error | Invalid) -> T 
   }
 }
 
+// A file that's written to meanwhile is refused, since what was read could mix two versions of it.
 fn read_lines<F: Format + Owned>(path: Path, take format: F) -> Reading<F> {
   file = io.open(path)
   stat = file.stat()
   if stat.kind is not :file { return read_stream(file.into_reader(), format) }
-  if stat.size <= lines.chunk_size {
+  so_far = read_regular(file, stat.size, format) catch failure {
+    if file.stat() != stat { fail file.error(:changed) }
+    fail failure
+  }
+
+  if file.stat() != stat { fail file.error(:changed) }
+  so_far
+}
+
+fn read_regular<F: Format + Owned>(file: io.File, size: Size, take format: F) -> Reading<F> {
+  if size <= lines.chunk_size {
     // A mesh this small is done sooner than the other cores could be started.
     cores.at_most(1)
-    return read_stream(file.into_reader(), format)
+    return read_stream(file.reader(), format)
   }
 
   lines.read_file(
     format,
-    stat.size,
+    size,
     lines.chunk_size,
-    (from, to) => file.read_exact(from, to - from) else fail file.error(:busy),
+    (from, to) => file.read_exact(from, to - from) else fail file.error(:changed),
   )
 }
 
@@ -114,6 +125,15 @@ fn read_mesh(path: Path) -> Document {
 
 fn read_mapping(path: Path) -> Mapping {
   reading(path, () => mapping_file.finish(read_lines(path, mapping_file.Reader.new())))
+}
+
+// This differs once the file has been written to, or another has taken its name.
+fn version_of(path: Path) -> io.Stat? { reading(path, () => io.stat(path)) }
+
+fn check_unchanged(path: Path, version: io.Stat?) {
+  if version_of(path) != version {
+    fail Failure { cause: :unreadable, message: io.error(path, :changed).unquoted() }
+  }
 }
 
 // The folder appears whole or not at all, so a mesh is never found beside another run's mapping.
@@ -172,20 +192,27 @@ fn print_report(mesh: Mesh, outcome: Outcome) {
 fn restore(folder: Path) {
   claim if succeeds { print_mesh returned _ }
 
-  // A mapping is refused just if its new numbers aren't the mesh's.
-  claim if last read_mapping returned mapping and last read_mesh returned saved {
+  // A mapping that's still in place is refused just if its new numbers aren't the mesh's.
+  claim not (read_mapping returned _ and read_mesh returned _) or check_unchanged called
+  claim if last read_mapping returned mapping
+      and last read_mesh returned saved
+      and check_unchanged returned _ {
     (print_mesh called) == (mapping.after.numbers() == saved.mesh.numbering.numbers())
   }
 
   // Reading the mapping takes scratch space, so it goes first. A fault in the mesh is still the one
   // that's reported.
-  mapping = read_mapping("{folder}/{mapping_name}") catch failure {
+  mapping_path: Path = "{folder}/{mapping_name}"
+  (version, mapping) = (version_of(mapping_path), read_mapping(mapping_path)) catch failure {
     _ = read_mesh("{folder}/{mesh_name}")
     fail failure
   }
 
   undo = mapping.reversed()
   var document = read_mesh("{folder}/{mesh_name}")
+
+  // If the folder was replaced meanwhile, this could be another run's mesh.
+  check_unchanged(mapping_path, version)
   if not document.mesh.undo(undo) {
     message = "{folder}: the new numbers in {mapping_name} aren't the points of {mesh_name}"
     fail Failure { cause: :bad_input, message }
