@@ -41,3 +41,10 @@ test "an element that ties many points together is quick" {
   graph = graph_of([List.filled_by(size, point => u32(point))], size)
   expect graph.size() == size and graph.priorities.all(priority => priority >> 32 == size - 1)
 }
+
+test "two elements that share many points are quick" {
+  size = 200_000
+  shared = List.filled_by(size, point => u32(point))
+  graph = graph_of([shared + [u32(size)], shared + [u32(size + 1)]], size + 2)
+  expect graph.degree(samples.point_at(graph, 0)) == size + 1
+}
