@@ -1,3 +1,4 @@
+import random
 import ./numbering { Number }
 import ./samples { mesh_of }
 
@@ -28,4 +29,32 @@ test "a mesh with no elements, or no points, is kept" {
   original = mesh_of(List.filled_by(each(0, 1, 3), i => Number(7 * (i + 1))), [])
   var kept = copy original
   expect improve(edit kept).new_bandwidth == 0 and kept == original
+}
+
+// Huge elements that overlap, nest and repeat their points, with many lesser ones across them.
+fn tied_elements(size: Int, seed: Int) -> List<List<u32>> {
+  var rng = random.new(seed), elements = List<List<u32>>()
+  for _ in 0..2 + rng.below(4) {
+    first = rng.below(size / 4)
+    span = if rng.below(3) == 0 { 1 + rng.below(9) } else { size / 2 + rng.below(size / 4) }
+    elements.push(List.filled_by(size - first, i => u32(first + i % span)))
+  }
+
+  lesser = 2 + rng.below(200)
+  for first in 0..size - lesser by lesser {
+    elements.push(List.filled_by(lesser + 1, i => u32(first + i)))
+  }
+
+  rng.shuffle(edit elements)
+  samples.scrambled(elements, size, seed)
+}
+
+// Looking at each pair of neighbors, in any stage, would break a test's usual limit on steps.
+test "a few huge elements are quick, however they overlap" {
+  size = 150_000
+  elements = tied_elements(size, each(0..8))
+  var tied = mesh_of(List.filled_by(size, i => Number(i + 1)), elements)
+  outcome = improve(edit tied)
+  expect outcome.new_bandwidth == tied.bandwidth()
+  expect elements.all(element => Set.of(element).size <= outcome.new_bandwidth + 1)
 }
