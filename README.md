@@ -51,7 +51,7 @@ These are for a valve housing of 4.1 million points (450 to 500 MB of text), on 
 | scrambled bricks | 4,082,499 to 8,142 | 1.9 s, 540 MB | 0.6 s, 290 MB |
 | scrambled tetrahedra, with gaps and rigid ends | 70,510,409 to 11,848 | 1.7 s, 500 MB | 0.6 s, 280 MB |
 
-A scrambled mesh whose coordinates are all the same takes about three times as long to `apply`. One huge element costs little, but two that share 100,000 points take about 7 seconds, since each pair of those points is looked at.
+A scrambled mesh whose coordinates are all the same takes about three times as long to `apply`. A few huge elements cost little, however they overlap. Many that all cut across each other are slow: 16 that each have a random half of 100,000 points take about 5 seconds.
 
 ## What's proved
 

@@ -107,38 +107,70 @@ const large_size = 64
 // Counts the neighbors of the points from `first` on.
 fn count_neighbors(elements: Rows, memberships: Rows, first: Int, edit degrees: [u64]) {
   // For each point, this has the turn of the last point that counted it.
-  var turns = List.filled(memberships.count(), u32(0)), put_off = List<(u32, u32)>()
+  var turns = List.filled(memberships.count(), u32(0))
+
+  // Each point that's put off has a row of its large elements.
+  var put_off = List<u32>(), large = Rows.new()
   for at, edit degree in degrees {
     own = memberships.row(first + at)
     if count_small(elements, own, u32(at + 1), edit turns) is some(count) {
       degree = u64(max(count - 1, 0))
     } else {
-      largest = own.max_by(element => elements.row(element).size) else panic("one is large")
-      put_off.push((largest, u32(at)))
+      put_off.push(u32(at))
+      large.add(large_among(elements, own))
     }
   }
 
-  // The points of a large element get a turn that's later than any other, so none counts again.
-  put_off.sort_by_int(pair => pair.0)
-  for group in put_off.chunks_by(pair => pair.0) {
-    largest = group[0].0
-    shared = count_new(elements.row(largest), u32.max_value(), edit turns)
-    for (_, at) in group {
-      var count = shared
-      turn = u32(degrees.size) + at + 1
-      for element in memberships.row(first + at) {
-        if element == largest { continue }
-        for point in elements.row(element) {
-          if turns[point] != u32.max_value() {
-            count += Int(replace(edit turns[point], turn) != turn)
-          }
-        }
+  // In this order, the largest elements stay in the cover the longest.
+  var order = List.filled_by(put_off.size, index => u32(index)), cover = Cover {}
+  order.sort_with((a, b) => large.row(a) < large.row(b))
+  for index in order {
+    cover.change_to(elements, large.row(index), edit turns)
+    at = put_off[index]
+    turn = u32(degrees.size) + at + 1
+    var count = cover.points.size
+    for element in memberships.row(first + at) {
+      row = elements.row(element)
+      if row.size > large_size { continue }
+      for point in row {
+        if turns[point] != covered { count += Int(replace(edit turns[point], turn) != turn) }
       }
-
-      degrees[at] = u64(count - 1)
     }
 
-    for point in elements.row(largest) { turns[point] = 0 }
+    degrees[at] = u64(count - 1)
+  }
+}
+
+// Lists each of the large elements once, with the largest first.
+fn large_among(elements: Rows, chosen: [u32]) -> List<u32> {
+  var large = chosen.filter(element => elements.row(element).size > large_size)
+  large.sort_by(element => (-elements.row(element).size, element))
+  large.dedup()
+  large
+}
+
+// The different points of a stack of elements. Each layer has those that its element added.
+type Cover { points: List<u32> = [], layers: List<Layer> = [] }
+data Layer { element: u32, start: Size }
+
+// The turn of a point that's in the cover.
+const covered = u32.max_value()
+
+// Covers just the chosen elements. Those that are at the bottom of the stack already cost nothing.
+fn Cover.change_to(edit self, elements: Rows, chosen: [u32], edit turns: [u32]) {
+  var kept = 0
+  while kept < chosen.size and @layers.get(kept)?.element == chosen[kept] { kept += 1 }
+  if @layers.get(kept)?.start is some(start) {
+    for point in @points[start..] { turns[point] = 0 }
+    @points.truncate(start)
+    @layers.truncate(kept)
+  }
+
+  for element in chosen[kept..] {
+    @layers.push(Layer { element, start: @points.size })
+    for point in elements.row(element) {
+      if replace(edit turns[point], covered) != covered { @points.push(point) }
+    }
   }
 }
 
@@ -148,14 +180,8 @@ inline fn count_small(elements: Rows, chosen: [u32], turn: u32, edit turns: [u32
   for element in chosen {
     row = elements.row(element)
     if row.size > large_size { return none }
-    count += count_new(row, turn, edit turns)
+    for point in row { count += Int(replace(edit turns[point], turn) != turn) }
   }
 
-  count
-}
-
-inline fn count_new(points: [u32], turn: u32, edit turns: [u32]) -> Int {
-  var count = 0
-  for point in points { count += Int(replace(edit turns[point], turn) != turn) }
   count
 }

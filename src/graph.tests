@@ -35,6 +35,19 @@ test "degrees are right where large elements overlap" (
   expect has_plain_degrees(graph_of(elements, point_count), elements)
 }
 
+test "degrees are right among many large elements of different sizes" (
+  given: List<Element>,
+  padded: List<(Element, u8)>,
+) {
+  large = padded.map(((element, extra)) => {
+    points = samples.to_lists([element])[0]
+    List.filled_by(large_size + extra % 4, i => points[i % points.size])
+  })
+
+  elements = large + samples.to_lists(given)
+  expect has_plain_degrees(graph_of(elements, point_count), elements)
+}
+
 test "an element that ties many points together is quick" {
   set_time_limit(120s)
   size = 200_000
