@@ -73,7 +73,7 @@ The proofs are about runs that finish, and don't rule out a stop on an internal 
 
 ## What's checked on every run
 
-- The search lists each point exactly once. The mesh that was read names only points that exist, and has at most one load for each. Otherwise the program would stop, and save nothing.
+- The search lists each point exactly once. The mesh that was read names only points that exist, has a kind for each element, and has at most one load for each point. Otherwise the program would stop, and save nothing.
 
 ## What's only tested
 

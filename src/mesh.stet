@@ -27,7 +27,7 @@ pub fn Mesh.new(
   take kinds: Kinds,
   take loads: Loads,
 ) -> Mesh {
-  require numbering.size == points.size
+  require numbering.size == points.size, kinds.count() == elements.count()
   require elements.are_below(points.size)
   require every position in loads.positions { position < points.size }
 
