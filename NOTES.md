@@ -3,6 +3,9 @@
 ## Open questions
 - **Which file format do the engineers use?** SPEC.md names none, so the program has a small text format of its own, with points, elements and one force for each point. It has no supports, moments or load cases. A line of an unknown kind is refused and not passed through, since a point number in it would go stale.
 - **Does "in place" mean the file too?** It's taken to mean memory. The input file is never changed.
+- **Should `restore` refuse a mapping that was copied in from another run?** Today it takes any mapping whose new numbers are the mesh's, which is so of any two renumbered meshes with as many points. It then prints the wrong numbers, with no warning. A checksum of the mesh in mapping.txt would catch that, but would also refuse a mesh that was edited after `apply`, as to add a load.
+- **Should comments stay beside their lines?** Today they all move to the top, unedited. So "# the flange bolts" loses its place, and "# fixed at point 12" names the wrong point.
+- **Should a carriage return with no line feed be refused?** Today it doesn't end a line. In a file with mixed line endings, an element that follows one in a comment is part of that comment, though an editor may show it on its own line.
 
 ## Rules that must always hold
 1. Every element still joins the same physical points, in the same order.
@@ -20,7 +23,9 @@
 - Within a sweep, points with fewer neighbors go first, and then those with lower old numbers. The result is the same on any number of cores.
 - A mesh with no neighbors has a bandwidth of 0. A mesh may be empty, and an element may list a point twice.
 - A mesh is written with its comments first, then its points by number, its elements in their original order, and its loads by point. Comments aren't edited, even if they mention a point.
-- Values are read as 64-bit floats, and written with the fewest digits that give the same float, so `1.50` becomes `1.5`. `restore` gives back the same bytes only for a file that was already laid out and spelled that way.
+- Values are read as 64-bit floats, and written with the fewest digits that give the same float, so `1.50` becomes `1.5`, and `1e-400` becomes `0`. `restore` gives back the same bytes only for a file that was already laid out and spelled that way.
 - Point numbers go up to 2^63 - 1. A mesh can have 2^32 - 1 points, and as many mentions of points in elements.
 - A file counts as changed if its size or its time has. So one that's only touched during a run is refused, and a write that keeps both isn't noticed.
+- An `apply` that's interrupted while it saves leaves a hidden folder, .partial-tree-of-FOLDER. The next `apply` to the same folder removes it.
+- `restore` refuses a mesh.txt or mapping.txt that's a link out of its folder. The folder itself may be a link.
 - `apply` prints its report after it has saved the folder, so the folder stays if the report can't be printed.
