@@ -82,4 +82,4 @@ The proofs are about runs that finish, and don't rule out a stop on an internal 
 - That the search gives the order of a plain reverse Cuthill-McKee search (src/plain.tests), however its threads take turns, that it finds a good order, and that a better order is used.
 - That the coordinates and loads need no second copy. Sorting and renumbering are run in too little memory for one. All that `apply` and `restore` allocate is also held to a budget that one more copy, made anywhere, would break.
 - That `apply` overwrites nothing and saves both files or neither, despite a kill, a power loss, a failing disk or a second run.
-- That a file that changes during a run never gives an answer that mixes two versions of it.
+- That an answer never mixes two versions of a file that changed during the run, provided that its size or its time changed too.
