@@ -48,6 +48,24 @@ test "a mesh that's missing or invalid is refused" with scenarios {
   })
 }
 
+const lone_return = "there's a carriage return with no line feed after it"
+
+test "every command refuses a carriage return that could hide a line" with scenarios {
+  with_tool(() => {
+    points = "point 1 0 0 0\npoint 2 2 0 0\npoint 3 1 0 0\n"
+    write_file("tip", "{points}element bar 1 3\n# tip\relement bar 3 2\nend\n")
+    expect run_command("apply tip out") == refused(1, "tip: line 5: {lone_return}")
+    expect read_file("out/mesh.txt") is none and read_file("out/mapping.txt") is none
+
+    write_file("late", "point 1 0 0 0\r\nend\r\n# after\rload 1 0 0 5\r\n")
+    expect run_command("measure late") == refused(1, "late: line 3: {lone_return}")
+
+    write_file("old/mesh.txt", "{points}end\n")
+    write_file("old/mapping.txt", "# old new\r5 5\n1 3\n2 1\n3 2\nend\n")
+    expect run_command("restore old") == refused(1, "old/mapping.txt: line 1: {lone_return}")
+  })
+}
+
 test "apply saves the new mesh and the mapping" with scenarios {
   with_tool(() => {
     expect run_command("apply chain out")
