@@ -78,6 +78,13 @@ pub data Tally { line_count: Int = 0, comments: List<u8> = [] }
 // Counts the line at the start of `text`, and returns its size. The line is returned too, unless
 // it's blank or a comment.
 fn Tally.next_line(edit self, text: [u8]) -> (Int, [u8]?) {
+  // What's taken as one line is one line in any editor.
+  claim if succeeds {
+    result.0 <= text.size and every at in 0..result.0 {
+      (text[at] != '\n' or at == result.0 - 1) and (text[at] != '\r' or text.get(at + 1) == '\n')
+    }
+  }
+
   @line_count += 1
   (whole, rest) = text.cut('\n')
   line = if rest is none { whole } else { whole.strip_suffix("\r") else whole }

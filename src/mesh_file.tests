@@ -134,7 +134,7 @@ fn in_chunks(text: [u8], step: Size) -> Document {
 fn outcome(work: fn() -> Document fails io.Error | Invalid) -> Text {
   written(work() catch failure {
     return match failure {
-      Invalid(e) => "{e}"
+      Invalid(e) => "refused: {e}"
       io.Error(e) => "{e}"
     }
   })
@@ -172,6 +172,28 @@ test "a damaged mesh in chunks gets the answer that it does a line at a time" (s
   expect outcome(() => in_chunks(text, 1 + 2 * Int(step))) == outcome(() => parse(text))
 }
 
+fn check_returns(text: [u8], step: Size) {
+  expected = samples.plain_answer(text, unix => outcome(() => parse(unix)))
+  expect outcome(() => parse(text)) == expected
+  expect outcome(() => in_chunks(text, step)) == expected
+}
+
+test "a mesh with a lone carriage return is refused there, unless it has an earlier fault" (
+  step: u8,
+  is_whole: Bool,
+) {
+  text = if is_whole { any_mesh() } else { samples.damaged(any_mesh()) }
+  check_returns(samples.with_returns(text), 1 + 2 * Int(step))
+}
+
+test "a carriage return is noticed at every place in a mesh" {
+  points = each("point 1 0.5 1e-7 1.25e+01\npoint 2 0 0 0\r\n", "point 1 0 0 0\npoint 1 0 0 0\n")
+  text = "{points} # a\n\nelement bar 1 2\nload 1 0 0 1 \n# {"-".repeat(40)}\nend\n# b".bytes
+  for at in 0..=text.size {
+    for step in [1, 60, 1000] { check_returns(concat([text[..at], "\r", text[at..]]), step) }
+  }
+}
+
 test "lines that conflict across chunks are refused, with the right number" {
   points = List.filled_by(20, i => "point {i + 1} 0 0 0\n").join("")
   loads = List.filled_by(20, i => "load {i + 1} 0 0 0\n").join("")
@@ -179,7 +201,7 @@ test "lines that conflict across chunks are refused, with the right number" {
   line = each("load 3 0 0 0", "load 20 0 0 0", "point 21 0 0 0", "element bar 1 21", "end")
   text = "{points}{loads}{line}\n{filler}element bar 1 2\n{filler}end\n"
   refused = outcome(() => in_chunks(text, each(7, 100, 300)))
-  expect refused == refusal(text) and refused.starts_with("line ")
+  expect refused == "refused: {refusal(text)}" and refused.starts_with("refused: line ")
 }
 
 test "ordinary lines are read the quick way" {

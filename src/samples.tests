@@ -170,3 +170,26 @@ pub fn damaged(take text: List<u8>) -> List<u8> {
 
   text
 }
+
+// Puts one to three carriage returns anywhere, and often at the end of a line or of the file.
+pub fn with_returns(take text: List<u8>) -> List<u8> {
+  for _ in 0..1 + Sim.below(3) {
+    at = Sim.below(text.size + 1)
+    text.insert(sim.one_of([at, at, at + text[at..].find_or_end('\n')]), '\r')
+  }
+
+  text
+}
+
+// What a reader has to answer for any text, given what it answers for one with no carriage return.
+// An answer begins with "refused: " if the text is invalid.
+pub fn plain_answer(text: [u8], answer: fn([u8]) -> Text) -> Text {
+  unix = text.replace("\r\n", "\n")
+  at = unix.find('\r') else return answer(unix)
+  earlier = unix[..(unix[..at].find_last('\n') else -1) + 1]
+  var so_far = answer(earlier)
+  if so_far.contains("there's no `end` line") { so_far = answer(concat([earlier, "end"])) }
+  if so_far.starts_with("refused: ") { return so_far }
+  line = earlier.count(byte => byte == '\n') + 1
+  "refused: line {line}: there's a carriage return with no line feed after it"
+}
