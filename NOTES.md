@@ -5,7 +5,6 @@
 - **Does "in place" mean the file too?** It's taken to mean memory. The input file is never changed.
 - **Should `restore` refuse a mapping that was copied in from another run?** Today it takes any mapping whose new numbers are the mesh's, which is so of any two renumbered meshes with as many points. It then prints the wrong numbers, with no warning. A checksum of the mesh in mapping.txt would catch that, but would also refuse a mesh that was edited after `apply`, as to add a load.
 - **Should comments stay beside their lines?** Today they all move to the top, unedited. So "# the flange bolts" loses its place, and "# fixed at point 12" names the wrong point.
-- **Should a carriage return with no line feed be refused?** Today it doesn't end a line. In a file with mixed line endings, an element that follows one in a comment is part of that comment, though an editor may show it on its own line.
 
 ## Rules that must always hold
 1. Every element still joins the same physical points, in the same order.
@@ -23,6 +22,7 @@
 - Within a sweep, points with fewer neighbors go first, and then those with lower old numbers. The result is the same on any number of cores.
 - A mesh with no neighbors has a bandwidth of 0. A mesh may be empty, and an element may list a point twice.
 - A mesh is written with its comments first, then its points by number, its elements in their original order, and its loads by point. Comments aren't edited, even if they mention a point.
+- A file's first lone carriage return is reported ahead of any other fault on its line, and of a missing `end`. A number that's repeated on earlier lines counts as an earlier fault.
 - Values are read as 64-bit floats, and written with the fewest digits that give the same float, so `1.50` becomes `1.5`, and `1e-400` becomes `0`. `restore` gives back the same bytes only for a file that was already laid out and spelled that way.
 - Point numbers go up to 2^63 - 1. A mesh can have 2^32 - 1 points, and as many mentions of points in elements.
 - A file counts as changed if its size or its time has. So one that's only touched during a run is refused, and a write that keeps both isn't noticed.

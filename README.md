@@ -35,6 +35,8 @@ The exit code is 1 for an invalid file, 2 for a wrong command line or a file tha
 
 mapping.txt has a line `OLD NEW` for each point, and then `end`.
 
+In both files a line ends with `\n` or `\r\n`. Any other carriage return makes the file invalid, even in a comment, since an editor may show what follows it as a line of its own.
+
 ## How it works
 
 Each connected piece is numbered on its own. The search sweeps outward in layers from a point with the fewest neighbors, and starts again from the last layer until it has found two opposite edges. Then it tries up to four more starts near each edge, and reverses the best sweep. If none beats the order that the piece came in, that order stays. The result is usually good, but it needn't be the smallest bandwidth there is.

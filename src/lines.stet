@@ -12,6 +12,7 @@ pub type Problem =
   | unknown_point(Number)
   | second_load(Number)
   | too_large
+  | lone_return
   | after_end
   | no_end
 
@@ -29,6 +30,7 @@ Invalid is Shown {
       :unknown_point(number) => "there's no point {number}"
       :second_load(number) => "point {number} already has a load"
       :too_large => "there are more than 2^32 - 1 points, or mentions of points in elements"
+      :lone_return => "there's a carriage return with no line feed after it"
       :after_end => "there's more after `end`"
       :no_end => "there's no `end` line, so the file may have been cut short"
     }
@@ -63,6 +65,10 @@ pub trait Format {
   // Gets the first word and the rest of each line that isn't blank, a comment or the `end`.
   parse(edit self, first: [u8], edit words: Words) fails Problem | Invalid
 
+  // Ends the reading early, and fails if the lines so far repeat a number. That fault only shows
+  // when they're sorted, so `parse` may not have found it yet.
+  check_repeats(edit self) fails Invalid
+
   // Whether the context is the one for the rest of the file.
   is_settled(self) -> Bool
   context(self) -> Self.Context
@@ -76,7 +82,7 @@ pub trait Format {
 pub data Tally { line_count: Int = 0, comments: List<u8> = [] }
 
 // Counts the line at the start of `text`, and returns its size. The line is returned too, unless
-// it's blank or a comment.
+// it's blank or a comment. A lone carriage return is refused, as an editor may end a line there.
 fn Tally.next_line(edit self, text: [u8]) -> (Int, [u8]?) {
   // What's taken as one line is one line in any editor.
   claim if succeeds {
@@ -88,6 +94,7 @@ fn Tally.next_line(edit self, text: [u8]) -> (Int, [u8]?) {
   @line_count += 1
   (whole, rest) = text.cut('\n')
   line = if rest is none { whole } else { whole.strip_suffix("\r") else whole }
+  if line.has('\r') { fail Problem.lone_return }
   size = whole.size + Int(rest is not none)
   start = line.skip(0, blank)
   if (line.get(start) else return (size, none)) != '#' { return (size, line) }
@@ -113,7 +120,7 @@ pub inline fn Tally.scan<P: Owned>(
       continue
     }
 
-    (size, line) = @next_line(text[at..])
+    (size, line) = @next_line(text[at..]) catch _ { return false }
     at += size
     var words = Words { line: line else continue }
     first = words.next() else panic("the line isn't blank")
@@ -145,7 +152,11 @@ pub fn Reading.parse<F: Format + Owned>(edit self, given: [u8]) fails Invalid {
   text = @without_mark(given)
   var at = 0
   while at < text.size {
-    (size, line) = @tally.next_line(text[at..])
+    (size, line) = @tally.next_line(text[at..]) catch problem {
+      @format.check_repeats()
+      fail Invalid { line: @tally.line_count, problem }
+    }
+
     at += size
     var words = Words { line: line else continue }
     first = words.next() else panic("the line isn't blank")

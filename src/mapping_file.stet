@@ -21,6 +21,8 @@ pub Reader is Format {
     @add_pair(first, edit words)
   }
 
+  fn check_repeats(edit self) fails Invalid { _ = replace(edit self, Reader {}).into_mapping() }
+
   fn is_settled(self) -> Bool { true }
   fn context(self) -> () { () }
   fn scan(_context: (), text: [u8], edit tally: Tally) -> Reader? { scan_pairs(text, edit tally) }
@@ -67,7 +69,12 @@ inline fn Reader.quick_pair(edit self, line: [u8]) -> Int? {
 }
 
 pub fn finish(take reading: Reading<Reader>) -> Mapping {
-  (Reader { old_numbers, new_numbers }, _) = reading.finish()
+  (reader, _) = reading.finish()
+  reader.into_mapping()
+}
+
+fn Reader.into_mapping(take self) -> Mapping {
+  Reader { old_numbers, new_numbers } = take self
   Mapping.of_pairs(old_numbers, new_numbers) catch repeated {
     fail Invalid { problem: :repeated_point(repeated.number) }
   }

@@ -60,6 +60,8 @@ pub Reader is Format {
     }
   }
 
+  fn check_repeats(edit self) fails Invalid { @close_points() }
+
   fn is_settled(self) -> Bool { @numbering is not none }
   fn context(self) -> Numbering? { @numbering }
 
