@@ -162,6 +162,22 @@ test "restore refuses a mapping that can't be reversed, or doesn't fit the mesh"
   })
 }
 
+fn saved_text(path: Str) -> Text { read_file(path) else panic("it was saved") }
+
+fn another_run(folder: Str) -> CommandResult {
+  refused(1, "{folder}: mapping.txt is from another run than mesh.txt, or was edited")
+}
+
+test "restore refuses the mapping of another run with as many points" with scenarios {
+  with_tool(() => {
+    _ = run_command("apply chain out")
+    write_file("other", chain.replace("bar 2 4", "bar 2 3"))
+    _ = run_command("apply other next")
+    write_file("out/mapping.txt", saved_text("next/mapping.txt"))
+    expect run_command("restore out") == another_run("out")
+  })
+}
+
 // A mesh that may take several reads, with its version at its start and again at its end.
 fn long_mesh(version: Int, kilobytes: Int = 600) -> Text {
   "point 1 {version} 0 0\n{"\n".pad_start(1000).repeat(kilobytes)}load 1 {version} 0 0\nend\n"
@@ -188,7 +204,7 @@ test "restore refuses a folder that another run's takes the place of meanwhile" 
     _ = run_command("apply other next")
     result = run_during("restore out", 5, () => {
       for name in ["mesh.txt", "mapping.txt"] {
-        write_file("out/{name}", read_file("next/{name}") else panic("it was saved"))
+        write_file("out/{name}", saved_text("next/{name}"))
       }
     })
 
