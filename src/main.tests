@@ -301,31 +301,40 @@ fn Model.bandwidth(self) -> Int {
   widest
 }
 
+fn Model.renumbered(self, pairs: [(Int, Int)]) -> Model {
+  new_numbers = Map.of_pairs(pairs)
+  Model { ..self, numbers: @numbers.map(n => new_numbers.get(n) else panic("unmapped")) }
+}
+
+// 7 shares no factor with the point count, so the numbers are all different.
+fn mixed_numbers(shift: u8, has_gaps: Bool) -> List<Int> {
+  List.filled_by(point_count, p => {
+    rank = (7 * p + shift) % point_count + 1
+    if has_gaps { rank * rank } else { rank }
+  })
+}
+
+fn saved_pairs(folder: Str) -> List<(Int, Int)> {
+  saved_text("{folder}/mapping.txt").lines().filter_map(line => {
+    (old_number, new_number) = line.cut(' ')
+    (try old_number.to_int(), try (try new_number).to_int())
+  })
+}
+
 test "every rule holds from file to file" (
   elements: List<Element>,
   loaded: List<Position>,
   shift: u8,
   has_gaps: Bool,
 ) with scenarios {
-  // 7 shares no factor with the point count, so the numbers are all different.
-  numbers = List.filled_by(point_count, p => {
-    rank = (7 * p + shift) % point_count + 1
-    if has_gaps { rank * rank } else { rank }
-  })
-
+  numbers = mixed_numbers(shift, has_gaps)
   before = Model { numbers, elements: samples.to_lists(elements), loaded }
   with_tool(() => {
     write_file("in", before.text(is_sorted: false))
     report = run_command("apply in out").stdout
-    mapping = read_file("out/mapping.txt") else panic("there's no mapping")
-    pairs = mapping.lines().filter_map(line => {
-      (old_number, new_number) = line.cut(' ')
-      (try old_number.to_int(), try (try new_number).to_int())
-    })
-
+    pairs = saved_pairs("out")
     expect pairs.map(pair => pair.0) == numbers.sorted()
-    new_numbers = Map.of_pairs(pairs)
-    after = Model { ..before, numbers: numbers.map(n => new_numbers.get(n) else panic("unmapped")) }
+    after = before.renumbered(pairs)
     expect read_file("out/mesh.txt") == after.text()
     expect report.contains("old bandwidth: {before.bandwidth()}\n")
     expect report.contains("new bandwidth: {after.bandwidth()}\n")
@@ -336,6 +345,60 @@ test "every rule holds from file to file" (
     }
 
     expect run_command("restore out") == CommandResult { stdout: before.text() }
+  })
+}
+
+// Each of these leaves a valid mapping, with the same new numbers.
+type PairEdit =
+  | swap_lines(Position, Position)
+  | swap_numbers(Position, Position)
+  | raise_old_number(Position)
+
+fn edited(take pairs: List<(Int, Int)>, edits: [PairEdit]) -> List<(Int, Int)> {
+  for change in edits {
+    match change {
+      :swap_lines(a, b) => pairs.swap(a, b)
+      :swap_numbers(a, b) => (pairs[a].1, pairs[b].1) = (pairs[b].1, pairs[a].1)
+      :raise_old_number(a) => pairs[a].0 += 1 << 32
+    }
+  }
+
+  pairs
+}
+
+test "however the files are edited, restore gives the original numbers or refuses" (
+  elements: List<Element>,
+  has_gaps: Bool,
+  later_elements: List<Element>,
+  later_loads: List<Position>,
+  edits: List<PairEdit>,
+) with scenarios {
+  numbers = mixed_numbers(0, has_gaps)
+  later = Model { numbers, elements: samples.to_lists(later_elements), loaded: later_loads }
+  with_tool(() => {
+    write_file("in", Model { numbers, elements: samples.to_lists(elements), loaded: [] }.text())
+    _ = run_command("apply in out")
+    pairs = saved_pairs("out")
+
+    // The mesh gets other elements and loads, and whatever apply put above its points moves.
+    (top, _) = saved_text("out/mesh.txt").cut_text("point ")
+    var mesh_lines = later.renumbered(pairs).text().lines().map(line => "{line}\n")
+    mesh_lines.insert(Sim.below(mesh_lines.size + 1), top)
+    write_file("out/mesh.txt", mesh_lines.join(""))
+
+    for count in 0..=min(edits.size, 3) {
+      given = edited(pairs, edits.last_items(count))
+      write_file(
+        "out/mapping.txt",
+        samples.any_layout(given.map(((a, b)) => ["{a}", "{b}"].list())),
+      )
+      expect run_command("restore out")
+        == if given.sorted() == pairs {
+          CommandResult { stdout: later.text() }
+        } else {
+          another_run("out")
+        }
+    }
   })
 }
 
