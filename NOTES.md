@@ -3,7 +3,6 @@
 ## Open questions
 - **Which file format do the engineers use?** SPEC.md names none, so the program has a small text format of its own, with points, elements and one force for each point. It has no supports, moments or load cases. A line of an unknown kind is refused and not passed through, since a point number in it would go stale.
 - **Does "in place" mean the file too?** It's taken to mean memory. The input file is never changed.
-- **Should `restore` refuse a mapping that was copied in from another run?** Today it takes any mapping whose new numbers are the mesh's, which is so of any two renumbered meshes with as many points. It then prints the wrong numbers, with no warning. A checksum of the mesh in mapping.txt would catch that, but would also refuse a mesh that was edited after `apply`, as to add a load.
 - **Should comments stay beside their lines?** Today they all move to the top, unedited. So "# the flange bolts" loses its place, and "# fixed at point 12" names the wrong point.
 
 ## Rules that must always hold
@@ -15,6 +14,8 @@
 6. Coordinates and loads are rearranged without a second copy.
 7. I never get half a result, or a mesh beside another run's mapping, and no file of mine is overwritten.
 8. If my input changes during a run, I get the answer for one version of it, or I'm told that it changed.
+9. `restore` never puts another run's numbers on a mesh that has its check, short of a remote chance.
+10. `apply` and then `restore` give me back my mesh, with all of my comments and no others.
 
 ## Other rules
 - A new numbering runs from 1 with no gaps. Closing the gaps between numbers counts as a smaller bandwidth, where it makes one.
@@ -23,6 +24,9 @@
 - A mesh with no neighbors has a bandwidth of 0. A mesh may be empty, and an element may list a point twice.
 - A mesh is written with its comments first, then its points by number, its elements in their original order, and its loads by point. Comments aren't edited, even if they mention a point.
 - A file's first lone carriage return is reported ahead of any other fault on its line, and of a missing `end`. A number that's repeated on earlier lines counts as an earlier fault.
+- Blanks before and after a comment aren't part of it. So a check that has been indented still counts.
+- The check's digits are the sum, modulo 2^64, of mix(mix(OLD) + NEW) for each pair, where mix is SplitMix64's scrambler. Saved folders depend on that. It catches accidents, and not a forgery.
+- `restore` compares the check last, so any other reason to refuse the folder is the one that's reported.
 - Values are read as 64-bit floats, and written with the fewest digits that give the same float, so `1.50` becomes `1.5`, and `1e-400` becomes `0`. `restore` gives back the same bytes only for a file that was already laid out and spelled that way.
 - Point numbers go up to 2^63 - 1. A mesh can have 2^32 - 1 points, and as many mentions of points in elements.
 - A file counts as changed if its size or its time has. So one that's only touched during a run is refused, and a write that keeps both isn't noticed.

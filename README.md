@@ -17,7 +17,7 @@ Renumbers a structural mesh by reverse Cuthill-McKee, so that connected points h
 
 Its folder mustn't exist yet, and appears whole or not at all. If no candidate has a smaller bandwidth, it says so, and saves the mesh with the numbers that it had.
 
-The exit code is 1 for an invalid file, 2 for a wrong command line or a file that can't be read or changes while it's being read, and 3 for output that can't be written.
+The exit code is 1 for an invalid file or a mapping that isn't the mesh's, 2 for a wrong command line or a file that can't be read or changes while it's being read, and 3 for output that can't be written.
 
 ## The files
 
@@ -36,6 +36,10 @@ The exit code is 1 for an invalid file, 2 for a wrong command line or a file tha
 mapping.txt has a line `OLD NEW` for each point, and then `end`.
 
 In both files a line ends with `\n` or `\r\n`. Any other carriage return makes the file invalid, even in a comment, since an editor may show what follows it as a line of its own.
+
+`apply` begins mesh.txt with the *check*, a comment such as `# mapping check: 07f42f88c0b255db`. Its 16 digits depend on the mapping's pairs and nothing else, so you can edit the mesh, or sort mapping.txt. `restore` takes the first comment of that form as the check, wherever it stands. It refuses a mapping that doesn't fit, as one from another run, and leaves that one line out of what it prints. To `measure` and `apply` it's an ordinary comment, so a mesh that's renumbered twice can be restored twice.
+
+**A mesh.txt with no check has no such protection,** as in a folder from an earlier version. `restore` then takes any mapping whose new numbers are the mesh's, and another run's gives wrong numbers with no warning.
 
 ## How it works
 
@@ -63,7 +67,8 @@ These hold for a mesh of any size, from when it has been read until it's handed 
 - Every point, connected or not, is found under the number that the mapping gives it, with its own coordinates and load. No two points get the same number, and no load is lost or doubled.
 - The old and new bandwidths are exactly the largest gaps in the old and new meshes.
 - Either the bandwidth is smaller and the numbers run from 1 with no gaps, or the mesh is unchanged and the mapping gives each point its own number.
-- Given a renumbered mesh and its mapping, `restore` gets back the identical mesh. Once it has read both files, and found that the mapping didn't change meanwhile, it refuses them just if the mapping's new numbers aren't the mesh's. So it can't tell if you've swapped in another mapping with the same numbers.
+- Given a renumbered mesh and its mapping, `restore` gets back the identical mesh. Once it has read both files, and found that the mapping didn't change meanwhile, it refuses them just if the mapping's new numbers aren't the mesh's, or the mesh has a check whose digits aren't the mapping's. That other mappings get other digits is only tested.
+- `apply` saves its mapping's check and then all of your comments. `restore` finds that very line, and prints the other comments and no more.
 
 Three parts of reading are proved too, given the numbers that were found in the text:
 
@@ -80,6 +85,8 @@ The proofs are about runs that finish, and don't rule out a stop on an internal 
 ## What's only tested
 
 - Turning text into a mesh or a mapping and back, and the wording of the report. Reading in chunks is compared with reading a line at a time, and each value that's written with what its float would give. The proved rules are also tested from file to file, on generated meshes and on large ones.
+- That a lone carriage return is refused wherever it is, with the right line, and after any earlier fault. The plain reader is proved never to take one as part of a line, but the quick reader isn't.
+- That different mappings get different digits. That's tried on every order of up to seven points, and every swap among 130. The digits of large mappings are compared with a separate program's.
 - That a valid mesh never trips an internal check.
 - That the search gives the order of a plain reverse Cuthill-McKee search (src/plain.tests), however its threads take turns, that it finds a good order, and that a better order is used.
 - That the coordinates and loads need no second copy. Sorting and renumbering are run in too little memory for one. All that `apply` and `restore` allocate is also held to a budget that one more copy, made anywhere, would break.

@@ -7,17 +7,19 @@ import system
 import ./improve { Outcome, improve }
 import ./lines { Format, Invalid, Reading }
 import ./mapping { Mapping }
+import ./mapping_check
 import ./mapping_file
 import ./mesh { Mesh, is_bandwidth, is_renumbered, joins_same_points }
 import ./mesh_file { Document }
 import ./press
 
-// What's saved is the mesh that was read, renumbered by the mapping that's saved with it.
+// What's saved is the mesh that was read, renumbered by the mapping that's saved with it, and under
+// that mapping's check.
 claim before save_result(_, saved, mapping) {
   last read_mesh returned given
     and is_renumbered(given.mesh, mapping, saved.mesh)
     and joins_same_points(given.mesh, saved.mesh)
-    and saved.comments == given.comments
+    and saved.comments == mapping_check.line_for(mapping) + given.comments
 }
 
 // The report has the exact bandwidths of those two, and they're the same mesh unless it's smaller.
@@ -33,11 +35,12 @@ claim before print_report(_, outcome) {
     }
 }
 
-// What's restored is the very mesh that the mapping renumbered.
+// What's restored is the very mesh that the mapping renumbered, and any check is that mapping's.
 claim before print_mesh(restored) {
   last read_mapping returned mapping
     and last read_mesh returned saved
-    and restored.comments == saved.comments
+    and mapping_check.fits(saved.comments, mapping)
+    and restored.comments == mapping_check.without(saved.comments)
     and every original: Mesh {
       if is_renumbered(original, mapping, saved.mesh) { identical(restored.mesh, original) }
     }
@@ -175,6 +178,7 @@ fn apply(path: Path, folder: Path) {
 
   var document = read_mesh(path)
   outcome = improve(edit document.mesh)
+  mapping_check.add(edit document.comments, outcome.mapping)
   save_result(folder, document, outcome.mapping)
   print_report(document.mesh, outcome)
 }
@@ -192,12 +196,15 @@ fn print_report(mesh: Mesh, outcome: Outcome) {
 fn restore(folder: Path) {
   claim if succeeds { print_mesh returned _ }
 
-  // A mapping that's still in place is refused just if its new numbers aren't the mesh's.
+  // A mapping that's still in place is refused just if its new numbers aren't the mesh's, or the
+  // mesh has a check that it doesn't fit.
   claim not (read_mapping returned _ and read_mesh returned _) or check_unchanged called
   claim if last read_mapping returned mapping
       and last read_mesh returned saved
       and check_unchanged returned _ {
-    (print_mesh called) == (mapping.after.numbers() == saved.mesh.numbering.numbers())
+    (print_mesh called)
+      == (mapping.after.numbers() == saved.mesh.numbering.numbers()
+        and mapping_check.fits(saved.comments, mapping))
   }
 
   // Reading the mapping takes scratch space, so it goes first. A fault in the mesh is still the one
@@ -208,6 +215,7 @@ fn restore(folder: Path) {
     fail failure
   }
 
+  own_check = mapping_check.line_for(mapping)
   undo = mapping.reversed()
   var document = read_mesh("{folder}/{mesh_name}")
 
@@ -215,6 +223,11 @@ fn restore(folder: Path) {
   check_unchanged(mapping_path, version)
   if not document.mesh.undo(undo) {
     message = "{folder}: the new numbers in {mapping_name} aren't the points of {mesh_name}"
+    fail Failure { cause: :bad_input, message }
+  }
+
+  if mapping_check.remove(edit document.comments) is some(found) and found != own_check {
+    message = "{folder}: {mapping_name} is from another run than {mesh_name}, or was edited"
     fail Failure { cause: :bad_input, message }
   }
 

@@ -72,6 +72,7 @@ test "apply saves the new mesh and the mapping" with scenarios {
       == CommandResult { stdout: "points: 5\nelements: 3\nold bandwidth: 4\nnew bandwidth: 1\n" }
     expect read_file("out/mapping.txt") == "# old new\n1 4\n2 2\n3 5\n4 1\n5 3\nend\n"
     expect read_file("out/mesh.txt") == """
+      # mapping check: 07f42f88c0b255db
       # in mm
       point 1 30 0 0
       point 2 20 0 0
@@ -101,7 +102,8 @@ test "apply says when it keeps the numbering" with scenarios {
       No candidate had a smaller bandwidth, so the original numbering is kept.
 
       """
-    expect read_file("twice/mesh.txt") == read_file("once/mesh.txt")
+    expect read_file("twice/mesh.txt")
+      == "# mapping check: b94585d87cfe3463\n" + saved_text("once/mesh.txt")
     expect read_file("twice/mapping.txt") == "# old new\n1 1\n2 2\n3 3\n4 4\n5 5\nend\n"
   })
 }
@@ -175,6 +177,74 @@ test "restore refuses the mapping of another run with as many points" with scena
     _ = run_command("apply other next")
     write_file("out/mapping.txt", saved_text("next/mapping.txt"))
     expect run_command("restore out") == another_run("out")
+  })
+}
+
+// A check that's no mapping's in these tests.
+const stray_check = "# mapping check: 0123456789abcdef\n"
+
+const strip = """
+  # strip
+  point 1 0 0 0
+  point 2 30 0 0
+  point 3 10 0 0
+  point 4 20 0 0
+  element bar 1 3
+  element bar 3 4
+  element bar 4 2
+  load 2 0 -5 0
+  end
+
+  """
+
+test "the check goes by a mapping's pairs, and not by its layout" with scenarios {
+  with_tool(() => {
+    write_file("strip", stray_check + strip)
+    expect run_command("apply strip out")
+      == CommandResult { stdout: "points: 4\nelements: 3\nold bandwidth: 2\nnew bandwidth: 1\n" }
+    write_file("out/mapping.txt", "# old new\n1 4\n2 1\n3 2\n4 3\nend\n")
+    expect run_command("restore out") == another_run("out")
+    write_file(
+      "out/mapping.txt",
+      "# sorted by new number\r\n2 1\r\n4   2\r\n\r\n3 3\r\n1 4\r\nend\r\n",
+    )
+    expect run_command("restore out") == CommandResult { stdout: stray_check + strip }
+  })
+}
+
+test "a mesh that's renumbered twice can be restored twice" with scenarios {
+  with_tool(() => {
+    _ = run_command("apply chain once")
+    write_file("edited", saved_text("once/mesh.txt").replace("bar 2 1", "bar 4 1"))
+    expect run_command("apply edited twice").stdout.ends_with("new bandwidth: 1\n")
+    back = run_command("restore twice").stdout
+    expect back == saved_text("edited")
+    write_file("once/mesh.txt", back)
+    expect run_command("restore once")
+      == CommandResult { stdout: chain.replace("bar 2 4", "bar 1 4") }
+  })
+}
+
+test "a mesh with no check is restored, and a check counts wherever it stands" with scenarios {
+  points = "point 1 30 0 0\npoint 2 20 0 0\npoint 3 10 0 0\npoint 4 0 0 0\n"
+  rest = "element bar 4 3\nelement bar 3 2\nelement bar 2 1\nload 1 0 -5 0\nload 4 7 0 0\nend\n"
+  with_tool(() => {
+    write_file("old/mapping.txt", "# old new\n1 4\n2 1\n3 3\n4 2\nend\n")
+    write_file("old/mesh.txt", "# strip\n# mapping check: by hand\n{points}{rest}")
+    expected = strip
+      .replace("strip\n", "strip\n# mapping check: by hand\n")
+      .replace("load", "load 1 7 0 0\nload")
+    expect run_command("restore old") == CommandResult { stdout: expected }
+
+    for text in [
+      "# added later\n{stray_check}{points}{rest}".replace("\n", "\r\n"),
+      "\u{feff}{stray_check}{points}{rest}",
+      "{points}\t {stray_check.trim()} \n{rest}",
+      "{points}{rest}{stray_check.trim()}",
+    ] {
+      write_file("old/mesh.txt", text)
+      expect run_command("restore old") == another_run("old")
+    }
   })
 }
 
@@ -335,7 +405,8 @@ test "every rule holds from file to file" (
     pairs = saved_pairs("out")
     expect pairs.map(pair => pair.0) == numbers.sorted()
     after = before.renumbered(pairs)
-    expect read_file("out/mesh.txt") == after.text()
+    (first_line, rest) = saved_text("out/mesh.txt").cut('\n')
+    expect first_line.starts_with("# mapping check: ") and rest == after.text()
     expect report.contains("old bandwidth: {before.bandwidth()}\n")
     expect report.contains("new bandwidth: {after.bandwidth()}\n")
     if after.bandwidth() < before.bandwidth() {

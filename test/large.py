@@ -46,6 +46,19 @@ def physical(path):
     return (sorted(places.values()), loads, elements), bandwidth
 
 
+def mix(n):
+    """The scrambler of SplitMix64."""
+    n = (n ^ n >> 30) * 0xBF58476D1CE4E5B9 % 2**64
+    n = (n ^ n >> 27) * 0x94D049BB133111EB % 2**64
+    return n ^ n >> 31
+
+
+def check_line(path):
+    pairs = (map(int, line.split()) for line in open(path) if line[0].isdigit())
+    total = sum(mix((mix(old) + new) % 2**64) for old, new in pairs)
+    return f"# mapping check: {total % 2**64:016x}\n"
+
+
 def check(name, places, elements, limit):
     write_mesh(places, elements)
     program = os.environ["PROGRAM"]
@@ -56,6 +69,7 @@ def check(name, places, elements, limit):
     after, new = physical(f"{name}/mesh.txt")
     print(f"{name}: {len(places)} points, bandwidth {old} to {new}, in {seconds:.1f} s")
     assert after == before, "the model changed"
+    assert open(f"{name}/mesh.txt").readline() == check_line(f"{name}/mapping.txt")
     assert f"old bandwidth: {old}\nnew bandwidth: {new}\n" in report, report
     assert new <= limit, f"expected a bandwidth of at most {limit}"
     with open("back.txt", "w") as back:
