@@ -1,17 +1,12 @@
 # Notes
 
-## Open questions
-- **Which file format do the engineers use?** SPEC.md names none, so the program has a small text format of its own, with points, elements and one force for each point. It has no supports, moments or load cases. A line of an unknown kind is refused and not passed through, since a point number in it would go stale.
-- **Does "in place" mean the file too?** It's taken to mean memory. The input file is never changed.
-- **Should comments stay beside their lines?** Today they all move to the top, unedited. So "# the flange bolts" loses its place, and "# fixed at point 12" names the wrong point.
-
 ## Rules that must always hold
 1. Every element still joins the same physical points, in the same order.
 2. Every point keeps its coordinates and its load. None is lost or doubled, even if nothing connects to it.
 3. The mapping reverses exactly.
 4. My numbering is kept, unless the new one has a smaller bandwidth.
 5. The bandwidth that I'm told is the largest gap between the numbers of two points that share an element.
-6. Coordinates and loads are rearranged without a second copy.
+6. Coordinates and loads are rearranged without a second copy in memory. My input file is never changed.
 7. I never get half a result, or a mesh beside another run's mapping, and no file of mine is overwritten.
 8. If my input changes during a run, I get the answer for one version of it, or I'm told that it changed.
 9. `restore` never puts another run's numbers on a mesh that has its check, short of a remote chance.
@@ -22,7 +17,7 @@
 - In a new numbering each piece has a run of numbers, and the pieces are in order of their lowest old numbers. A point with no connections is a piece of its own.
 - Within a sweep, points with fewer neighbors go first, and then those with lower old numbers. The result is the same on any number of cores.
 - A mesh with no neighbors has a bandwidth of 0. A mesh may be empty, and an element may list a point twice.
-- A mesh is written with its comments first, then its points by number, its elements in their original order, and its loads by point. Comments aren't edited, even if they mention a point.
+- A mesh is written with its comments first, then its points by number, its elements in their original order, and its loads by point.
 - A file's first lone carriage return is reported ahead of any other fault on its line, and of a missing `end`. A number that's repeated on earlier lines counts as an earlier fault.
 - Blanks before and after a comment aren't part of it. So a check that has been indented still counts.
 - The check's digits are the sum, modulo 2^64, of mix(mix(OLD) + NEW) for each pair, where mix is SplitMix64's scrambler. Saved folders depend on that. It catches accidents, and not a forgery.

@@ -33,6 +33,8 @@ The exit code is 1 for an invalid file or a mapping that isn't the mesh's, 2 for
 - `load POINT FX FY FZ`, at most once for each point.
 - `end` shows that the file wasn't cut short.
 
+A line of any other kind is refused. Comments move to the top, unedited, so **a point's number in a comment goes stale**: after `apply`, `# fixed at point 12` may name the wrong point.
+
 mapping.txt has a line `OLD NEW` for each point, and then `end`.
 
 In both files a line ends with `\n` or `\r\n`. Any other carriage return makes the file invalid, even in a comment, since an editor may show what follows it as a line of its own.
