@@ -116,6 +116,8 @@ fn pack_stripes<T: Plain>(
         )
     } by {
       blocks.nested(items, at / stripe_blocks, stripe_blocks, at % stripe_blocks, block)
+
+      // The places are cut into blocks just as the items are.
       blocks.nested(places, at / stripe_blocks, stripe_blocks, at % stripe_blocks, block)
     }
   }
