@@ -63,7 +63,7 @@ A scrambled mesh whose coordinates are all the same takes about three times as l
 
 ## What's proved
 
-These hold for a mesh of any size, from when it has been read until it's handed over to be written. They're proved of the code that `apply` and `restore` run, whatever order the search proposes. The claims in src/main.stet state them.
+These hold for a mesh of any size, from when it has been read until it's handed over to be written. They're proved of the code that `apply` and `restore` run, whatever order the search proposes. The claims in src/main.stet and src/mapping_check.stet state them.
 
 - Every element joins the same physical points as before, in the same order, and keeps its kind.
 - Every point, connected or not, is found under the number that the mapping gives it, with its own coordinates and load. No two points get the same number, and no load is lost or doubled.
