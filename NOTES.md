@@ -11,19 +11,26 @@
 8. If my input changes during a run, I get the answer for one version of it, or I'm told that it changed.
 9. `restore` never puts another run's numbers on a mesh that has its check, short of a remote chance.
 10. `apply` and then `restore` give me back my mesh, with all of my comments and no others.
+11. Every set and support names the same physical points as before, in the same order, after `apply` and after `restore`. No line of them is merged, sorted or dropped.
+12. `--start` never gives me a larger bandwidth than I'd get without it.
+13. Sets and supports make no points neighbors. By themselves they change no count, bandwidth or mapping.
 
 ## Other rules
 - A new numbering runs from 1 with no gaps. Closing the gaps between numbers counts as a smaller bandwidth, where it makes one.
 - In a new numbering each piece has a run of numbers, and the pieces are in order of their lowest old numbers. A point with no connections is a piece of its own.
 - Within a sweep, points with fewer neighbors go first, and then those with lower old numbers. The result is the same on any number of cores.
+- The order that a piece came in, with the gaps between its numbers closed, counts toward its best without `--start`. So a start has to beat that too.
+- A piece that takes a start's candidate is counted even if another piece sets the mesh's bandwidth. A point with no connections never takes one.
+- A start that's named twice is refused before the mesh is read. Of several that aren't sets, the first one named is reported.
 - A mesh with no neighbors has a bandwidth of 0. A mesh may be empty, and an element may list a point twice.
-- A mesh is written with its comments first, then its points by number, its elements in their original order, and its loads by point.
+- A mesh is written with its comments first, then its points by number, its elements in their original order, its loads by point, and then its set lines and its supports, each in their original order.
+- A support's WHERE is a set's name if it begins with a letter, and otherwise a point's number.
 - A file's first lone carriage return is reported ahead of any other fault on its line, and of a missing `end`. A number that's repeated on earlier lines counts as an earlier fault.
 - Blanks before and after a comment aren't part of it. So a check that has been indented still counts.
 - The check's digits are the sum, modulo 2^64, of mix(mix(OLD) + NEW) for each pair, where mix is SplitMix64's scrambler. Saved folders depend on that. It catches accidents, and not a forgery.
 - `restore` compares the check last, so any other reason to refuse the folder is the one that's reported.
 - Values are read as 64-bit floats, and written with the fewest digits that give the same float, so `1.50` becomes `1.5`, and `1e-400` becomes `0`. `restore` gives back the same bytes only for a file that was already laid out and spelled that way.
-- Point numbers go up to 2^63 - 1. A mesh can have 2^32 - 1 points, and as many mentions of points in elements.
+- Point numbers go up to 2^63 - 1. A mesh can have 2^32 - 1 points, as many mentions of points in elements, and as many again in sets.
 - A file counts as changed if its size or its time has. So one that's only touched during a run is refused, and a write that keeps both isn't noticed.
 - An `apply` that's interrupted while it saves leaves a hidden folder, .partial-tree-of-FOLDER. The next `apply` to the same folder removes it.
 - `restore` refuses a mesh.txt or mapping.txt that's a link out of its folder. The folder itself may be a link.
