@@ -1,4 +1,5 @@
-// The kinds of a mesh's elements, such as tet4, which are only passed through.
+// The kinds of a mesh's elements, such as tet4, which are only passed through. The names of its set
+// lines are kept the same way.
 
 // Elements of one kind mostly come together. `name` is an index into the names.
 data Run { end: u32, name: u32 }

@@ -25,11 +25,11 @@ Invalid is Shown {
       :expected(form) => "expected {form}"
       :bad_number => "a point's number has to be a whole number from 1 to 2^63 - 1"
       :bad_value => "a coordinate or a force has to be a finite number, such as -1.5 or 2e6"
-      :late_point => "all points have to come before the elements and loads"
+      :late_point => "all points have to come before the elements, loads and sets"
       :repeated_point(number) => "point {number} is listed twice"
       :unknown_point(number) => "there's no point {number}"
       :second_load(number) => "point {number} already has a load"
-      :too_large => "there are more than 2^32 - 1 points, or mentions of points in elements"
+      :too_large => "there are more than 2^32 - 1 points, or mentions of points in elements or sets"
       :lone_return => "there's a carriage return with no line feed after it"
       :after_end => "there's more after `end`"
       :no_end => "there's no `end` line, so the file may have been cut short"

@@ -108,6 +108,19 @@ test "apply says when it keeps the numbering" with scenarios {
   })
 }
 
+test "sets follow their points, and change nothing else" with scenarios {
+  with_tool(() => {
+    with_sets = chain.replace("end", "set path 4 1 3 4\nset tip 5\nset path 2\nend")
+    write_file("sets", with_sets)
+    expect run_command("measure sets") == run_command("measure chain")
+    expect run_command("apply sets out") == run_command("apply chain bare")
+    expect read_file("out/mapping.txt") == read_file("bare/mapping.txt")
+    expect read_file("out/mesh.txt")
+      == saved_text("bare/mesh.txt").replace("end", "set path 1 4 5 1\nset tip 3\nset path 2\nend")
+    expect run_command("restore out") == CommandResult { stdout: with_sets }
+  })
+}
+
 test "apply overwrites nothing" with scenarios {
   with_tool(() => {
     write_file("out/mesh.txt", chain)
@@ -159,7 +172,7 @@ test "restore refuses a mapping that can't be reversed, or doesn't fit the mesh"
     // If both files are invalid, it's the mesh that's reported.
     write_file("out/mesh.txt", "mesh")
     expect run_command("restore out")
-      == refused(1, "out/mesh.txt: line 1: expected `point`, `element`, `load` or `end`")
+      == refused(1, "out/mesh.txt: line 1: expected `point`, `element`, `load`, `set` or `end`")
     expect run_command("restore x") == refused(2, "x/mesh.txt: no such file or folder")
   })
 }

@@ -1,10 +1,11 @@
-// A structural model: points with their loads, and the elements that join them.
+// A structural model: points with their loads, the elements that join them, and their sets.
 import parallel
 import ./kinds { Kinds }
 import ./loads { Loads }
 import ./mapping { Mapping }
 import ./numbering { Numbering }
 import ./rows { Rows, is_relabeled }
+import ./sets { Sets }
 import ./value { Vector }
 
 pub type Mesh {
@@ -15,10 +16,12 @@ pub type Mesh {
   pub readonly elements: Rows,
   pub readonly kinds: Kinds,
   pub readonly loads: Loads,
+  pub readonly sets: Sets,
 }
   claim @points.size == @numbering.size
   claim every position in @elements.items { position < @points.size }
   claim every position in @loads.positions { position < @points.size }
+  claim every position in @sets.lines.items { position < @points.size }
 
 pub fn Mesh.new(
   take numbering: Numbering,
@@ -26,12 +29,14 @@ pub fn Mesh.new(
   take elements: Rows,
   take kinds: Kinds,
   take loads: Loads,
+  take sets: Sets = Sets {},
 ) -> Mesh {
   require numbering.size == points.size, kinds.count() == elements.count()
   require elements.are_below(points.size)
   require every position in loads.positions { position < points.size }
+  require sets.names.count() == sets.lines.count(), sets.lines.are_below(points.size)
 
-  Mesh { numbering, points, elements, kinds, loads }
+  Mesh { numbering, points, elements, kinds, loads, sets }
 }
 
 // Leaves the mesh with no elements, until `put_elements` is called.
@@ -52,11 +57,12 @@ pub fn Mesh.renumber(edit self, mapping: Mapping) {
   mapping.moves.apply(edit @points)
   @loads.follow(mapping.moves)
   @elements.relabel(mapping.moves.targets)
+  @sets.lines.relabel(mapping.moves.targets)
   @numbering = mapping.after
 }
 
 // Each point is found under the number that the mapping gives it, with its coordinates and its
-// load, and the elements name it by that number. Nothing else has changed.
+// load, and the elements and sets name it by that number. Nothing else has changed.
 pub spec fn is_renumbered(before: Mesh, mapping: Mapping, after: Mesh) -> Bool {
   targets = mapping.moves.targets
   identical(before.numbering, mapping.before)
@@ -68,6 +74,8 @@ pub spec fn is_renumbered(before: Mesh, mapping: Mapping, after: Mesh) -> Bool {
     and after.loads.forces.size == before.loads.forces.size
     and is_relabeled(before.elements, targets, after.elements)
     and identical(after.kinds, before.kinds)
+    and is_relabeled(before.sets.lines, targets, after.sets.lines)
+    and identical(after.sets.names, before.sets.names)
 }
 
 // With the numbers left aside, each element has the same points as it had, in the same order.

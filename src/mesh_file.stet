@@ -10,12 +10,13 @@ import ./page { Page, put, put_number, put_value }
 import ./permutation
 import ./quick
 import ./rows { Rows }
+import ./sets { Sets }
 import ./value { Value, Vector }
 
 // The comments are whole lines, each with its # and its line feed.
 pub data Document { comments: List<u8>, mesh: Mesh }
 
-// What some lines of a file say. A load's point, or an element's, is given by its position.
+// What some lines of a file say. All but a point's own line give it by its position.
 pub type Content {
   numbers: Listing = Listing.new(),
   points: List<Vector> = [],
@@ -23,6 +24,7 @@ pub type Content {
   kinds: Kinds = Kinds.new(),
   loaded: List<u32> = [],
   forces: List<Vector> = [],
+  sets: Sets = Sets {},
 }
 
 // The points are sorted, and get their `numbering`, at the first line of another kind.
@@ -32,10 +34,11 @@ pub type Reader {
   has_load: Marks = Marks.new(0),
 }
 
-const any_form: LogLine = "`point`, `element`, `load` or `end`"
+const any_form: LogLine = "`point`, `element`, `load`, `set` or `end`"
 const point_form: LogLine = "`point NUMBER X Y Z`"
 const element_form: LogLine = "`element KIND POINT...`, where KIND begins with a letter"
 const load_form: LogLine = "`load POINT FX FY FZ`"
+const set_form: LogLine = "`set NAME POINT...`, where NAME begins with a letter"
 
 pub fn Reader.new() -> Reader { Reader {} }
 
@@ -43,9 +46,10 @@ pub fn finish(take reading: Reading<Reader>) -> Document {
   var (reader, comments) = reading.finish()
   reader.close_points()
   Reader { all, numbering, .. } = take reader
-  Content { points, elements, kinds, loaded, forces, .. } = take all
+  Content { points, elements, kinds, loaded, forces, sets, .. } = take all
   sorted = take numbering else panic("the points were just closed")
-  Document { comments, mesh: Mesh.new(sorted, points, elements, kinds, Loads.new(loaded, forces)) }
+  mesh = Mesh.new(sorted, points, elements, kinds, Loads.new(loaded, forces), sets)
+  Document { comments, mesh }
 }
 
 pub Reader is Format {
@@ -53,7 +57,7 @@ pub Reader is Format {
   Part = Content
 
   fn parse(edit self, keyword: [u8], edit words: Words) fails Problem | Invalid {
-    if keyword == "element" or keyword == "load" { @close_points() }
+    if keyword == "element" or keyword == "load" or keyword == "set" { @close_points() }
     @all.parse(@numbering, keyword, edit words)
     if keyword == "load" and @all.loaded.last() is some(position) and @has_load.set(position) {
       fail Problem.second_load((@numbering else panic("it was just set")).number(position))
@@ -76,6 +80,7 @@ pub Reader is Format {
   fn append(edit self, part: Content) -> Bool {
     if part.points.size > permutation.max_size - @all.points.size { return false }
     if part.elements.items.size > rows.max_items - @all.elements.items.size { return false }
+    if part.sets.lines.items.size > rows.max_items - @all.sets.lines.items.size { return false }
     for at, position in part.loaded {
       if @has_load.set(position) {
         for earlier in part.loaded[..at] { @has_load.clear(earlier) }
@@ -89,6 +94,7 @@ pub Reader is Format {
     @all.kinds.append(part.kinds)
     @all.loaded.extend(part.loaded)
     @all.forces.extend(part.forces)
+    @all.sets.append(part.sets)
     true
   }
 }
@@ -113,21 +119,35 @@ fn Content.parse(edit self, numbering: Numbering?, keyword: [u8], edit words: Wo
 
 fn Content.parse_body(edit self, numbering: Numbering, keyword: [u8], edit words: Words) {
   if keyword == "point" { fail Problem.late_point }
-  if keyword == "element" { return @add_element(numbering, edit words) }
+  if keyword == "element" {
+    return add_row(edit @elements, edit @kinds, numbering, edit words, element_form)
+  }
+
+  if keyword == "set" {
+    return add_row(edit @sets.lines, edit @sets.names, numbering, edit words, set_form)
+  }
+
   if keyword != "load" { fail Problem.expected(any_form) }
   (number, force) = number_and_vector(edit words, load_form)
   @loaded.push(find(numbering, number))
   @forces.push(force)
 }
 
-fn Content.add_element(edit self, numbering: Numbering, edit words: Words) {
-  kind = to_kind(words.next() else "".bytes) else fail Problem.expected(element_form)
+// Reads the rest of an element's line, or of a set's, whose name is spelled like a kind.
+fn add_row(
+  edit all: Rows,
+  edit kinds: Kinds,
+  numbering: Numbering,
+  edit words: Words,
+  form: LogLine,
+) {
+  kind = to_kind(words.next() else "".bytes) else fail Problem.expected(form)
   var positions = List<u32>()
   while words.next() is some(word) { positions.push(find(numbering, lines.to_number(word))) }
-  if positions.is_empty() { fail Problem.expected(element_form) }
-  if positions.size > rows.max_items - @elements.items.size { fail Problem.too_large }
-  @elements.add(positions)
-  @kinds.add(kind)
+  if positions.is_empty() { fail Problem.expected(form) }
+  if positions.size > rows.max_items - all.items.size { fail Problem.too_large }
+  all.add(positions)
+  kinds.add(kind)
 }
 
 // A kind begins with a letter. Otherwise a line that left out its kind would lose its first point.
@@ -226,37 +246,42 @@ fn next_value(edit words: Words, form: LogLine) -> Value {
 const vectors_per_page = 12_000
 const mentions_per_page = 60_000
 
-// How many pages the points, the elements and the loads have.
-fn Document.sections(self) -> (Int, Int, Int) {
+// How many pages the points, the elements, the loads and the sets have.
+fn Document.sections(self) -> (Int, Int, Int, Int) {
   (
     @mesh.points.size / vectors_per_page + 1,
     @mesh.elements.items.size / mentions_per_page + 1,
     @mesh.loads.forces.size / vectors_per_page + 1,
+    @mesh.sets.lines.items.size.ceil_div(mentions_per_page),
   )
 }
 
 pub fn Document.page_count(self) -> Int {
-  (points, elements, loads) = @sections()
-  points + elements + loads
+  (points, elements, loads, sets) = @sections()
+  points + elements + loads + sets
 }
 
 pub fn Document.write_page(self, index: Int, edit output: Page) {
-  (points, elements, _) = @sections()
+  (points, elements, loads, _) = @sections()
   if index == 0 { output.add(@comments) }
   if index < points {
     from = index * vectors_per_page
     write_points(@mesh, from, min(from + vectors_per_page, @mesh.points.size), edit output)
   } else if index < points + elements {
-    from = (index - points) * mentions_per_page
-    write_elements(
-      @mesh,
-      @mesh.elements.rows_before(from),
-      @mesh.elements.rows_before(from + mentions_per_page),
+    write_rows(
+      "element ",
+      @mesh.elements,
+      @mesh.kinds,
+      @mesh.numbering,
+      index - points,
       edit output,
     )
-  } else {
+  } else if index < points + elements + loads {
     from = (index - points - elements) * vectors_per_page
     write_loads(@mesh, from, min(from + vectors_per_page, @mesh.loads.forces.size), edit output)
+  } else {
+    part = index - points - elements - loads
+    write_rows("set ", @mesh.sets.lines, @mesh.sets.names, @mesh.numbering, part, edit output)
   }
 
   if index == @page_count() - 1 { output.add("end\n") }
@@ -276,19 +301,29 @@ simd fn write_points(mesh: Mesh, from: Int, to: Int, edit output: Page) {
   })
 }
 
-simd fn write_elements(mesh: Mesh, from: Int, to: Int, edit output: Page) {
-  mesh.kinds.each_run(from, to, (kind, first, end) => {
-    mentions = Int(mesh.elements.starts[end]) - mesh.elements.starts[first]
+// Writes one page of the elements, or of the sets.
+simd fn write_rows(
+  keyword: [u8],
+  all: Rows,
+  kinds: Kinds,
+  numbering: Numbering,
+  part: Int,
+  edit output: Page,
+) {
+  from = all.rows_before(part * mentions_per_page)
+  to = all.rows_before((part + 1) * mentions_per_page)
+  kinds.each_run(from, to, (kind, first, end) => {
+    mentions = Int(all.starts[end]) - all.starts[first]
     output.add_with(
-      (end - first) * ("element  ".size + kind.size) + mentions * digits.room,
+      (end - first) * (keyword.size + kind.size + 1) + mentions * digits.room,
       (edit out) => {
         var at = 0
-        for element in first..end {
-          at = put(edit out, at, "element ")
+        for row in first..end {
+          at = put(edit out, at, keyword)
           at = put(edit out, at, kind)
           at = put(edit out, at, " ")
-          for position in mesh.elements.row(element) {
-            at = put_number(edit out, at, mesh.numbering.number(position), ' ')
+          for position in all.row(row) {
+            at = put_number(edit out, at, numbering.number(position), ' ')
           }
 
           out[at - 1] = '\n'

@@ -49,8 +49,9 @@ test "a bad line is refused, with its number" {
   bad_number = "a point's number has to be a whole number from 1 to 2^63 - 1"
   bad_value = "a coordinate or a force has to be a finite number, such as -1.5 or 2e6"
   bad_element = "expected `element KIND POINT...`, where KIND begins with a letter"
+  bad_set = "expected `set NAME POINT...`, where NAME begins with a letter"
   for (line, message) in [
-    ("support 1", "expected `point`, `element`, `load` or `end`"),
+    ("spring 1", "expected `point`, `element`, `load`, `set` or `end`"),
     ("point 3 0 0", "expected `point NUMBER X Y Z`"),
     ("point 3 0 0 0 0", "expected `point NUMBER X Y Z`"),
     ("point 0 0 0 0", bad_number),
@@ -64,6 +65,11 @@ test "a bad line is refused, with its number" {
     ("element bar 1 3", "there's no point 3"),
     ("load 3 0 0 0", "there's no point 3"),
     ("load", "expected `load POINT FX FY FZ`"),
+    ("set", bad_set),
+    ("set tip", bad_set),
+    ("set 1 2", bad_set),
+    ("set tip 1 root", bad_number),
+    ("set tip 1 3", "there's no point 3"),
     ("end now", "there's more after `end`"),
   ] {
     expect refusal("point 1 0 0 0\npoint 2 0 0 0\n{line}\nend") == "line 3: {message}"
@@ -74,8 +80,8 @@ test "lines that conflict are refused" {
   one = "point 1 0 0 0\n"
   expect refusal("{one}{one}end") == "point 1 is listed twice"
   expect refusal("{one}load 1 0 0 0\nload 1 0 0 1\nend") == "line 3: point 1 already has a load"
-  expect refusal("{one}element mass 1\npoint 2 0 0 0\nend")
-    == "line 3: all points have to come before the elements and loads"
+  expect refusal("{one}{each("element mass 1", "set tip 1")}\npoint 2 0 0 0\nend")
+    == "line 3: all points have to come before the elements, loads and sets"
   expect refusal("end\n{one}") == "line 2: there's more after `end`"
 }
 
@@ -104,6 +110,13 @@ test "writes comments, points in order, elements and then loads" {
     """
 }
 
+test "set lines are written after the loads, and none is merged, sorted or dropped" {
+  points = "point 10 0 0 0\npoint 20 1 0 0\n"
+  (first, others) = ("set path 20 10 20\n", "set path 20 10 20\nset Path 10\nset path 10\n")
+  rest = "element bar 10 20\nload 20 0 0 1\n"
+  expect written(parse("{points}{first}{rest}{others}end")) == "{points}{rest}{first}{others}end\n"
+}
+
 test "any finite value reads back with the same bits" (bits: u64, is_negative: Bool) {
   float = F64.from_bits(if is_negative { bits | (u64(1) << 63) } else { bits })
   if not float.is_finite() { return }
@@ -123,6 +136,7 @@ test "a mesh that takes several pages is written in order" {
   text.add("element bar 1 2\nelement bar 2 3\nelement mass 70000\nelement bar 3 4\n")
   text.add("element rigid{" 7".repeat(2 * mentions_per_page)}\nelement bar 4 5\n")
   for number in 1..=vectors_per_page { text.add("load {number} 0 0 1\n") }
+  text.add("set a 3 2\nset b{" 7".repeat(2 * mentions_per_page - 3)}\nset a 1\n")
   text.add("end\n")
   expect written(parse(text)) == text
 }
@@ -154,6 +168,11 @@ fn any_mesh() -> List<u8> {
   for number in numbers {
     kind = sim.one_of(["bar", "bar", "bar", "b\u{e9}am", "a_kind_with_a_long_name"])
     all.push(["element", kind] + List.filled_by(1 + Sim.below(6), _ => sim.one_of(numbers)))
+    if Sim.below(3) == 0 {
+      name = sim.one_of(["tip", "Tip", "b\u{e9}am"])
+      all.push(["set", name] + List.filled_by(1 + Sim.below(6), _ => sim.one_of(numbers)))
+    }
+
     if Sim.below(3) == 0 {
       all.push(["load", number] + List.filled_by(3, _ => sim.one_of(values)))
     }
@@ -198,7 +217,8 @@ test "lines that conflict across chunks are refused, with the right number" {
   points = List.filled_by(20, i => "point {i + 1} 0 0 0\n").join("")
   loads = List.filled_by(20, i => "load {i + 1} 0 0 0\n").join("")
   filler = "# {"-".repeat(60)}\n".repeat(8)
-  line = each("load 3 0 0 0", "load 20 0 0 0", "point 21 0 0 0", "element bar 1 21", "end")
+  line =
+    each("load 3 0 0 0", "load 20 0 0 0", "point 21 0 0 0", "element bar 1 21", "set a 21", "end")
   text = "{points}{loads}{line}\n{filler}element bar 1 2\n{filler}end\n"
   refused = outcome(() => in_chunks(text, each(7, 100, 300)))
   expect refused == "refused: {refusal(text)}" and refused.starts_with("refused: line ")
