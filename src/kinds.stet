@@ -10,6 +10,8 @@ pub fn Kinds.new() -> Kinds { Kinds {} }
 
 pub fn Kinds.count(self) -> Size { @runs.last()?.end else 0 }
 
+pub fn Kinds.has(self, name: Str) -> Bool { @indexes.has(name) }
+
 // Adds `count` more elements.
 pub fn Kinds.add(edit self, name: Str, count: Int = 1) { @add_run(@index_of(name), count) }
 

@@ -1,6 +1,7 @@
 // What the mesh and mapping files share: lines of words, and a last line that says `end`.
 import cores
 import io
+import system
 import ./numbering { Number }
 
 pub type Problem =
@@ -10,6 +11,7 @@ pub type Problem =
   | late_point
   | repeated_point(Number)
   | unknown_point(Number)
+  | unknown_set(Text)
   | second_load(Number)
   | too_large
   | lone_return
@@ -25,9 +27,10 @@ Invalid is Shown {
       :expected(form) => "expected {form}"
       :bad_number => "a point's number has to be a whole number from 1 to 2^63 - 1"
       :bad_value => "a coordinate or a force has to be a finite number, such as -1.5 or 2e6"
-      :late_point => "all points have to come before the elements, loads and sets"
+      :late_point => "all points have to come before the elements, loads, sets and supports"
       :repeated_point(number) => "point {number} is listed twice"
       :unknown_point(number) => "there's no point {number}"
+      :unknown_set(name) => "there's no set {system.unquoted_line(name)}"
       :second_load(number) => "point {number} already has a load"
       :too_large => "there are more than 2^32 - 1 points, or mentions of points in elements or sets"
       :lone_return => "there's a carriage return with no line feed after it"
@@ -39,8 +42,8 @@ Invalid is Shown {
   }
 }
 
-// What's left of a line.
-pub type Words { line: [u8], at: Size = 0 }
+// What's left of a line. In a format's `scan`, the lines are numbered from the start of its text.
+pub type Words { line: [u8], pub readonly line_number: Int, at: Size = 0 }
 
 const blank = ascii_set(" \t")
 
@@ -75,7 +78,7 @@ pub trait Format {
   pure scan(context: Self.Context, text: [u8], edit tally: Tally) -> Self.Part?
 
   // Returns false, and changes nothing, if the part can't follow the earlier lines.
-  append(edit self, part: Self.Part) -> Bool
+  append(edit self, part: Self.Part, earlier_lines: Int) -> Bool
 }
 
 // The comments are whole lines, each with its # and its line feed.
@@ -122,7 +125,7 @@ pub inline fn Tally.scan<P: Owned>(
 
     (size, line) = @next_line(text[at..]) catch _ { return false }
     at += size
-    var words = Words { line: line else continue }
+    var words = Words { line: line else continue, line_number: @line_count }
     first = words.next() else panic("the line isn't blank")
     if not parse(edit part, first, edit words) { return false }
   }
@@ -158,9 +161,9 @@ pub fn Reading.parse<F: Format + Owned>(edit self, given: [u8]) fails Invalid {
     }
 
     at += size
-    var words = Words { line: line else continue }
-    first = words.next() else panic("the line isn't blank")
     number = @tally.line_count
+    var words = Words { line: line else continue, line_number: number }
+    first = words.next() else panic("the line isn't blank")
     if @has_ended or (first == "end" and words.next() is not none) {
       fail Invalid { line: number, problem: :after_end }
     } else if first == "end" {
@@ -183,7 +186,7 @@ fn scan<F: Format + Owned>(context: F.Context, text: [u8]) -> Scanned<F.Part>? {
 
 fn Reading.append<F: Format + Owned>(edit self, scanned: Scanned<F.Part>?) -> Bool {
   Scanned { part, tally } = scanned else return false
-  if @has_ended or not @format.append(part) { return false }
+  if @has_ended or not @format.append(part, @tally.line_count) { return false }
   @tally.line_count += tally.line_count
   @tally.comments.extend(tally.comments)
   true

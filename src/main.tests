@@ -121,6 +121,60 @@ test "sets follow their points, and change nothing else" with scenarios {
   })
 }
 
+test "sets and supports that were added to mesh.txt are restored" with scenarios {
+  with_tool(() => {
+    write_file("old/mapping.txt", "# old new\n10 4\n20 1\n30 3\n40 2\nend\n")
+    write_file(
+      "old/mesh.txt",
+      """
+        point 1 30 0 0
+        point 2 20 0 0
+        point 3 10 0 0
+        point 4 0 0 0
+        support 4 xyz
+        element bar 4 3
+        set path 4 3 2 1 4
+        element bar 3 2
+        element bar 2 1
+        support path z
+        support 2 xz
+        load 1 0 -5 0
+        support 4 xyz
+        end
+
+        """,
+    )
+    expected = """
+      point 10 0 0 0
+      point 20 30 0 0
+      point 30 10 0 0
+      point 40 20 0 0
+      element bar 10 30
+      element bar 30 40
+      element bar 40 20
+      load 20 0 -5 0
+      set path 10 30 40 20 10
+      support 10 xyz
+      support path z
+      support 40 xz
+      support 10 xyz
+      end
+
+      """
+    expect run_command("restore old") == CommandResult { stdout: expected }
+  })
+}
+
+test "a support that names no set is refused, after any other fault" with scenarios {
+  bar = "point 1 0 0 0\npoint 2 10 0 0\nelement bar 1 2\n"
+  with_tool(() => {
+    write_file("typo", "{bar}support root xyz\nsupport Root z\nset root 1\nsupport tip x\nend\n")
+    expect run_command("measure typo") == refused(1, "typo: line 5: there's no set Root")
+    write_file("lost", "{bar}support tip x\nset root 1 3\nend\n")
+    expect run_command("apply lost out") == refused(1, "lost: line 5: there's no point 3")
+  })
+}
+
 test "apply overwrites nothing" with scenarios {
   with_tool(() => {
     write_file("out/mesh.txt", chain)
@@ -171,8 +225,10 @@ test "restore refuses a mapping that can't be reversed, or doesn't fit the mesh"
 
     // If both files are invalid, it's the mesh that's reported.
     write_file("out/mesh.txt", "mesh")
-    expect run_command("restore out")
-      == refused(1, "out/mesh.txt: line 1: expected `point`, `element`, `load`, `set` or `end`")
+    expect run_command("restore out") == refused(
+      1,
+      "out/mesh.txt: line 1: expected `point`, `element`, `load`, `set`, `support` or `end`",
+    )
     expect run_command("restore x") == refused(2, "x/mesh.txt: no such file or folder")
   })
 }
@@ -359,7 +415,13 @@ test "whenever its input changes, a command answers for one version, or says so"
 }
 
 // A mesh whose point p is at x = p, and has the number numbers[p].
-data Model { numbers: List<Int>, elements: List<List<u32>>, loaded: List<Position> }
+data Model {
+  numbers: List<Int>,
+  elements: List<List<u32>>,
+  loaded: List<Position>,
+  sets: List<List<u32>> = [],  // line i is part of the set s0, s1 or s2, in turn
+  held: List<Position> = [],
+}
 
 fn Model.text(self, is_sorted: Bool = true) -> Text {
   var points = List.filled_by(point_count, p => p), text = ""
@@ -370,6 +432,12 @@ fn Model.text(self, is_sorted: Bool = true) -> Text {
   }
 
   for p in points.filter(p => @loaded.has(Position(p))) { text.add("load {@numbers[p]} 1 {p} 0\n") }
+  for at, line in @sets {
+    text.add("set s{at % 3} {line.map(p => "{@numbers[p]}").join(" ")}\n")
+  }
+
+  if not @sets.is_empty() { text.add("support s0 xyz\n") }
+  for at, p in @held { text.add("support {@numbers[p]} {["x", "yz"][at % 2]}\n") }
   text + "end\n"
 }
 
@@ -407,11 +475,20 @@ fn saved_pairs(folder: Str) -> List<(Int, Int)> {
 test "every rule holds from file to file" (
   elements: List<Element>,
   loaded: List<Position>,
+  sets: List<Element>,
+  held: List<Position>,
   shift: u8,
   has_gaps: Bool,
 ) with scenarios {
   numbers = mixed_numbers(shift, has_gaps)
-  before = Model { numbers, elements: samples.to_lists(elements), loaded }
+  before = Model {
+    numbers,
+    elements: samples.to_lists(elements),
+    loaded,
+    sets: samples.to_lists(sets),
+    held,
+  }
+
   with_tool(() => {
     write_file("in", before.text(is_sorted: false))
     report = run_command("apply in out").stdout

@@ -27,7 +27,7 @@ pub Reader is Format {
   fn context(self) -> () { () }
   fn scan(_context: (), text: [u8], edit tally: Tally) -> Reader? { scan_pairs(text, edit tally) }
 
-  fn append(edit self, part: Reader) -> Bool {
+  fn append(edit self, part: Reader, _earlier_lines: Int) -> Bool {
     if part.new_numbers.size > permutation.max_size - @new_numbers.size { return false }
     @old_numbers.append(part.old_numbers)
     @new_numbers.extend(part.new_numbers)

@@ -1,4 +1,4 @@
-// A structural model: points with their loads, the elements that join them, and their sets.
+// A structural model: points with their loads, the elements that join them, sets and supports.
 import parallel
 import ./kinds { Kinds }
 import ./loads { Loads }
@@ -6,6 +6,7 @@ import ./mapping { Mapping }
 import ./numbering { Numbering }
 import ./rows { Rows, is_relabeled }
 import ./sets { Sets }
+import ./supports { Support }
 import ./value { Vector }
 
 pub type Mesh {
@@ -17,11 +18,13 @@ pub type Mesh {
   pub readonly kinds: Kinds,
   pub readonly loads: Loads,
   pub readonly sets: Sets,
+  pub readonly supports: List<Support>,
 }
   claim @points.size == @numbering.size
   claim every position in @elements.items { position < @points.size }
   claim every position in @loads.positions { position < @points.size }
   claim every position in @sets.lines.items { position < @points.size }
+  claim every support in @supports { supports.is_below(support, @points.size) }
 
 pub fn Mesh.new(
   take numbering: Numbering,
@@ -30,13 +33,15 @@ pub fn Mesh.new(
   take kinds: Kinds,
   take loads: Loads,
   take sets: Sets = Sets {},
+  take held: List<Support> = [],
 ) -> Mesh {
   require numbering.size == points.size, kinds.count() == elements.count()
   require elements.are_below(points.size)
   require every position in loads.positions { position < points.size }
   require sets.names.count() == sets.lines.count(), sets.lines.are_below(points.size)
+  require supports.are_below(held, points.size)
 
-  Mesh { numbering, points, elements, kinds, loads, sets }
+  Mesh { numbering, points, elements, kinds, loads, sets, supports: held }
 }
 
 // Leaves the mesh with no elements, until `put_elements` is called.
@@ -58,11 +63,12 @@ pub fn Mesh.renumber(edit self, mapping: Mapping) {
   @loads.follow(mapping.moves)
   @elements.relabel(mapping.moves.targets)
   @sets.lines.relabel(mapping.moves.targets)
+  supports.follow(edit @supports, mapping.moves.targets)
   @numbering = mapping.after
 }
 
 // Each point is found under the number that the mapping gives it, with its coordinates and its
-// load, and the elements and sets name it by that number. Nothing else has changed.
+// load, and the elements, sets and supports name it by that number. Nothing else has changed.
 pub spec fn is_renumbered(before: Mesh, mapping: Mapping, after: Mesh) -> Bool {
   targets = mapping.moves.targets
   identical(before.numbering, mapping.before)
@@ -76,6 +82,7 @@ pub spec fn is_renumbered(before: Mesh, mapping: Mapping, after: Mesh) -> Bool {
     and identical(after.kinds, before.kinds)
     and is_relabeled(before.sets.lines, targets, after.sets.lines)
     and identical(after.sets.names, before.sets.names)
+    and supports.have_followed(before.supports, targets, after.supports)
 }
 
 // With the numbers left aside, each element has the same points as it had, in the same order.

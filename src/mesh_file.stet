@@ -11,6 +11,7 @@ import ./permutation
 import ./quick
 import ./rows { Rows }
 import ./sets { Sets }
+import ./supports { Axes, Place, Support }
 import ./value { Value, Vector }
 
 // The comments are whole lines, each with its # and its line feed.
@@ -25,6 +26,10 @@ pub type Content {
   loaded: List<u32> = [],
   forces: List<Vector> = [],
   sets: Sets = Sets {},
+  supports: List<Support> = [],
+
+  // The first line on which a support names each set, in order. The set itself may come later.
+  wanted_sets: Map<Text, Int> = Map(),
 }
 
 // The points are sorted, and get their `numbering`, at the first line of another kind.
@@ -34,21 +39,26 @@ pub type Reader {
   has_load: Marks = Marks.new(0),
 }
 
-const any_form: LogLine = "`point`, `element`, `load`, `set` or `end`"
+const any_form: LogLine = "`point`, `element`, `load`, `set`, `support` or `end`"
 const point_form: LogLine = "`point NUMBER X Y Z`"
 const element_form: LogLine = "`element KIND POINT...`, where KIND begins with a letter"
 const load_form: LogLine = "`load POINT FX FY FZ`"
 const set_form: LogLine = "`set NAME POINT...`, where NAME begins with a letter"
+const support_form: LogLine = "`support WHERE AXES`, where AXES is x, y, z, xy, xz, yz or xyz"
 
 pub fn Reader.new() -> Reader { Reader {} }
 
 pub fn finish(take reading: Reading<Reader>) -> Document {
   var (reader, comments) = reading.finish()
   reader.close_points()
+  for name, line in reader.all.wanted_sets {
+    if not reader.all.sets.has(name) { fail Invalid { line, problem: :unknown_set(name) } }
+  }
+
   Reader { all, numbering, .. } = take reader
-  Content { points, elements, kinds, loaded, forces, sets, .. } = take all
+  Content { points, elements, kinds, loaded, forces, sets, supports: held, .. } = take all
   sorted = take numbering else panic("the points were just closed")
-  mesh = Mesh.new(sorted, points, elements, kinds, Loads.new(loaded, forces), sets)
+  mesh = Mesh.new(sorted, points, elements, kinds, Loads.new(loaded, forces), sets, held)
   Document { comments, mesh }
 }
 
@@ -57,7 +67,10 @@ pub Reader is Format {
   Part = Content
 
   fn parse(edit self, keyword: [u8], edit words: Words) fails Problem | Invalid {
-    if keyword == "element" or keyword == "load" or keyword == "set" { @close_points() }
+    if keyword == "element" or keyword == "load" or keyword == "set" or keyword == "support" {
+      @close_points()
+    }
+
     @all.parse(@numbering, keyword, edit words)
     if keyword == "load" and @all.loaded.last() is some(position) and @has_load.set(position) {
       fail Problem.second_load((@numbering else panic("it was just set")).number(position))
@@ -77,7 +90,7 @@ pub Reader is Format {
     }
   }
 
-  fn append(edit self, part: Content) -> Bool {
+  fn append(edit self, part: Content, earlier_lines: Int) -> Bool {
     if part.points.size > permutation.max_size - @all.points.size { return false }
     if part.elements.items.size > rows.max_items - @all.elements.items.size { return false }
     if part.sets.lines.items.size > rows.max_items - @all.sets.lines.items.size { return false }
@@ -95,6 +108,11 @@ pub Reader is Format {
     @all.loaded.extend(part.loaded)
     @all.forces.extend(part.forces)
     @all.sets.append(part.sets)
+    @all.supports.extend(part.supports)
+    for name, line in part.wanted_sets {
+      _ = @all.wanted_sets.get_or_insert(name, earlier_lines + line)
+    }
+
     true
   }
 }
@@ -127,6 +145,7 @@ fn Content.parse_body(edit self, numbering: Numbering, keyword: [u8], edit words
     return add_row(edit @sets.lines, edit @sets.names, numbering, edit words, set_form)
   }
 
+  if keyword == "support" { return @add_support(numbering, edit words) }
   if keyword != "load" { fail Problem.expected(any_form) }
   (number, force) = number_and_vector(edit words, load_form)
   @loaded.push(find(numbering, number))
@@ -148,6 +167,20 @@ fn add_row(
   if positions.size > rows.max_items - all.items.size { fail Problem.too_large }
   all.add(positions)
   kinds.add(kind)
+}
+
+fn Content.add_support(edit self, numbering: Numbering, edit words: Words) {
+  target = words.next() else fail Problem.expected(support_form)
+  axes = Axes.from_name(words.next()?.utf8() else "") else fail Problem.expected(support_form)
+  if words.next() is not none { fail Problem.expected(support_form) }
+  place: Place = if to_kind(target) is some(name) {
+    _ = @wanted_sets.get_or_insert(name, words.line_number)
+    :set(name)
+  } else {
+    :point(find(numbering, lines.to_number(target)))
+  }
+
+  @supports.push(Support { place, axes })
 }
 
 // A kind begins with a letter. Otherwise a line that left out its kind would lose its first point.
@@ -245,24 +278,26 @@ fn next_value(edit words: Words, form: LogLine) -> Value {
 // A page has about half a megabyte.
 const vectors_per_page = 12_000
 const mentions_per_page = 60_000
+const supports_per_page = 25_000
 
-// How many pages the points, the elements, the loads and the sets have.
-fn Document.sections(self) -> (Int, Int, Int, Int) {
+// How many pages the points, the elements, the loads, the sets and the supports have.
+fn Document.sections(self) -> (Int, Int, Int, Int, Int) {
   (
     @mesh.points.size / vectors_per_page + 1,
     @mesh.elements.items.size / mentions_per_page + 1,
     @mesh.loads.forces.size / vectors_per_page + 1,
     @mesh.sets.lines.items.size.ceil_div(mentions_per_page),
+    @mesh.supports.size.ceil_div(supports_per_page),
   )
 }
 
 pub fn Document.page_count(self) -> Int {
-  (points, elements, loads, sets) = @sections()
-  points + elements + loads + sets
+  (points, elements, loads, sets, held) = @sections()
+  points + elements + loads + sets + held
 }
 
 pub fn Document.write_page(self, index: Int, edit output: Page) {
-  (points, elements, loads, _) = @sections()
+  (points, elements, loads, sets, _) = @sections()
   if index == 0 { output.add(@comments) }
   if index < points {
     from = index * vectors_per_page
@@ -279,9 +314,12 @@ pub fn Document.write_page(self, index: Int, edit output: Page) {
   } else if index < points + elements + loads {
     from = (index - points - elements) * vectors_per_page
     write_loads(@mesh, from, min(from + vectors_per_page, @mesh.loads.forces.size), edit output)
-  } else {
+  } else if index < points + elements + loads + sets {
     part = index - points - elements - loads
     write_rows("set ", @mesh.sets.lines, @mesh.sets.names, @mesh.numbering, part, edit output)
+  } else {
+    from = (index - points - elements - loads - sets) * supports_per_page
+    write_supports(@mesh, from, min(from + supports_per_page, @mesh.supports.size), edit output)
   }
 
   if index == @page_count() - 1 { output.add("end\n") }
@@ -350,6 +388,15 @@ simd fn write_loads(mesh: Mesh, from: Int, to: Int, edit output: Page) {
 
     at
   })
+}
+
+fn write_supports(mesh: Mesh, from: Int, to: Int, edit output: Page) {
+  for support in mesh.supports[from..to] {
+    output.add(match support.place {
+      :point(position) => "support {mesh.numbering.number(position)} {support.axes.name}\n"
+      :set(name) => "support {name} {support.axes.name}\n"
+    })
+  }
 }
 
 // Writes the rest of a point's or a load's line.

@@ -50,8 +50,9 @@ test "a bad line is refused, with its number" {
   bad_value = "a coordinate or a force has to be a finite number, such as -1.5 or 2e6"
   bad_element = "expected `element KIND POINT...`, where KIND begins with a letter"
   bad_set = "expected `set NAME POINT...`, where NAME begins with a letter"
+  bad_support = "expected `support WHERE AXES`, where AXES is x, y, z, xy, xz, yz or xyz"
   for (line, message) in [
-    ("spring 1", "expected `point`, `element`, `load`, `set` or `end`"),
+    ("spring 1", "expected `point`, `element`, `load`, `set`, `support` or `end`"),
     ("point 3 0 0", "expected `point NUMBER X Y Z`"),
     ("point 3 0 0 0 0", "expected `point NUMBER X Y Z`"),
     ("point 0 0 0 0", bad_number),
@@ -70,6 +71,14 @@ test "a bad line is refused, with its number" {
     ("set 1 2", bad_set),
     ("set tip 1 root", bad_number),
     ("set tip 1 3", "there's no point 3"),
+    ("support", bad_support),
+    ("support 1", bad_support),
+    ("support 1 yx", bad_support),
+    ("support 1 X", bad_support),
+    ("support tip x y", bad_support),
+    ("support 1a x", bad_number),
+    ("support 3 x", "there's no point 3"),
+    ("support tip x", "there's no set tip"),
     ("end now", "there's more after `end`"),
   ] {
     expect refusal("point 1 0 0 0\npoint 2 0 0 0\n{line}\nend") == "line 3: {message}"
@@ -80,8 +89,8 @@ test "lines that conflict are refused" {
   one = "point 1 0 0 0\n"
   expect refusal("{one}{one}end") == "point 1 is listed twice"
   expect refusal("{one}load 1 0 0 0\nload 1 0 0 1\nend") == "line 3: point 1 already has a load"
-  expect refusal("{one}{each("element mass 1", "set tip 1")}\npoint 2 0 0 0\nend")
-    == "line 3: all points have to come before the elements, loads and sets"
+  expect refusal("{one}{each("element mass 1", "set tip 1", "support 1 x")}\npoint 2 0 0 0\nend")
+    == "line 3: all points have to come before the elements, loads, sets and supports"
   expect refusal("end\n{one}") == "line 2: there's more after `end`"
 }
 
@@ -117,6 +126,33 @@ test "set lines are written after the loads, and none is merged, sorted or dropp
   expect written(parse("{points}{first}{rest}{others}end")) == "{points}{rest}{first}{others}end\n"
 }
 
+test "supports are written last, and may repeat or come before their set" {
+  axes = each("x", "y", "z", "xy", "xz", "yz", "xyz")
+  (point, set) = ("point 10 0 0 0\n", "set x 10\n")
+  held = "support x {axes}\nsupport 10 {axes}\nsupport 10 {axes}\nsupport x z\n"
+  expect written(parse("{point}{held}{set}end")) == "{point}{set}{held}end\n"
+}
+
+test "the first support that names no set is refused, unless the file has another fault" {
+  filler = "# {"-".repeat(60)}\n\n".repeat(4)
+  name = each("Root", "b\u{e9}am\"\\", "n".repeat(300))
+  lost = "{filler}support {name} z\n{filler}support a x\nsupport {name} x\n{filler}"
+  start = "point 1 0 0 0\nsupport root x\n{lost}set root 1\n"
+  for (last_lines, message) in [
+    ("end", "line 11: there's no set {name}"),
+    ("set {name} 1\nend", "line 20: there's no set a"),
+    ("set b 2\nend", "line 31: there's no point 2"),
+    ("end\nset a 1", "line 32: there's more after `end`"),
+    ("", "there's no `end` line, so the file may have been cut short"),
+  ] {
+    text = start + last_lines
+    expect refusal(text) == message
+    for step in [1, 100, 400] {
+      expect outcome(() => in_chunks(text, step)) == "refused: {message}"
+    }
+  }
+}
+
 test "any finite value reads back with the same bits" (bits: u64, is_negative: Bool) {
   float = F64.from_bits(if is_negative { bits | (u64(1) << 63) } else { bits })
   if not float.is_finite() { return }
@@ -137,6 +173,7 @@ test "a mesh that takes several pages is written in order" {
   text.add("element rigid{" 7".repeat(2 * mentions_per_page)}\nelement bar 4 5\n")
   for number in 1..=vectors_per_page { text.add("load {number} 0 0 1\n") }
   text.add("set a 3 2\nset b{" 7".repeat(2 * mentions_per_page - 3)}\nset a 1\n")
+  for number in 1..=supports_per_page + 1 { text.add("support {number} xz\n") }
   text.add("end\n")
   expect written(parse(text)) == text
 }
@@ -170,6 +207,7 @@ fn any_mesh() -> List<u8> {
     all.push(["element", kind] + List.filled_by(1 + Sim.below(6), _ => sim.one_of(numbers)))
     if Sim.below(3) == 0 {
       name = sim.one_of(["tip", "Tip", "b\u{e9}am"])
+      all.push(["support", sim.one_of([name, number]), sim.one_of(["x", "yz", "xyz"])])
       all.push(["set", name] + List.filled_by(1 + Sim.below(6), _ => sim.one_of(numbers)))
     }
 

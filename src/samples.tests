@@ -189,7 +189,9 @@ pub fn plain_answer(text: [u8], answer: fn([u8]) -> Text) -> Text {
   earlier = unix[..(unix[..at].find_last('\n') else -1) + 1]
   var so_far = answer(earlier)
   if so_far.contains("there's no `end` line") { so_far = answer(concat([earlier, "end"])) }
-  if so_far.starts_with("refused: ") { return so_far }
+
+  // A missing set only counts in a file that has no other fault.
+  if so_far.starts_with("refused: ") and not so_far.contains("there's no set") { return so_far }
   line = earlier.count(byte => byte == '\n') + 1
   "refused: line {line}: there's a carriage return with no line feed after it"
 }
