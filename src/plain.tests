@@ -72,7 +72,30 @@ pub fn sweep(neighbors: Neighbors, start: u32) -> Sweep {
   Sweep { bandwidth: bandwidth(neighbors, order), layers, order }
 }
 
-fn bandwidth(neighbors: Neighbors, order: [u32]) -> Int {
+// A start's candidate, before it's reversed. `set` has its points in one piece.
+pub fn sweep_from_set(neighbors: Neighbors, set: [u32]) -> List<u32> {
+  var order = List<u32>(), turn = 0
+  while by_priority(neighbors, set).first_where(point => not order.has(point)) is some(first) {
+    order.push(first)
+    while turn < order.size {
+      fresh = neighbors[order[turn]].filter(other => set.has(other) and not order.has(other))
+      order.append(by_priority(neighbors, fresh))
+      turn += 1
+    }
+  }
+
+  turn = 0
+  while turn < order.size {
+    order.append(
+      by_priority(neighbors, neighbors[order[turn]].filter(other => not order.has(other)))
+    )
+    turn += 1
+  }
+
+  order
+}
+
+pub fn bandwidth(neighbors: Neighbors, order: [u32]) -> Int {
   var ranks = Map<u32, Int>(), widest = 0
   for rank, point in order { ranks[point] = rank }
   for rank, point in order {

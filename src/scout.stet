@@ -215,7 +215,8 @@ inline fn Scout.add_sorted(
   }
 }
 
-fn sort_many(graph: Graph, edit points: [u32]) {
+// Sorts the points by priority.
+pub fn sort_many(graph: Graph, edit points: [u32]) {
   if points.size < 256 { return points.sort_by(point => graph.priorities[point]) }
   points.sort_by_int(
     point => (Int(graph.degree(point)) - (1 << 31)) * (1 << 32) + graph.position(point)

@@ -1,4 +1,4 @@
-// The Cuthill-McKee sweep, which numbers a piece outward in layers from one starting point.
+// The Cuthill-McKee sweep, which numbers a piece outward in layers from a point or a set.
 import ./graph { Graph }
 import ./marks { Marks }
 import ./party { Party }
@@ -18,10 +18,39 @@ pub type Sweep {
 pub fn Sweep.new(graph: Graph) -> Sweep { Sweep { reached: Marks.new(graph.size()) } }
 
 pub fn Sweep.begin(edit self, start: u32, edit party: Party) {
-  @reached.clear_all(@order)
+  @reset(edit party)
   _ = @reached.set(start)
-  @order.clear()
   @order.push(start)
+}
+
+// Begins with a set as the first layer, in the order of a sweep that keeps inside it. Its points
+// are all in one piece, and may repeat. `members` is scratch space, which is clear between calls.
+pub fn Sweep.begin_with_set(
+  edit self,
+  graph: Graph,
+  take points: List<u32>,
+  edit members: Marks,
+  edit party: Party,
+) {
+  @reset(edit party)
+  points.retain(point => not members.set(point))
+  scout.sort_many(graph, edit points)
+  for start in points {
+    if @reached.set(start) { continue }
+    @last_layer = @order.size
+    @order.push(start)
+    while @add_layer(graph, edit party, point => members.has(point)) {}
+  }
+
+  members.clear_all(points)
+
+  // The scouts have seen the points around the set, and have to find them again.
+  (@stamp, @last_layer) = (party.next_stamp(), 0)
+}
+
+fn Sweep.reset(edit self, edit party: Party) {
+  @reached.clear_all(@order)
+  @order.clear()
   @stamp = party.next_stamp()
   (@layer_count, @last_layer, @bandwidth, @is_finished) = (1, 0, 0, false)
 }
@@ -36,26 +65,28 @@ pub fn Sweep.take_order(edit self) -> List<u32> {
 pub fn Sweep.advance(edit self, graph: Graph, edit party: Party, count: Int = Size.largest()) {
   goal = @order.size + count
   while not @is_finished and @order.size < goal {
-    end = @order.size
-    for part in 0..party.send(@order[@last_layer..], @last_layer, @stamp) {
-      @add(party.collect(graph, part))
-    }
-
-    if @order.size == end {
-      @is_finished = true
-    } else {
-      @layer_count += 1
-      @last_layer = end
-    }
+    if @add_layer(graph, edit party, _ => true) { @layer_count += 1 } else { @is_finished = true }
   }
 }
 
-fn Sweep.add(edit self, errand: Errand) {
+// Adds the last layer's new neighbors that are wanted, and returns whether there were any.
+fn Sweep.add_layer(edit self, graph: Graph, edit party: Party, is_wanted: fn(u32) -> Bool) -> Bool {
+  end = @order.size
+  for part in 0..party.send(@order[@last_layer..], @last_layer, @stamp) {
+    @add(party.collect(graph, part), is_wanted)
+  }
+
+  if @order.size == end { return false }
+  @last_layer = end
+  true
+}
+
+fn Sweep.add(edit self, errand: Errand, is_wanted: fn(u32) -> Bool) {
   var size = @order.size, widest = @bandwidth
   @order.grow_by(errand.points.size, 0)
   edit order = @order[..]
   for at, point in errand.points {
-    if @reached.set(point) { continue }
+    if not is_wanted(point) or @reached.set(point) { continue }
 
     // A point's earliest neighbor is the one that reached it, so no other gap can be wider.
     widest = max(widest, size - errand.parents[at])

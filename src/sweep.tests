@@ -1,6 +1,6 @@
 import ./party { Plan }
 import ./plain
-import ./samples { Element, graph_of, point_at, point_count, positions }
+import ./samples { Element, Position, graph_of, point_at, point_count, positions }
 
 test "a sweep, worked by hand" {
   // 1 has more neighbors than 2 and 3, which tie.
@@ -29,6 +29,40 @@ test "a sweep from any start matches the textbook's, however it's paused" (
     expect sweep.layer_count == layers.size
     expect piece.size - sweep.last_layer == layers[layers.size - 1].size
     expect sweep.bandwidth == samples.plain_bandwidth(elements, layers.flatten())
+  }
+}
+
+test "a sweep from a set, worked by hand" {
+  // Inside the set, 5 and 1 are joined only through 2, and 4 is on its own. 4 has the most
+  // neighbors, though none of them is in the set.
+  graph = graph_of([[5, 2], [2, 1], [1, 0], [0, 4], [4, 3], [4, 6]], 7)
+  var sweep = Sweep.new(graph), party = Party.new(graph, Plan { helpers: 0 })
+  var members = Marks.new(7)
+  set = [4, 1, 2, 5, 1].map(position => point_at(graph, u32(position)))
+  sweep.begin_with_set(graph, set, edit members, edit party)
+  sweep.advance(graph, edit party)
+  expect positions(graph, sweep.order) == [5, 2, 1, 4, 0, 3, 6] and sweep.bandwidth == 3
+}
+
+test "a sweep from any set matches the plain search's, gaps inside the set included" (
+  given: List<Element>,
+  sets: List<List<Position>>,
+) {
+  elements = samples.to_lists(given)
+  graph = graph_of(elements, point_count)
+  neighbors = plain.neighbors_in(elements, point_count)
+  var sweep = Sweep.new(graph), party = Party.new(graph, Plan { helpers: 0 })
+  var members = Marks.new(point_count)
+  for piece in samples.plain_pieces(elements, point_count) {
+    for whole in sets.map(set => set.map(position => u32(position))) + [piece] {
+      set = whole.filter(position => piece.has(position))
+      if set.is_empty() { continue }
+      sweep.begin_with_set(graph, set.map(at => point_at(graph, at)), edit members, edit party)
+      sweep.advance(graph, edit party)
+      expected = plain.sweep_from_set(neighbors, set)
+      expect positions(graph, sweep.order) == expected
+      expect sweep.bandwidth == samples.plain_bandwidth(elements, expected)
+    }
   }
 }
 
