@@ -88,6 +88,28 @@ pub inline fn Graph.position(self, point: u32) -> u32 {
 
 pub inline fn Graph.degree(self, point: u32) -> u32 { u32(@priorities[point] >> 32) }
 
+// Returns a piece's bandwidth under these numbers, or else the first gap that's wider than `limit`.
+pub inline fn Graph.widest_gap(self, piece: [u32], limit: Int, number: fn(u32) -> u32) -> Int {
+  var widest = 0
+  for point in piece {
+    own = @memberships.row(point)
+    for at, element in own {
+      // Each element is looked at from its first point, and only once if it lists that twice.
+      row = @elements.row(element)
+      if row[0] != point or (at > 0 and own[at - 1] == element) { continue }
+      var low = number(point), high = low
+      for other in row {
+        (low, high) = (min(low, number(other)), max(high, number(other)))
+      }
+
+      widest = max(widest, Int(high - low))
+      if widest > limit { return widest }
+    }
+  }
+
+  widest
+}
+
 fn by_first_point(elements: Rows, point_count: Size) -> Permutation {
   claim result.targets.size == elements.count()
 

@@ -52,7 +52,7 @@ fn reordered(take given: Rows, take layout: Permutation) -> (Permutation, Rows) 
   spec original = given
   graph = Graph.new(given, layout)
   spec built = graph
-  found = search.propose(graph, Plan.for_machine())
+  found = search.propose(graph, Plan.for_machine(), []).order
   order = Permutation.of_targets(found) else panic("the search lists each point once")
   sources = parallel.map(order.targets, point => graph.position(point))
   spec points = order.targets

@@ -15,7 +15,17 @@ pub fn neighbors_in(elements: [List<u32>], size: Size) -> Neighbors {
 
 // Returns the positions of the points in their proposed order.
 pub fn propose(elements: [List<u32>], size: Size) -> List<u32> {
+  propose_with(elements, size, []).0
+}
+
+// Also returns how many pieces took each start's candidate.
+pub fn propose_with(
+  elements: [List<u32>],
+  size: Size,
+  starts: [List<u32>],
+) -> (List<u32>, List<Size>) {
   neighbors = neighbors_in(elements, size)
+  var counts = List.filled(starts.size, Size(0))
   var order = List<u32>(), is_listed = List.filled(size, false)
   for first in 0..size {
     if is_listed[first] { continue }
@@ -23,10 +33,24 @@ pub fn propose(elements: [List<u32>], size: Size) -> List<u32> {
     for point in piece { is_listed[point] = true }
     best = trials(neighbors, piece).min_by(trial => trial.bandwidth) else panic("there are trials")
     is_better = best.bandwidth < bandwidth(neighbors, piece)
-    order.append(if is_better { best.order.reversed() } else { piece })
+    var candidates: List<(Int?, List<u32>)> = [
+      (none, if is_better { best.order.reversed() } else { piece }),
+    ]
+    for start, points in starts {
+      set = piece.filter(point => points.has(point))
+      if not set.is_empty() {
+        candidates.push((start, sweep_from_set(neighbors, set).reversed()))
+      }
+    }
+
+    // A tie goes to the earliest.
+    (winner, chosen) =
+      candidates.min_by(one => bandwidth(neighbors, one.1)) else panic("there's one")
+    if winner is some(start) { counts[start] += 1 }
+    order.append(chosen)
   }
 
-  order
+  (order, counts)
 }
 
 // Returns every sweep of the piece, of which the last eight are from the further starts.
@@ -95,7 +119,7 @@ pub fn sweep_from_set(neighbors: Neighbors, set: [u32]) -> List<u32> {
   order
 }
 
-pub fn bandwidth(neighbors: Neighbors, order: [u32]) -> Int {
+fn bandwidth(neighbors: Neighbors, order: [u32]) -> Int {
   var ranks = Map<u32, Int>(), widest = 0
   for rank, point in order { ranks[point] = rank }
   for rank, point in order {

@@ -143,6 +143,31 @@ pub fn ragged(width: Int, height: Int, seed: Int) -> List<List<u32>> {
   scrambled(elements, size, seed)
 }
 
+// A scrambled strip of `size` points, with holes and cuts, and some sets to start from. Each has a
+// row or two across the strip, often at an end, and may have strays or repeat the one before.
+pub fn flanged(size: Size, seed: Int) -> (List<List<u32>>, List<List<u32>>) {
+  var rng = random.new(seed), elements = List<List<u32>>(), sets = List<List<u32>>()
+  width = 3 + rng.below(3)
+  height = size / width
+  cut = rng.below(height)
+  for element in grid(width, height) {
+    if element[0] / width != cut and rng.below(16) > 0 { elements.push(element) }
+  }
+
+  for _ in 0..1 + rng.below(4) {
+    var set = List.filled_by(rng.below(2) * rng.below(4), _ => u32(rng.below(size)))
+    for _ in 0..1 + rng.below(2) {
+      row = [0, height - 1, cut, rng.below(height)][rng.below(4)]
+      for x in 0..width { set.push(u32(row * width + x)) }
+    }
+
+    sets.push(set)
+    if rng.below(4) == 0 { sets.push(set.reversed()) }
+  }
+
+  (scrambled(elements, size, seed), scrambled(sets, size, seed))
+}
+
 // A file with these lines of words, and any blanks, comments and line endings.
 pub fn any_layout(lines: [List<Text>]) -> List<u8> {
   var text = "{sim.one_of(["", "", "\u{feff}"])}"

@@ -5,6 +5,7 @@ import parallel
 import ./graph { Graph }
 import ./party { Party, Plan }
 import ./race { Race }
+import ./starts
 
 // A connected piece, whose points are `size` in a row from `start`. `lowest` is its first position.
 data Piece { lowest: u32, start: u32, size: u32 }
@@ -16,18 +17,38 @@ type Search {
   ranks: List<u32>,  // each point's place in its piece, by the order that they came in
 }
 
-// Returns the graph's points in their proposed order, with the pieces in order of their first
-// positions. A point with no connections is a piece too.
-pub fn propose(graph: Graph, plan: Plan) -> List<u32> {
-  party.with_helpers(graph, plan, () => order_pieces(graph, Race.new(Party.new(graph, plan))))
+// `order` has the graph's points, with the pieces in order of their first positions. A point with
+// no connections is a piece too. `pieces_swept` says how many of them took each start's candidate.
+pub data Proposal { order: List<u32>, pieces_swept: List<Size> }
+
+// `start_sets` has the positions in each set that was named as a start.
+pub fn propose(graph: Graph, plan: Plan, start_sets: [List<u32>]) -> Proposal {
+  var (points, pieces) =
+    party.with_helpers(graph, plan, () => order_pieces(graph, Race.new(Party.new(graph, plan))))
+  var pieces_swept = List<Size>()
+  if not start_sets.is_empty() {
+    bounds = pieces.map(piece => Int(piece.start)) + [points.size]
+    (points, pieces_swept) = starts.try_all(graph, plan, points, bounds, start_sets)
+  }
+
+  Proposal { order: joined(points, pieces), pieces_swept }
 }
 
-fn order_pieces(graph: Graph, take race: Race) -> List<u32> {
+fn joined(take points: List<u32>, take pieces: List<Piece>) -> List<u32> {
+  if pieces.size == 1 { return points }
+  pieces.sort_by_int(piece => piece.lowest)
+  var order = List<u32>()
+  order.reserve_exact(points.size)
+  for piece in pieces { order.extend(points[piece.start..piece.start + piece.size]) }
+  order
+}
+
+fn order_pieces(graph: Graph, take race: Race) -> (List<u32>, List<Piece>) {
   var search = Search { race, ranks: List.filled(graph.size(), u32(0)) }
 
   // Most meshes are one piece, and then the points needn't be sorted to find where each starts.
   if best_connected(graph) is some(first) { search.add_piece(graph, first) }
-  if search.points.size == graph.size() { return take search.points }
+  if search.points.size == graph.size() { return (take search.points, take search.pieces) }
   var is_placed = List.filled(graph.size(), false), others = List<u32>()
   for point in search.points { is_placed[point] = true }
   for point, placed in is_placed {
@@ -42,14 +63,7 @@ fn order_pieces(graph: Graph, take race: Race) -> List<u32> {
     for point in search.points[start..] { is_placed[point] = true }
   }
 
-  search.pieces.sort_by_int(piece => piece.lowest)
-  var order = List<u32>()
-  order.reserve_exact(graph.size())
-  for piece in search.pieces {
-    order.extend(search.points[piece.start..piece.start + piece.size])
-  }
-
-  order
+  (take search.points, take search.pieces)
 }
 
 // Returns the point with the best priority, among those that have neighbors.
@@ -83,7 +97,8 @@ fn Search.add_piece(edit self, graph: Graph, first: u32) {
       var given = copy own
       given.sort_by_int(point => graph.position(point))
       for rank, point in given { @ranks[point] = u32(rank) }
-      if not has_wider_gap(graph, given, best.bandwidth, point => @ranks[point]) { own = given }
+      width = graph.widest_gap(given, best.bandwidth, point => @ranks[point])
+      if width <= best.bandwidth { own = given }
     }
 
     if start == 0 { @points = own } else { @points.append(own) }
@@ -104,24 +119,5 @@ fn Search.add_piece(edit self, graph: Graph, first: u32) {
 fn is_surely_wider(graph: Graph, piece: [u32], width: Int) -> Bool {
   others = graph.size() - piece.size
   others < piece.size
-    and has_wider_gap(graph, piece, width + others, point => graph.position(point))
-}
-
-inline fn has_wider_gap(graph: Graph, piece: [u32], width: Int, number: fn(u32) -> u32) -> Bool {
-  for point in piece {
-    own = graph.memberships.row(point)
-    for at, element in own {
-      // Each element is looked at from its first point, and only once if it lists that twice.
-      row = graph.elements.row(element)
-      if row[0] != point or (at > 0 and own[at - 1] == element) { continue }
-      var low = number(point), high = low
-      for other in row {
-        (low, high) = (min(low, number(other)), max(high, number(other)))
-      }
-
-      if high - low > width { return true }
-    }
-  }
-
-  false
+    and graph.widest_gap(piece, width + others, point => graph.position(point)) > width + others
 }

@@ -1,9 +1,19 @@
 import ./plain
-import ./samples { Element, point_count }
+import ./samples { Element, Position, point_count }
 
 fn proposed(elements: [List<u32>], size: Size, plan: Plan = Plan { helpers: 0 }) -> List<u32> {
+  proposed_with(elements, size, [], plan).0
+}
+
+fn proposed_with(
+  elements: [List<u32>],
+  size: Size,
+  sets: [List<u32>],
+  plan: Plan = Plan { helpers: 0 },
+) -> (List<u32>, List<Size>) {
   graph = samples.graph_of(elements, size)
-  samples.positions(graph, propose(graph, plan))
+  proposal = propose(graph, plan, sets)
+  (samples.positions(graph, proposal.order), proposal.pieces_swept)
 }
 
 fn proposed_bandwidth(elements: [List<u32>], size: Size) -> Int {
@@ -67,4 +77,65 @@ test "the order is the plain search's, however the helpers take turns" (seed: u1
   plan = Plan { helpers: 1 + seed % 3, shared_size: 2, patience: patience % 4 }
   expected = plain.propose(elements, 48)
   simulate(() => { expect proposed(elements, 48, plan) == expected })
+}
+
+test "with starts, the order and the counts are the plain search's" (
+  given: List<Element>,
+  named: List<List<Position>>,
+) {
+  elements = samples.to_lists(given)
+  sets = named.map(set => set.map(position => u32(position)))
+  expect proposed_with(elements, point_count, sets)
+    == plain.propose_with(elements, point_count, sets)
+}
+
+test "on strips with holes, starts often win, and leave no piece wider" {
+  var wins = 0
+  for seed in 0..60 {
+    (elements, sets) = samples.flanged(60, seed)
+    (order, counts) = proposed_with(elements, 60, sets)
+    expect (order, counts) == plain.propose_with(elements, 60, sets)
+    without = proposed(elements, 60)
+    var at = 0, narrowed = 0
+    for piece in samples.plain_pieces(elements, 60) {
+      (part, before) = (order[at..at + piece.size], without[at..at + piece.size])
+      if part != before {
+        expect samples.plain_bandwidth(elements, part) < samples.plain_bandwidth(elements, before)
+        narrowed += 1
+      }
+
+      at += piece.size
+    }
+
+    expect counts.sum() == narrowed
+    wins += narrowed
+  }
+
+  expect wins >= 20
+}
+
+test "a start has to beat the order that a piece came in, and not just its sweeps" {
+  elements = samples.grid(6, 10)
+  neighbors = plain.neighbors_in(elements, 60)
+  rows = List.filled_by(60, point => u32(point))
+  width = samples.plain_bandwidth(elements, plain.sweep_from_set(neighbors, rows[..6]))
+  expect plain.trials(neighbors, rows).all(trial => trial.bandwidth > width)
+  expect proposed_with(elements, 60, [copy rows[..6]]) == (rows, [0])
+}
+
+test "there can be more starts than stamps, and a tie goes to the first" {
+  strip = samples.grid(4, 6)
+  elements = samples.scrambled(strip + strip.map(row => row.map(point => point + 24)), 48, 1)
+  ends = samples.scrambled([[0, 1, 2, 3, 24, 25, 26, 27]], 48, 1)[0]
+  sets = List.filled_by(each(126, 127, 128, 300), i => [u32(i % 48)].list()) + [ends, ends]
+  (order, counts) = proposed_with(elements, 48, sets)
+  expect (order, counts) == plain.propose_with(elements, 48, sets)
+  expect counts.last_items(2) == [2, 0]
+}
+
+test "with starts, the order is the same however the helpers take turns" (seed: u16, patience: u8) {
+  (elements, sets) = samples.flanged(36, seed)
+  plan = Plan { helpers: 1 + seed % 3, shared_size: 2, patience: patience % 4 }
+  expected = plain.propose_with(elements, 36, sets)
+  simulate(() => { expect proposed_with(elements, 36, sets, plan) == expected })
 }
