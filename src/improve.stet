@@ -8,12 +8,18 @@ import ./numbering { Numbering }
 import ./party { Plan }
 import ./permutation { Permutation }
 import ./rows { Rows, is_relabeled }
-import ./search
+import ./search { Proposal }
 
-pub data Outcome { mapping: Mapping, old_bandwidth: Int, new_bandwidth: Int }
+pub data Outcome {
+  mapping: Mapping,
+  old_bandwidth: Int,
+  new_bandwidth: Int,
+  pieces_swept: List<Size>,  // how many pieces took each start's candidate
+}
 
-// Renumbers the mesh from 1 up, if the search finds a numbering with a smaller bandwidth.
-pub fn improve(edit mesh: Mesh) -> Outcome {
+// Renumbers the mesh from 1 up, if the search finds a numbering with a smaller bandwidth. `starts`
+// names the sets that it should sweep from too.
+pub fn improve(edit mesh: Mesh, starts: [Text] = []) -> Outcome {
   claim is_renumbered(old mesh, result.mapping, mesh)
   claim joins_same_points(old mesh, mesh)
   claim is_bandwidth((old mesh).elements, (old mesh).numbering.numbers(), result.old_bandwidth)
@@ -24,11 +30,13 @@ pub fn improve(edit mesh: Mesh) -> Outcome {
     mesh.numbering.numbers() == range_list(1, mesh.points.size + 1)
   } else {
     result.mapping.new_numbers() == mesh.numbering.numbers()
+      and result.pieces_swept == List.filled(starts.size, 0)
   }
 
   old_bandwidth = mesh.bandwidth()
   layout = Permutation.of_targets(nearby.order(mesh.points)) else panic("a sort keeps each point")
-  var (moves, elements) = reordered(mesh.take_elements(), layout)
+  start_sets = mesh.sets.points_of(starts)
+  var (moves, elements, pieces_swept) = reordered(mesh.take_elements(), layout, start_sets)
   numbers = Numbering.consecutive(mesh.points.size)
   new_bandwidth = bandwidth_under(elements, numbers)
   if new_bandwidth >= old_bandwidth {
@@ -36,23 +44,34 @@ pub fn improve(edit mesh: Mesh) -> Outcome {
     prove identical(elements, (old mesh).elements)
     mesh.put_elements(elements)
     unchanged = Mapping.identity(mesh.numbering)
-    return Outcome { mapping: unchanged, old_bandwidth, new_bandwidth: old_bandwidth }
+    return Outcome {
+      mapping: unchanged,
+      old_bandwidth,
+      new_bandwidth: old_bandwidth,
+      pieces_swept: List.filled(starts.size, 0),
+    }
   }
 
   mapping = Mapping.new(mesh.numbering, numbers, moves)
   mesh.renumber(mapping)
   mesh.put_elements(elements)
-  Outcome { mapping, old_bandwidth, new_bandwidth }
+  Outcome { mapping, old_bandwidth, new_bandwidth, pieces_swept }
 }
 
-// Returns the moves that the search proposes, and the elements as they would be after them.
-fn reordered(take given: Rows, take layout: Permutation) -> (Permutation, Rows) {
+// Returns the moves that the search proposes, the elements as they would be after them, and how
+// many pieces were swept from each start.
+fn reordered(
+  take given: Rows,
+  take layout: Permutation,
+  start_sets: [List<u32>],
+) -> (Permutation, Rows, List<Size>) {
   claim is_relabeled(given, result.0.targets, result.1)
 
   spec original = given
   graph = Graph.new(given, layout)
   spec built = graph
-  found = search.propose(graph, Plan.for_machine(), []).order
+  Proposal { order: found, pieces_swept } =
+    take search.propose(graph, Plan.for_machine(), start_sets)
   order = Permutation.of_targets(found) else panic("the search lists each point once")
   sources = parallel.map(order.targets, point => graph.position(point))
   spec points = order.targets
@@ -65,5 +84,5 @@ fn reordered(take given: Rows, take layout: Permutation) -> (Permutation, Rows) 
   }
 
   proof rows.relabeling_goes_by_rows(original, moves.targets, elements)
-  (moves, elements)
+  (moves, elements, pieces_swept)
 }

@@ -23,7 +23,7 @@ claim before save_result(_, saved, mapping) {
 }
 
 // The report has the exact bandwidths of those two, and they're the same mesh unless it's smaller.
-claim before print_report(_, outcome) {
+claim before print_report(_, _, outcome) {
   last read_mesh returned given
     and last save_result(_, saved, applied) returned _
     and is_bandwidth(given.mesh.elements, given.mesh.numbering.numbers(), outcome.old_bandwidth)
@@ -53,16 +53,22 @@ claim never uses files except [files.read, save_result]
 type Command =
   | measure(mesh: cli.File)  // print a mesh's bandwidth
   // save the renumbered mesh and its mapping in a new folder
-  | apply(mesh: cli.File, folder: cli.File)
+  | apply(mesh: cli.File, folder: cli.File, Apply)
   | restore(folder: cli.File)  // print such a folder's mesh with its original numbers
 
+data Apply {
+  starts: List<Text>,  // also sweep from this set, such as a flange (may be repeated)
+}
+
 Command is cli.Cli
+Apply is cli.Cli { starts as "--start NAME" }
 
 const mesh_name = "mesh.txt"
 const mapping_name = "mapping.txt"
 
 table Cause  | exit_code: u8 {
   bad_input  | 1
+  bad_start  | 2
   unreadable | 2
   unwritable | 3
 }
@@ -173,22 +179,35 @@ fn measure(path: Path) {
   })
 }
 
-fn apply(path: Path, folder: Path) {
+fn apply(path: Path, folder: Path, starts: [Text]) {
   claim if succeeds { save_result returned _ and print_report returned _ }
 
+  var named = Set<Text>()
+  if starts.first_where(name => not named.add(name)) is some(name) {
+    fail Failure { cause: :bad_start, message: "--start {name} is given twice" }
+  }
+
   var document = read_mesh(path)
-  outcome = improve(edit document.mesh)
+  if starts.first_where(name => not document.mesh.sets.has(name)) is some(name) {
+    fail Failure { cause: :bad_start, message: "{path}: there's no set {name} to start from" }
+  }
+
+  outcome = improve(edit document.mesh, starts)
   mapping_check.add(edit document.comments, outcome.mapping)
   save_result(folder, document, outcome.mapping)
-  print_report(document.mesh, outcome)
+  print_report(document.mesh, starts, outcome)
 }
 
-fn print_report(mesh: Mesh, outcome: Outcome) {
+fn print_report(mesh: Mesh, starts: [Text], outcome: Outcome) {
   print(add => {
     add(describe_size(mesh))
     add("old bandwidth: {outcome.old_bandwidth}\nnew bandwidth: {outcome.new_bandwidth}\n")
     if outcome.new_bandwidth == outcome.old_bandwidth {
       add("No candidate had a smaller bandwidth, so the original numbering is kept.\n")
+    }
+
+    for at, name in starts {
+      add("pieces swept from {name}: {outcome.pieces_swept[at]}\n")
     }
   })
 }
@@ -252,7 +271,7 @@ fn main() -> u8 {
   {
     match command {
       :measure(mesh) => measure(mesh.path())
-      :apply(mesh, folder) => apply(mesh.path(), folder.path())
+      :apply(mesh, folder, options) => apply(mesh.path(), folder.path(), options.starts)
       :restore(folder) => restore(folder.path())
     }
   } catch failure {

@@ -175,6 +175,188 @@ test "a support that names no set is refused, after any other fault" with scenar
   })
 }
 
+const plate_points = """
+  point 1 0 10 0
+  point 2 20 10 0
+  point 3 10 0 0
+  point 4 30 20 0
+  point 5 10 20 0
+  point 6 30 10 0
+  point 7 0 0 0
+  point 8 20 20 0
+  point 9 20 0 0
+  point 10 0 20 0
+  point 11 30 0 0
+  point 12 10 10 0
+
+  """
+
+const plate_elements = """
+  element quad4 7 3 12 1
+  element quad4 1 12 5 10
+  element quad4 3 9 2 12
+  element quad4 12 2 8 5
+  element quad4 9 11 6 2
+  element quad4 2 6 4 8
+
+  """
+
+const plate = "# plate\n{plate_points}support root xyz\nset root 1 10\n{plate_elements}"
+  + "set tip 11 6 4\nset root 7 1\nload 6 0 0 -50\nset side 7 3 9 11\nsupport 4 y\nend\n"
+
+test "a piece takes the narrowest start, and on a tie the one that's named first" with scenarios {
+  with_tool(() => {
+    write_file("plate", plate)
+    expect run_command("apply plate out --start side --start tip --start root") == CommandResult {
+      stdout: """
+        points: 12
+        elements: 6
+        old bandwidth: 11
+        new bandwidth: 4
+        pieces swept from side: 0
+        pieces swept from tip: 1
+        pieces swept from root: 0
+
+        """,
+    }
+
+    expect read_file("out/mapping.txt")
+      == "# old new\n1 2\n2 8\n3 4\n4 12\n5 6\n6 11\n7 1\n8 9\n9 7\n10 3\n11 10\n12 5\nend\n"
+    expect run_command("restore out") == CommandResult {
+      stdout: "# plate\n{plate_points}{plate_elements}load 6 0 0 -50\nset root 1 10\n"
+        + "set tip 11 6 4\nset root 7 1\nset side 7 3 9 11\nsupport root xyz\nsupport 4 y\nend\n",
+    }
+
+    // The two lines of `root` make one start.
+    expect run_command("apply --start root plate other --start=tip").stdout
+      .ends_with("new bandwidth: 4\npieces swept from root: 1\npieces swept from tip: 0\n")
+  })
+}
+
+test "one start can serve several pieces" with scenarios {
+  points = """
+    point 13 0 100 0
+    point 14 10 110 0
+    point 15 20 120 0
+    point 16 20 100 0
+    point 17 0 120 0
+    point 18 30 110 0
+    point 19 10 120 0
+    point 20 30 100 0
+    point 21 0 110 0
+    point 22 20 110 0
+    point 23 30 120 0
+    point 24 10 100 0
+    point 25 0 200 0
+    point 26 20 200 0
+    point 27 10 200 0
+    point 28 99 99 99
+
+    """
+  rest = """
+    element quad4 13 24 14 21
+    element quad4 21 14 19 17
+    element quad4 24 16 22 14
+    element quad4 14 22 15 19
+    element quad4 16 20 18 22
+    element quad4 22 18 23 15
+    element bar 25 27
+    element bar 27 26
+    set ends 28 25 17 21 13 10 1 7
+    set Ends 12
+    end
+
+    """
+  with_tool(() => {
+    write_file("parts", plate_points + points + plate_elements + rest)
+    expect run_command("apply parts out --start Ends --start ends") == CommandResult {
+      stdout: """
+        points: 28
+        elements: 14
+        old bandwidth: 11
+        new bandwidth: 4
+        pieces swept from Ends: 0
+        pieces swept from ends: 2
+
+        """,
+    }
+  })
+}
+
+test "no piece counts as swept if the numbering is kept" with scenarios {
+  rows = """
+    point 1 0 0 0
+    point 2 0 10 0
+    point 3 0 20 0
+    point 4 10 0 0
+    point 5 10 10 0
+    point 6 10 20 0
+    point 7 20 0 0
+    point 8 20 10 0
+    point 9 20 20 0
+    point 10 30 0 0
+    point 11 30 10 0
+    point 12 30 20 0
+    element quad4 1 4 5 2
+    element quad4 2 5 6 3
+    element quad4 4 7 8 5
+    element quad4 5 8 9 6
+    element quad4 7 10 11 8
+    element quad4 8 11 12 9
+    set tip 10 11 12
+    set corners 1 12
+    support corners z
+    end
+
+    """
+  with_tool(() => {
+    write_file("rows", rows)
+    expect run_command("apply rows out --start tip") == CommandResult {
+      stdout: """
+        points: 12
+        elements: 6
+        old bandwidth: 4
+        new bandwidth: 4
+        No candidate had a smaller bandwidth, so the original numbering is kept.
+        pieces swept from tip: 0
+
+        """,
+    }
+
+    expect run_command("apply rows other --start flange")
+      == refused(2, "rows: there's no set flange to start from")
+
+    // The start narrows the plate, but a rigid element beside it is as wide as the plate was.
+    rigid = List.filled_by(12, i => 13 + i)
+    more = rigid.map(n => "point {n} 0 0 0\n").join("")
+    element = "element rigid {rigid.map(n => "{n}").join(" ")}\n"
+    write_file("tied", plate.replace("support root", "{more}{element}support root"))
+    expect run_command("apply tied kept --start tip").stdout
+      .ends_with("the original numbering is kept.\npieces swept from tip: 0\n")
+  })
+}
+
+test "a start that's repeated or isn't a set is refused, and nothing is saved" with scenarios {
+  with_tool(() => {
+    write_file("plate", plate)
+    write_file("bad", plate.replace("support 4", "support tap"))
+    for (arguments, expected) in [
+      ("plate out --start tip --start root --start tip", refused(2, "--start tip is given twice")),
+      ("bad out --start tip --start tip", refused(2, "--start tip is given twice")),
+      (
+        "plate out --start tip --start Root",
+        refused(2, "plate: there's no set Root to start from"),
+      ),
+      ("plate out --start quad4", refused(2, "plate: there's no set quad4 to start from")),
+      ("chain out --start 1", refused(2, "chain: there's no set 1 to start from")),
+      ("bad out --start flange", refused(1, "bad: line 26: there's no set tap")),
+    ] {
+      expect run_command("apply {arguments}") == expected
+      expect read_file("out/mesh.txt") is none and read_file("out/mapping.txt") is none
+    }
+  })
+}
+
 test "apply overwrites nothing" with scenarios {
   with_tool(() => {
     write_file("out/mesh.txt", chain)
@@ -505,6 +687,26 @@ test "every rule holds from file to file" (
       expect after.numbers == numbers
     }
 
+    expect run_command("restore out") == CommandResult { stdout: before.text() }
+  })
+}
+
+test "a start never gives a larger bandwidth, and the saved mesh is the same model" (
+  seed: u16,
+  held: List<Position>,
+) with scenarios {
+  (elements, sets) = samples.flanged(point_count, seed)
+  numbers = List.filled_by(point_count, p => p + 1)
+  before = Model { numbers, elements, loaded: [], sets, held }
+  starts = List.filled_by(min(sets.size, 3), at => " --start s{at}").join("")
+  with_tool(() => {
+    write_file("in", before.text())
+    _ = run_command("apply in bare")
+    report = run_command("apply in out{starts}").stdout
+    after = before.renumbered(saved_pairs("out"))
+    expect after.bandwidth() <= before.renumbered(saved_pairs("bare")).bandwidth()
+    expect report.contains("new bandwidth: {after.bandwidth()}\n")
+    expect saved_text("out/mesh.txt").cut('\n').1 == after.text()
     expect run_command("restore out") == CommandResult { stdout: before.text() }
   })
 }
