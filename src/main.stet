@@ -57,7 +57,7 @@ type Command =
   | restore(folder: cli.File)  // print such a folder's mesh with its original numbers
 
 data Apply {
-  starts: List<Text>,  // also sweep from this set, such as a flange (may be repeated)
+  starts: List<Text>,  // also sweep from this set, such as a flange
 }
 
 Command is cli.Cli

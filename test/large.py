@@ -12,7 +12,7 @@ import time
 AROUND, THROUGH = 96, 6
 
 
-def write_mesh(places, elements):
+def write_mesh(places, elements, sets, supports):
     """Saves in.txt with scrambled numbers, laid out just as the program writes a mesh."""
     rng = random.Random(1)
     numbers = list(range(1, len(places) + 1))
@@ -27,12 +27,16 @@ def write_mesh(places, elements):
         for p in in_order:
             if p % 11 == 0:
                 out.write(f"load {numbers[p]} 0 {p} -9.81\n")
+        for name, points in sets:
+            out.write(f"set {name} {' '.join(str(numbers[p]) for p in points)}\n")
+        for where in supports:
+            out.write(f"support {where if isinstance(where, str) else numbers[where]} xz\n")
         out.write("end\n")
 
 
 def physical(path):
     """Returns what a mesh is apart from its numbers, and its bandwidth."""
-    places, loads, elements, bandwidth = {}, {}, [], 0
+    places, loads, elements, others, bandwidth = {}, {}, [], [], 0
     for line in open(path):
         keyword, *words = line.split()
         if keyword == "point":
@@ -43,7 +47,9 @@ def physical(path):
             elements.append(hash((words[0], *(places[word] for word in words[1:]))))
             numbers = [int(word) for word in words[1:]]
             bandwidth = max(bandwidth, max(numbers) - min(numbers))
-    return (sorted(places.values()), loads, elements), bandwidth
+        elif keyword in ("set", "support"):
+            others.append(hash((keyword, *(places.get(word, word) for word in words))))
+    return (sorted(places.values()), loads, elements, others), bandwidth
 
 
 def mix(n):
@@ -59,11 +65,13 @@ def check_line(path):
     return f"# mapping check: {total % 2**64:016x}\n"
 
 
-def check(name, places, elements, limit):
-    write_mesh(places, elements)
+def check(name, places, elements, limit, sets=(), supports=(), swept={}):
+    """`swept` has the starts, each with the count of pieces that should take its candidate."""
+    write_mesh(places, elements, sets, supports)
+    options = [f"--start={start}" for start in swept]
     program = os.environ["PROGRAM"]
     started = time.monotonic()
-    report = subprocess.check_output([program, "apply", "in.txt", name], text=True)
+    report = subprocess.check_output([program, "apply", "in.txt", name, *options], text=True)
     seconds = time.monotonic() - started
     before, old = physical("in.txt")
     after, new = physical(f"{name}/mesh.txt")
@@ -71,6 +79,7 @@ def check(name, places, elements, limit):
     assert after == before, "the model changed"
     assert open(f"{name}/mesh.txt").readline() == check_line(f"{name}/mapping.txt")
     assert f"old bandwidth: {old}\nnew bandwidth: {new}\n" in report, report
+    assert report.endswith("".join(f"pieces swept from {s}: {n}\n" for s, n in swept.items()))
     assert new <= limit, f"expected a bandwidth of at most {limit}"
     with open("back.txt", "w") as back:
         subprocess.run([program, "restore", name], stdout=back, check=True)
@@ -124,3 +133,21 @@ check("chain", row(SIZE), [("bar", [p, p + 1]) for p in range(SIZE - 1)], limit=
 check("pieces", row(SIZE), [("tri3", [p, p + 1, p + 2]) for p in range(0, SIZE, 4)], limit=2)
 check("star", row(SIZE), [("bar", [0, p]) for p in range(1, SIZE // 2)], limit=SIZE // 2 - 2)
 check("rigid", row(SIZE), [("rigid", range(SIZE // 2))], limit=SIZE // 2 - 1)
+
+# A sweep from a whole end face has about one cross-section in each layer. The other start is a set
+# of two million mentions on one line.
+places, elements = housing(rings // 3)
+FACE = AROUND * THROUGH
+sets = [("all", list(range(len(places))) * 35), ("inlet", range(FACE))]
+check("flange", places, elements, 1.1 * FACE, sets, ["inlet", 7], {"all": 0, "inlet": 1})
+
+# There are 100,000 sets, each with a support. One start has points in every piece, and a thousand
+# others are each in one.
+plates = [
+    ("quad4", [p, p + 1, p + 4, p + 3])
+    for first in range(0, SIZE, 15) for p in range(first, first + 12) if p % 3 < 2
+]
+sets = [(f"s{p}", [p]) for p in range(100_000)] + [("ends", [p]) for p in range(SIZE) if p % 15 < 3]
+supports = [name for name, _ in sets] + list(range(SIZE))
+swept = {"ends": SIZE // 15, **{f"s{p}": 0 for p in range(0, 100_000, 100)}}
+check("plates", row(SIZE), plates, 4, sets, supports, swept)
