@@ -2,7 +2,9 @@
 import parallel
 import ./graph { Graph }
 import ./mapping { Mapping }
-import ./mesh { Mesh, bandwidth_under, is_bandwidth, is_renumbered, joins_same_points }
+import ./mesh {
+  Mesh, bandwidth_under, is_bandwidth, is_renumbered, joins_same_points, names_same_points,
+}
 import ./nearby
 import ./numbering { Numbering }
 import ./party { Plan }
@@ -22,6 +24,7 @@ pub data Outcome {
 pub fn improve(edit mesh: Mesh, starts: [Text] = []) -> Outcome {
   claim is_renumbered(old mesh, result.mapping, mesh)
   claim joins_same_points(old mesh, mesh)
+  claim names_same_points(old mesh, mesh)
   claim is_bandwidth((old mesh).elements, (old mesh).numbering.numbers(), result.old_bandwidth)
   claim is_bandwidth(mesh.elements, mesh.numbering.numbers(), result.new_bandwidth)
   claim result.new_bandwidth <= result.old_bandwidth
@@ -30,7 +33,7 @@ pub fn improve(edit mesh: Mesh, starts: [Text] = []) -> Outcome {
     mesh.numbering.numbers() == range_list(1, mesh.points.size + 1)
   } else {
     result.mapping.new_numbers() == mesh.numbering.numbers()
-      and result.pieces_swept == List.filled(starts.size, 0)
+      and every count in result.pieces_swept { count == 0 }
   }
 
   old_bandwidth = mesh.bandwidth()

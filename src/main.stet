@@ -9,7 +9,7 @@ import ./lines { Format, Invalid, Reading }
 import ./mapping { Mapping }
 import ./mapping_check
 import ./mapping_file
-import ./mesh { Mesh, is_bandwidth, is_renumbered, joins_same_points }
+import ./mesh { Mesh, is_bandwidth, is_renumbered, joins_same_points, names_same_points }
 import ./mesh_file { Document }
 import ./press
 
@@ -19,6 +19,7 @@ claim before save_result(_, saved, mapping) {
   last read_mesh returned given
     and is_renumbered(given.mesh, mapping, saved.mesh)
     and joins_same_points(given.mesh, saved.mesh)
+    and names_same_points(given.mesh, saved.mesh)
     and saved.comments == mapping_check.line_for(mapping) + given.comments
 }
 
@@ -31,7 +32,9 @@ claim before print_report(_, _, outcome) {
     and if outcome.new_bandwidth < outcome.old_bandwidth {
       saved.mesh.numbering.numbers() == range_list(1, saved.mesh.points.size + 1)
     } else {
-      identical(saved.mesh, given.mesh) and applied.new_numbers() == given.mesh.numbering.numbers()
+      identical(saved.mesh, given.mesh)
+        and applied.new_numbers() == given.mesh.numbering.numbers()
+        and every count in outcome.pieces_swept { count == 0 }
     }
 }
 
@@ -41,6 +44,7 @@ claim before print_mesh(restored) {
     and last read_mesh returned saved
     and mapping_check.fits(saved.comments, mapping)
     and restored.comments == mapping_check.without(saved.comments)
+    and names_same_points(saved.mesh, restored.mesh)
     and every original: Mesh {
       if is_renumbered(original, mapping, saved.mesh) { identical(restored.mesh, original) }
     }

@@ -58,6 +58,7 @@ pub fn Mesh.renumber(edit self, mapping: Mapping) {
   require mapping.before == @numbering
   claim is_renumbered(old self, mapping, self)
   claim joins_same_points(old self, self)
+  claim names_same_points(old self, self)
 
   mapping.moves.apply(edit @points)
   @loads.follow(mapping.moves)
@@ -95,9 +96,34 @@ pub spec fn joins_same_points(before: Mesh, after: Mesh) -> Bool {
     }
 }
 
+// With the numbers left aside, each set line and each support names the same points as it did, in
+// the same order, and each support holds them along the same axes.
+pub spec fn names_same_points(before: Mesh, after: Mesh) -> Bool {
+  identical(after.sets.names, before.sets.names)
+    and after.sets.lines.starts == before.sets.lines.starts
+    and after.sets.lines.items.size == before.sets.lines.items.size
+    and (every i, position in before.sets.lines.items {
+      is_same_point(before, position, after, after.sets.lines.items[i])
+    })
+    and after.supports.size == before.supports.size
+    and every i, support in before.supports {
+      after.supports[i].axes == support.axes and match support.place {
+        :point(from) =>
+          after.supports[i].place is :point(to) and is_same_point(before, from, after, to)
+        :set(_) => after.supports[i].place == support.place
+      }
+    }
+}
+
+spec fn is_same_point(before: Mesh, from: u32, after: Mesh, to: u32) -> Bool {
+  identical(after.points[to], before.points[from])
+    and identical(after.loads.at(to), before.loads.at(from))
+}
+
 // Renumbers the mesh by the reverse of a mapping. Returns false if its numbers aren't the mesh's.
 pub fn Mesh.undo(edit self, reversal: Mapping) -> Bool {
   claim result == (reversal.before.numbers() == (old @numbering).numbers())
+  claim names_same_points(old self, self)
   claim every original: Mesh {
     every mapping: Mapping {
       if reversal.is_reverse_of(mapping) and is_renumbered(original, mapping, old self) {
