@@ -20,6 +20,11 @@ END
 grep -qx 'load 1 0 0 -9.81' out/mesh.txt
 "$PROGRAM" restore out | diff chain.txt -
 
+# An option before the operands doesn't change which folder may be written.
+{ grep -v '^end' chain.txt; printf 'set root 1\nsupport root xyz\nend\n'; } > held.txt
+"$PROGRAM" apply --start root held.txt held | grep -qx 'pieces swept from root: 0'
+"$PROGRAM" restore held | diff held.txt -
+
 # Output that couldn't be written isn't reported as a success.
 code=0
 "$PROGRAM" restore out > /dev/full 2> /dev/null || code=$?
