@@ -19,6 +19,35 @@ Its folder mustn't exist yet, and appears whole or not at all. If no candidate h
 
 The exit code is 1 for an invalid file or a mapping that isn't the mesh's, 2 for a wrong command line or a file that can't be read or changes while it's being read, and 3 for output that can't be written.
 
+## Supports, and sweeping from a flange
+
+examples/plate.txt is clamped along one edge, and held sideways at a corner:
+
+    set root 7 1 10
+    set tip 11 6 4
+    support root xyz
+    support 4 y
+
+A sweep from one point is poor on a tube or a plate, and gives this one a bandwidth of 5. `--start` also tries sweeping from a whole set, and may be repeated:
+
+    tmp/renumber apply examples/plate.txt tmp/plate --start root --start tip
+
+    points: 12
+    elements: 6
+    old bandwidth: 11
+    new bandwidth: 4
+    pieces swept from root: 1
+    pieces swept from tip: 0
+
+The two ends tie here, so the one that's named first is used. tmp/plate/mesh.txt holds the same points under their new numbers:
+
+    set root 12 11 10
+    set tip 3 2 1
+    support root xyz
+    support 1 y
+
+A start never gives a larger bandwidth than you'd get without it. The counts are all 0 if your numbering is kept. A start that's named twice, or isn't a set of the mesh, gives exit code 2, and nothing is saved.
+
 ## The files
 
     # A comment takes a whole line.
@@ -31,7 +60,11 @@ The exit code is 1 for an invalid file or a mapping that isn't the mesh's, 2 for
 - `point NUMBER X Y Z`. Numbers are positive, may have gaps and may be in any order. All the points come first.
 - `element KIND POINT...` joins any number of points, and each is a neighbor of all the others. KIND is any word that begins with a letter, such as `tet10`, and is passed through.
 - `load POINT FX FY FZ`, at most once for each point.
+- `set NAME POINT...` lists one or more points. NAME is spelled like a KIND, and case matters. Lines with the same name make one set. A point may be in many sets, or in one twice.
+- `support WHERE AXES` holds a point still, given its number, or a set, given its name. The set may come later in the file, but it has to be there. AXES is `x`, `y`, `z`, `xy`, `xz`, `yz` or `xyz`. Supports may overlap or repeat.
 - `end` shows that the file wasn't cut short.
+
+Sets and supports make no points neighbors. They're written after the loads, the set lines and then the supports, each in their original order, and no line is merged, sorted or dropped. Those that you add to mesh.txt are restored too.
 
 A line of any other kind is refused. Comments move to the top, unedited, so **a point's number in a comment goes stale**: after `apply`, `# fixed at point 12` may name the wrong point.
 
@@ -47,6 +80,8 @@ In both files a line ends with `\n` or `\r\n`. Any other carriage return makes t
 
 Each connected piece is numbered on its own. The search sweeps outward in layers from a point with the fewest neighbors, and starts again from the last layer until it has found two opposite edges. Then it tries up to four more starts near each edge, and reverses the best sweep. If none beats the order that the piece came in, that order stays. The result is usually good, but it needn't be the smallest bandwidth there is.
 
+Each start then gives one more candidate to each piece that has points of its set. Those points go first, in the order of a sweep that keeps inside the set, and begins again while any are left. The sweep goes outward from all of them, and is reversed. Throughout, points with fewer neighbors in the whole mesh go first, and then those with lower old numbers. A piece takes its narrowest candidate, if that's narrower than its best without `--start`.
+
 The points and loads are moved in place, with no second copy. The buffers for that hold about one in 30 of them, and up to 32,768 for each core. Reading, writing and the search all use several cores. The search also uses the coordinates to keep neighbors close in memory, which changes its speed but never its answer.
 
 ## Speed
@@ -59,6 +94,8 @@ These are for a valve housing of 4.1 million points (450 to 500 MB of text), on 
 | scrambled bricks | 4,082,499 to 8,142 | 1.9 s, 540 MB | 0.6 s, 290 MB |
 | scrambled tetrahedra, with gaps and rigid ends | 70,510,409 to 11,848 | 1.7 s, 500 MB | 0.6 s, 280 MB |
 
+With 100,000 sets, a set of all 4.1 million points and a million supports, the bricks take 2.3 s and 620 MB to `apply`, and 1.3 s and 510 MB to `restore`. Sweeping from an end face adds 0.8 s, and brings their bandwidth down to 4,147.
+
 A scrambled mesh whose coordinates are all the same takes about three times as long to `apply`. A few huge elements cost little, however they overlap. Many that all cut across each other are slow: 16 that each have a random half of 100,000 points take about 5 seconds.
 
 ## What's proved
@@ -66,9 +103,10 @@ A scrambled mesh whose coordinates are all the same takes about three times as l
 These hold for a mesh of any size, from when it has been read until it's handed over to be written. They're proved of the code that `apply` and `restore` run, whatever order the search proposes. The claims in src/main.stet and src/mapping_check.stet state them.
 
 - Every element joins the same physical points as before, in the same order, and keeps its kind.
+- Every set line and every support names the same physical points as before, in the same order, after `apply` and after `restore`. The lines keep their order, their names and their axes.
 - Every point, connected or not, is found under the number that the mapping gives it, with its own coordinates and load. No two points get the same number, and no load is lost or doubled.
 - The old and new bandwidths are exactly the largest gaps in the old and new meshes.
-- Either the bandwidth is smaller and the numbers run from 1 with no gaps, or the mesh is unchanged and the mapping gives each point its own number.
+- Either the bandwidth is smaller and the numbers run from 1 with no gaps, or the mesh is unchanged and the mapping gives each point its own number. In that case no piece is counted as swept from a start.
 - Given a renumbered mesh and its mapping, `restore` gets back the identical mesh. Once it has read both files, and found that the mapping didn't change meanwhile, it refuses them just if the mapping's new numbers aren't the mesh's, or the mesh has a check whose digits aren't the mapping's. That other mappings get other digits is only tested.
 - `apply` saves its mapping's check and then all of your comments. `restore` finds that very line, and prints the other comments and no more.
 
@@ -82,7 +120,7 @@ The proofs are about runs that finish, and don't rule out a stop on an internal 
 
 ## What's checked on every run
 
-- The search lists each point exactly once. The mesh that was read names only points that exist, has a kind for each element, and has at most one load for each point. Otherwise the program would stop, and save nothing.
+- The search lists each point exactly once. The mesh that was read names only points that exist, has a kind for each element and a name for each set line, and has at most one load for each point. A piece that takes a start's candidate is measured before and after, and has become narrower. Otherwise the program would stop, and save nothing.
 
 ## What's only tested
 
@@ -91,6 +129,8 @@ The proofs are about runs that finish, and don't rule out a stop on an internal 
 - That different mappings get different digits. That's tried on every order of up to seven points, and every swap among 130. The digits of large mappings are compared with a separate program's.
 - That a valid mesh never trips an internal check.
 - That the search gives the order of a plain reverse Cuthill-McKee search (src/plain.tests), however its threads take turns, that it finds a good order, and that a better order is used.
+- That a start gives the candidate that's described above, that the counts in the report are right, and that the whole mesh is never wider for it. The order and the counts are compared with the plain search's.
+- That a support or a start that names no set is refused, and that sets and supports change no mapping by themselves.
 - That the coordinates and loads need no second copy. Sorting and renumbering are run in too little memory for one. All that `apply` and `restore` allocate is also held to a budget that one more copy, made anywhere, would break.
 - That `apply` overwrites nothing and saves both files or neither, despite a kill, a power loss, a failing disk or a second run.
 - That an answer never mixes two versions of a file that changed during the run, provided that its size or its time changed too.
