@@ -14,6 +14,7 @@
 11. Every set and support names the same physical points as before, in the same order, after `apply` and after `restore`. No line of them is merged, sorted or dropped.
 12. `--start` never gives me a larger bandwidth than I'd get without it.
 13. Sets and supports make no points neighbors. By themselves they change no count, bandwidth or mapping.
+14. `restore --results` prints each row of my table once, under the old number of its own point, and nothing else in the table changes. A table that's refused isn't printed at all.
 
 ## Other rules
 - A new numbering runs from 1 with no gaps. Closing the gaps between numbers counts as a smaller bandwidth, where it makes one.
@@ -25,11 +26,14 @@
 - A mesh with no neighbors has a bandwidth of 0. A mesh may be empty, and an element may list a point twice.
 - A mesh is written with its comments first, then its points by number, its elements in their original order, its loads by point, and then its set lines and its supports, each in their original order.
 - A support's WHERE is a set's name if it begins with a letter, and otherwise a point's number.
-- A file's first lone carriage return is reported ahead of any other fault on its line, and of a missing `end`. A number that's repeated on earlier lines counts as an earlier fault.
+- A file's first lone carriage return is reported ahead of any other fault on its line, and of a missing `end` or a table with no rows. A number that's repeated on earlier lines counts as an earlier fault.
 - Blanks before and after a comment aren't part of it. So a check that has been indented still counts.
 - The check's digits are the sum, modulo 2^64, of mix(mix(OLD) + NEW) for each pair, where mix is SplitMix64's scrambler. Saved folders depend on that. It catches accidents, and not a forgery.
 - `restore` compares the check last, so any other reason to refuse the folder is the one that's reported.
-- Values are read as 64-bit floats, and written with the fewest digits that give the same float, so `1.50` becomes `1.5`, and `1e-400` becomes `0`. `restore` gives back the same bytes only for a file that was already laid out and spelled that way.
+- `--results` makes all of `restore`'s checks of the folder before it opens the table, so a fault in the folder is the one that's reported. The run is also refused if mapping.txt changes while the table is being read.
+- A table has no comments and no `end`. Such lines are copied like any heading, and rows after them count. A table that was cut short isn't noticed, even in the middle of a number.
+- A heading that begins with a digit, such as `4 points`, is a row. A line that begins with a sign or a quote isn't one, so its number stays as it is.
+- A mesh's values are read as 64-bit floats, and written with the fewest digits that give the same float, so `1.50` becomes `1.5`, and `1e-400` becomes `0`. `restore` gives back the same bytes only for a file that was already laid out and spelled that way.
 - Point numbers go up to 2^63 - 1. A mesh can have 2^32 - 1 points, as many mentions of points in elements, and as many again in sets.
 - A file counts as changed if its size or its time has. So one that's only touched during a run is refused, and a write that keeps both isn't noticed.
 - An `apply` that's interrupted while it saves leaves a hidden folder, .partial-tree-of-FOLDER. The next `apply` to the same folder removes it.
