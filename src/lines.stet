@@ -1,4 +1,5 @@
-// What the mesh and mapping files share: lines of words, and a last line that says `end`.
+// What the mesh and mapping files share: lines of words, and a last line that says `end`. A table
+// of results shares just their line endings, and how a fault is reported.
 import cores
 import io
 import system
@@ -17,6 +18,8 @@ pub type Problem =
   | lone_return
   | after_end
   | no_end
+  | not_new_number
+  | no_rows
 
 // `line` is none if the problem isn't on any one line.
 pub data Invalid { line: Int? = none, problem: Problem }
@@ -36,6 +39,8 @@ Invalid is Shown {
       :lone_return => "there's a carriage return with no line feed after it"
       :after_end => "there's more after `end`"
       :no_end => "there's no `end` line, so the file may have been cut short"
+      :not_new_number => "the row's first word isn't one of the new numbers"
+      :no_rows => "there are no rows, which are lines that begin with a point's new number"
     }
 
     if @line is some(line) { "line {line}: {message}" } else { message }
@@ -45,7 +50,8 @@ Invalid is Shown {
 // What's left of a line. In a format's `scan`, the lines are numbered from the start of its text.
 pub type Words { line: [u8], pub readonly line_number: Int, at: Size = 0 }
 
-const blank = ascii_set(" \t")
+pub const blank = ascii_set(" \t")
+pub const byte_order_mark = "\u{feff}"
 
 pub inline fn Words.next(edit self) -> [u8]? {
   start = @line.skip(@at, blank)
@@ -84,8 +90,17 @@ pub trait Format {
 // The comments are whole lines, each with its # and its line feed.
 pub data Tally { line_count: Int = 0, comments: List<u8> = [] }
 
+// Returns the size of the line at the start of `text`, and that line without its ending. A lone
+// carriage return is refused, as an editor may end a line there.
+pub inline fn first_line(text: [u8]) -> (Int, [u8]) {
+  (whole, rest) = text.cut('\n')
+  line = if rest is none { whole } else { whole.strip_suffix("\r") else whole }
+  if line.has('\r') { fail Problem.lone_return }
+  (whole.size + Int(rest is not none), line)
+}
+
 // Counts the line at the start of `text`, and returns its size. The line is returned too, unless
-// it's blank or a comment. A lone carriage return is refused, as an editor may end a line there.
+// it's blank or a comment.
 fn Tally.next_line(edit self, text: [u8]) -> (Int, [u8]?) {
   // What's taken as one line is one line in any editor.
   claim if succeeds {
@@ -95,10 +110,7 @@ fn Tally.next_line(edit self, text: [u8]) -> (Int, [u8]?) {
   }
 
   @line_count += 1
-  (whole, rest) = text.cut('\n')
-  line = if rest is none { whole } else { whole.strip_suffix("\r") else whole }
-  if line.has('\r') { fail Problem.lone_return }
-  size = whole.size + Int(rest is not none)
+  (size, line) = first_line(text)
   start = line.skip(0, blank)
   if (line.get(start) else return (size, none)) != '#' { return (size, line) }
   @comments.extend(line.trim())
@@ -147,7 +159,7 @@ pub fn Reading.finish<F>(take self) -> (F, List<u8>) {
 fn Reading.without_mark<F>(self, text: [u8]) -> [u8] {
   from text
 
-  if @tally.line_count == 0 { text.strip_prefix("\u{feff}") else text } else { text }
+  if @tally.line_count == 0 { text.strip_prefix(byte_order_mark) else text } else { text }
 }
 
 // Reads some whole lines, one at a time.
