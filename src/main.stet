@@ -12,6 +12,7 @@ import ./mapping_file
 import ./mesh { Mesh, is_bandwidth, is_renumbered, joins_same_points, names_same_points }
 import ./mesh_file { Document }
 import ./press
+import ./results
 
 // What's saved is the mesh that was read, renumbered by the mapping that's saved with it, and under
 // that mapping's check.
@@ -58,14 +59,19 @@ type Command =
   | measure(mesh: cli.File)  // print a mesh's bandwidth
   // save the renumbered mesh and its mapping in a new folder
   | apply(mesh: cli.File, folder: cli.File, Apply)
-  | restore(folder: cli.File)  // print such a folder's mesh with its original numbers
+  | restore(folder: cli.File, Restore)  // print such a folder's mesh with its original numbers
 
 data Apply {
   starts: List<Text>,  // also sweep from this set, such as a flange
 }
 
+data Restore {
+  results: cli.File?,  // print this table of results instead, with the original numbers
+}
+
 Command is cli.Cli
 Apply is cli.Cli { starts as "--start NAME" }
+Restore is cli.Cli { results as "--results FILE" }
 
 const mesh_name = "mesh.txt"
 const mapping_name = "mapping.txt"
@@ -138,6 +144,17 @@ fn read_mesh(path: Path) -> Document {
 
 fn read_mapping(path: Path) -> Mapping {
   reading(path, () => mapping_file.finish(read_lines(path, mapping_file.Reader.new())))
+}
+
+// A table is held whole, since none of it may be printed until its last row has been accepted.
+fn read_results(path: Path) -> List<u8> {
+  reading(path, () => {
+    file = io.open(path)
+    stat = file.stat()
+    text = file.read_all()
+    if stat.kind is :file and file.stat() != stat { fail file.error(:changed) }
+    text
+  })
 }
 
 // This differs once the file has been written to, or another has taken its name.
@@ -216,8 +233,11 @@ fn print_report(mesh: Mesh, starts: [Text], outcome: Outcome) {
   })
 }
 
-fn restore(folder: Path) {
-  claim if succeeds { print_mesh returned _ }
+fn restore(folder: Path, results_path: Path?) {
+  claim if results_path is none { read_results never called } else { print_mesh never called }
+  claim if succeeds {
+    if results_path is none { print_mesh returned _ } else { print_results returned _ }
+  }
 
   // A mapping that's still in place is refused just if its new numbers aren't the mesh's, or the
   // mesh has a check that it doesn't fit.
@@ -225,7 +245,7 @@ fn restore(folder: Path) {
   claim if last read_mapping returned mapping
       and last read_mesh returned saved
       and check_unchanged returned _ {
-    (print_mesh called)
+    (print_mesh called or read_results called)
       == (mapping.after.numbers() == saved.mesh.numbering.numbers()
         and mapping_check.fits(saved.comments, mapping))
   }
@@ -254,8 +274,16 @@ fn restore(folder: Path) {
     fail Failure { cause: :bad_input, message }
   }
 
-  print_mesh(document)
+  path = results_path else return print_mesh(document)
+  drop(document)
+  given = read_results(path)
+
+  // The table may be kept in the folder, so it too could be another run's.
+  check_unchanged(mapping_path, version)
+  print_results(reading(path, () => results.restore(given, undo)))
 }
+
+fn print_results(text: [u8]) { print(add => add(text)) }
 
 fn print_mesh(document: Document) {
   pages = document.page_count()
@@ -276,7 +304,7 @@ fn main() -> u8 {
     match command {
       :measure(mesh) => measure(mesh.path())
       :apply(mesh, folder, options) => apply(mesh.path(), folder.path(), options.starts)
-      :restore(folder) => restore(folder.path())
+      :restore(folder, options) => restore(folder.path(), options.results?.path())
     }
   } catch failure {
     return io.report(failure.cause.exit_code, "renumber: {system.unquoted_line(failure.message)}")

@@ -499,6 +499,105 @@ test "a mesh with no check is restored, and a check counts wherever it stands" w
   })
 }
 
+const gapped_strip = """
+  point 10 0 0 0
+  point 25 30 0 0
+  point 300 10 0 0
+  point 4000 20 0 0
+  element bar 10 300
+  element bar 300 4000
+  element bar 4000 25
+  load 25 0 -5 0
+  support 10 xyz
+  end
+
+  """
+
+// Saves that strip in the folder `out`, where its points 25, 4000, 300 and 10 are 1 to 4.
+fn with_strip(scene: fn()) {
+  with_tool(() => {
+    write_file("strip.txt", gapped_strip)
+    expect run_command("apply strip.txt out")
+      == CommandResult { stdout: "points: 4\nelements: 3\nold bandwidth: 3975\nnew bandwidth: 1\n" }
+    scene()
+  })
+}
+
+fn restore_results(name: Str, text: Str) -> CommandResult {
+  write_file(name, text)
+  run_command("restore out --results {name}")
+}
+
+test "a table of results gets the old numbers, and nothing else in it changes" with scenarios {
+  with_strip(() => {
+    moved = " step 1, 4 points\n\n point  ux        uy\n     1  1.50E+00  -3\n"
+      + "     2  1.00E+00  -2\n     3  5.00E-01  -1\n     4  0.00E+00  NaN\nend\n"
+      + " step 2\n     1  3  -6 \n# 2 was left out\n"
+    expect restore_results("moved.txt", moved) == CommandResult {
+      stdout: " step 1, 4 points\n\n point  ux        uy\n     25  1.50E+00  -3\n"
+        + "     4000  1.00E+00  -2\n     300  5.00E-01  -1\n     10  0.00E+00  NaN\nend\n"
+        + " step 2\n     25  3  -6 \n# 2 was left out\n",
+    }
+
+    expect read_file("moved.txt") == moved
+
+    csv = "\u{feff}4,0\r\npoint,u (µm)\r\n002,1,2\r\n\t1\t3\n-1,2\r\n3\r\n2"
+    expect restore_results("moved.csv", csv) == CommandResult {
+      stdout: "\u{feff}10,0\r\npoint,u (µm)\r\n4000,1,2\r\n\t25\t3\n-1,2\r\n300\r\n4000",
+    }
+  })
+}
+
+test "a table that's invalid or can't be read is refused, and none of it is printed"
+    with scenarios {
+  not_new = "the row's first word isn't one of the new numbers"
+  no_rows = "there are no rows, which are lines that begin with a point's new number"
+  with_strip(() => {
+    for (name, text, message) in [
+      ("twice.txt", "point ux\n1 1.5\n25 1.5\n0 0\n", "line 3: {not_new}"),
+      ("floats.txt", "1 1.5\n2.0 1\n3 0.5\r4 0\n", "line 2: {not_new}"),
+      ("hidden.txt", "1 1.5\r\n2 1\r\n\r\n3 0.5\r4 0\r\n9 0\r\n", "line 4: {lone_return}"),
+      ("named.txt", "node 1 1.5\nnode 2 1\n", no_rows),
+      ("empty.txt", "", no_rows),
+    ] {
+      expect restore_results(name, text) == refused(1, "{name}: {message}")
+    }
+
+    expect run_command("restore out --results x") == refused(2, "x: no such file or folder")
+    expect run_command("restore out --results out") == refused(2, "out: it's a folder")
+  })
+}
+
+test "a table may be in the folder, and a numbering that was kept may have gaps" with scenarios {
+  last = Int.max_value()
+  with_tool(() => {
+    write_file(
+      "kept/mesh.txt",
+      "# mapping check: 957d5632bd5ea247\npoint 7 0 0 0\npoint 8 1 0 0\npoint {last} 5 0 0\n"
+        + "element bar 7 8\nend\n",
+    )
+    write_file("kept/mapping.txt", "# old new\n7 7\n8 8\n{last} {last}\nend\n")
+    write_file("kept/moved.txt", "{last} 0\n08 1 2\n7\n")
+    expect run_command("restore kept --results kept/moved.txt")
+      == CommandResult { stdout: "{last} 0\n8 1 2\n7\n" }
+  })
+}
+
+test "a folder that restore refuses is refused for a table too, whatever that is" with scenarios {
+  (name, text) = each(
+    ("mapping.txt", "10 1\n25 2\n300 3\n4000 4\nend\n"),
+    ("mapping.txt", "25 1\nend\n"),
+    ("mapping.txt", "25 1\n"),
+    ("mesh.txt", "mesh"),
+  )
+  with_strip(() => {
+    write_file("out/{name}", text)
+    expected = run_command("restore out")
+    expect expected.exit_code == 1 and run_command("restore out --results x") == expected
+    expect restore_results("good", "1 0\n") == expected and restore_results("bad", "0") == expected
+  })
+}
+
 // A mesh that may take several reads, with its version at its start and again at its end.
 fn long_mesh(version: Int, kilobytes: Int = 600) -> Text {
   "point 1 {version} 0 0\n{"\n".pad_start(1000).repeat(kilobytes)}load 1 {version} 0 0\nend\n"
@@ -533,11 +632,21 @@ test "restore refuses a folder that another run's takes the place of meanwhile" 
   })
 }
 
+test "restore refuses a table that the solver adds to while it's being read" with scenarios {
+  with_strip(() => {
+    write_file("moved", "1 0.5\n2")
+    result =
+      run_during("restore out --results moved", 17, () => write_file("moved", "1 0.5\n2 1\n"))
+    expect result == refused(2, "moved: it has changed since it was read")
+  })
+}
+
 // Fills the folder `in`, by writing over its files or by putting new ones in their place.
 fn write_version(version: Int, kilobytes: Int, is_in_place: Bool) {
   for (name, text) in [
     ("mesh.txt", long_mesh(version, kilobytes)),
     ("mapping.txt", "{version} 1\nend\n"),
+    ("moved.txt", "1 {version}\n{"\n".pad_start(1000).repeat(kilobytes)}1 {version}\n"),
   ] {
     if is_in_place {
       write_file("in/{name}", text)
@@ -556,7 +665,12 @@ fn answer(command: Str, out: Str) -> (CommandResult, Text?) {
 
 test "whenever its input changes, a command answers for one version, or says so" with scenarios {
   set_time_limit(120s)
-  command = each("measure in/mesh.txt", "apply in/mesh.txt OUT", "restore in")
+  command = each(
+    "measure in/mesh.txt",
+    "apply in/mesh.txt OUT",
+    "restore in",
+    "restore in --results in/moved.txt",
+  )
   (old_size, new_size) = each((1, 1), (1, 2), (2, 1), (600, 600), (600, 700), (600, 300))
   is_in_place = each(true, false)
   with_tool(() => {
@@ -570,8 +684,12 @@ test "whenever its input changes, a command answers for one version, or says so"
     var allowed = [earlier, later].list()
     changed = "it has changed since it was read"
     if is_in_place { allowed.push((refused(2, "in/mesh.txt: {changed}"), none)) }
-    if command == "restore in" {
+    if command.starts_with("restore") {
       allowed.push((refused(2, "in/mapping.txt: {changed}"), none))
+    }
+
+    if is_in_place and command.contains("--results") {
+      allowed.push((refused(2, "in/moved.txt: {changed}"), none))
     }
 
     var operation = 1
@@ -708,6 +826,30 @@ test "a start never gives a larger bandwidth, and the saved mesh is the same mod
     expect report.contains("new bandwidth: {after.bandwidth()}\n")
     expect saved_text("out/mesh.txt").cut('\n').1 == after.text()
     expect run_command("restore out") == CommandResult { stdout: before.text() }
+  })
+}
+
+test "a solver's results end up under the old numbers of their own points" (
+  elements: List<Element>,
+  rows: List<Position>,
+  shift: u8,
+  has_gaps: Bool,
+) with scenarios {
+  numbers = mixed_numbers(shift, has_gaps)
+  points = rows + [0]
+  with_tool(() => {
+    write_file("in", Model { numbers, elements: samples.to_lists(elements), loaded: [] }.text())
+    _ = run_command("apply in out")
+
+    // The solver sees only mesh.txt, and its result for a point is that point's x.
+    number_at = Map.of_pairs(saved_text("out/mesh.txt").lines().filter_map(line => {
+      words = (try line.strip_prefix("point ")).words().list()
+      ("{words[1]}", "{words[0]}")
+    }))
+
+    solved = points.map(p => "{number_at.get("{p}") else panic("it's a point")} {p}\n").join("")
+    expect restore_results("moved", solved)
+      == CommandResult { stdout: points.map(p => "{numbers[p]} {p}\n").join("") }
   })
 }
 
