@@ -1,7 +1,8 @@
 #!/usr/bin/env python3
-# Times `apply` and `restore` on a valve housing of 4 million points, in three forms, and checks the
-# answers. It runs the built program, $PROGRAM, and keeps its meshes in the current folder, where
-# they take 1.5 GB. Making them takes a few minutes, so a second run uses the same ones.
+# Times `apply`, `restore` and `restore --results` on a valve housing of 4 million points, in three
+# forms, and checks the answers. It runs the built program, $PROGRAM, and keeps its meshes in the
+# current folder, where they take 1.5 GB. Making them takes a few minutes, so a second run uses the
+# same ones.
 import filecmp
 import hashlib
 import itertools
@@ -85,6 +86,16 @@ def write_mesh(form):
     os.rename(f"{form}.part", f"{form}.txt")
 
 
+def rows(mesh):
+    """A row of results for each point, which has its number and then its own coordinates."""
+    with open(mesh) as lines:
+        yield from (line[len("point"):] for line in lines if line.startswith("point"))
+
+
+def unordered_hash(lines):
+    return sum(map(hash, lines))
+
+
 def run(arguments, output):
     with open(output, "w") as out:
         started = time.monotonic()
@@ -106,3 +117,10 @@ if __name__ == "__main__":
         with open(f"{form}/mapping.txt", "rb") as mapping:
             digest = hashlib.sha256(mapping.read()).hexdigest()
         assert digest.startswith(expected), f"the mapping has changed, and its hash is {digest}"
+        with open("moved.txt", "w") as moved:
+            moved.writelines(rows(f"{form}/mesh.txt"))
+        restored = run(["restore", form, "--results", "moved.txt"], "back.txt")
+        print(f"  with a row of results for each point: {restored}")
+        assert unordered_hash(open("back.txt")) == unordered_hash(rows(f"{form}.txt")), "wrong rows"
+        os.remove("moved.txt")
+        os.remove("back.txt")

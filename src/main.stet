@@ -283,7 +283,10 @@ fn restore(folder: Path, results_path: Path?) {
   print_results(reading(path, () => results.restore(given, undo)))
 }
 
-fn print_results(text: [u8]) { print(add => add(text)) }
+// If one huge write were lost, the runtime would stop the program before we could report it.
+fn print_results(text: [u8]) {
+  print(add => for piece in text.chunks(lines.chunk_size) { add(piece) })
+}
 
 fn print_mesh(document: Document) {
   pages = document.page_count()

@@ -151,3 +151,39 @@ sets = [(f"s{p}", [p]) for p in range(100_000)] + [("ends", [p]) for p in range(
 supports = [name for name, _ in sets] + list(range(SIZE))
 swept = {"ends": SIZE // 15, **{f"s{p}": 0 for p in range(0, 100_000, 100)}}
 check("plates", row(SIZE), plates, 4, sets, supports, swept)
+
+
+def restore_results(table, path="moved.txt", stdout=subprocess.PIPE):
+    """Sends the table through a file, or through a pipe if `path` is /dev/stdin."""
+    is_piped = path == "/dev/stdin"
+    if not is_piped:
+        with open(path, "wb") as out:
+            out.write(table)
+    return subprocess.run(
+        [os.environ["PROGRAM"], "restore", "--results", path, "plates"],
+        input=table if is_piped else b"", stdout=stdout, stderr=subprocess.PIPE)
+
+
+def table_for(mesh, order):
+    """Four million rows, each with its own point's x, and a heading in Latin-1 for each step."""
+    points = (line.split() for line in open(mesh, "rb") if line.startswith(b"point"))
+    numbers = {int(words[2]): words[1] for words in points}
+    step = b"".join(b"  %s %d NaN\r\n" % (numbers[x], x) for x in order)
+    return (b"point u (\xb5m)\r\n" + step) * 27
+
+
+order = random.Random(2).sample(range(SIZE), SIZE)
+solved, expected = table_for("plates/mesh.txt", order), table_for("in.txt", order)
+assert solved != expected
+for path in "moved.txt", "/dev/stdin":
+    restored = restore_results(solved, path)
+    assert restored.returncode == 0 and restored.stdout == expected, restored.stderr
+
+    # A fault on the very last line still means that nothing is printed.
+    refused = restore_results(solved + b"%d 0" % (SIZE + 1), path)
+    assert refused.returncode == 1 and refused.stdout == b"", refused.stderr
+    assert f"{path}: line {27 * (SIZE + 1) + 1}: ".encode() in refused.stderr, refused.stderr
+
+with open("/dev/full", "w") as full:
+    stopped = restore_results(solved, stdout=full)
+assert stopped.returncode == 3 and b"the output is incomplete" in stopped.stderr, stopped.stderr
