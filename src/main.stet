@@ -51,6 +51,19 @@ claim before print_mesh(restored) {
     }
 }
 
+// A table is printed with the old numbers and no other change, and only by the mesh's own mapping.
+claim before print_results(printed) {
+  last read_mapping returned mapping
+    and last read_mesh returned saved
+    and mapping.after.numbers() == saved.mesh.numbering.numbers()
+    and mapping_check.fits(saved.comments, mapping)
+    and last Mapping.reversed returned undo
+    and undo.is_reverse_of(mapping)
+    and last read_results returned given
+    and results.is_accepted(given, undo)
+    and printed == results.restored(given, undo)
+}
+
 // No other code changes a file.
 claim never uses files except [files.read, save_result]
 

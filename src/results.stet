@@ -2,22 +2,117 @@
 // its first word is a point's new number.
 import ./lines { Invalid, Problem, blank, byte_order_mark }
 import ./mapping { Mapping }
+import ./mesh { Mesh, is_renumbered }
 
 const separator = ascii_set(" \t,")
 
+// The size of the byte order mark at the table's start, or 0.
+spec fn mark_size(text: [u8]) -> Int {
+  if text.size >= 3 and text[..3] == [0xef, 0xbb, 0xbf] { 3 } else { 0 }
+}
+
+// The line at the start of a text, with its ending.
+spec fn front(text: [u8]) -> [u8] { text[..min(text.find_or_end('\n') + 1, text.size)] }
+
+// The lines of a text, which have each of its bytes once.
+spec fn split(text: [u8]) -> [[u8]] {
+  decreases text.size
+  claim result.flat_map(line => line) == text
+
+  if text.size == 0 { return [] }
+  [front(text)] + split(text[front(text).size..])
+}
+
+spec fn lines_of(text: [u8]) -> [[u8]] { split(text[mark_size(text)..]) }
+
+spec fn word_start(line: [u8]) -> Int {
+  line.find_where(byte => byte is not ' ' | '\t') else line.size
+}
+
+spec fn word_end(line: [u8]) -> Int {
+  rest = line[word_start(line)..]
+  word_start(line)
+    + (rest.find_where(byte => byte is ' ' | '\t' | ',' | '\r' | '\n') else rest.size)
+}
+
+spec fn is_row(line: [u8]) -> Bool { line.get(word_start(line)) is some('0'..='9') }
+
+// The number that `undo` gives to the point that a row names, if there's such a point.
+spec fn old_number(row: [u8], undo: Mapping) -> Int? {
+  number = try row[word_start(row)..word_end(row)].parse_digits(10)
+  undo.new_numbers()[try undo.before.numbers().find(number)]
+}
+
+// Whether a line has a lone carriage return, or is a row that names no point.
+spec fn is_faulty(line: [u8], undo: Mapping) -> Bool {
+  (any at in 0..line.size { line[at] == '\r' and line.get(at + 1) != '\n' })
+    or (is_row(line) and old_number(line, undo) is none)
+}
+
+spec fn restored_line(line: [u8], undo: Mapping) -> [u8] {
+  if is_row(line) and old_number(line, undo) is some(number) {
+    line[..word_start(line)] + "{number}".bytes + line[word_end(line)..]
+  } else {
+    line
+  }
+}
+
+pub spec fn is_accepted(text: [u8], undo: Mapping) -> Bool {
+  lines_of(text).any(line => is_row(line)) and not lines_of(text).any(line => is_faulty(line, undo))
+}
+
+pub spec fn restored(text: [u8], undo: Mapping) -> [u8] {
+  text[..mark_size(text)] + lines_of(text).flat_map(line => restored_line(line, undo))
+}
+
+// A result never lands on another point. What a row named in the saved mesh, it names in the
+// original, with the same coordinates and load. And every point of the saved mesh can be named.
+pub proof fn row_keeps_its_point(
+  row: [u8],
+  position: Size,
+  original: Mesh,
+  mapping: Mapping,
+  saved: Mesh,
+  undo: Mapping,
+) {
+  require is_renumbered(original, mapping, saved), undo.is_reverse_of(mapping)
+  require position < saved.points.size
+  require row[word_start(row)..word_end(row)].parse_digits(10)
+    == saved.numbering.numbers()[position]
+  claim any own, number in original.numbering.numbers() {
+    old_number(row, undo) == number
+      and mapping.new_numbers()[own] == saved.numbering.numbers()[position]
+      and identical(original.points[own], saved.points[position])
+      and identical(original.loads.at(own), saved.loads.at(position))
+  }
+}
+
 // Returns the table with each row's number replaced by the one that `undo` gives it.
 pub fn restore(text: [u8], undo: Mapping) -> List<u8> fails Invalid {
+  claim succeeds == is_accepted(text, undo)
+  claim if succeeds { result == restored(text, undo) }
+  claim if lines_of(text).find_where(line => is_faulty(line, undo)) is some(index) {
+    fails Invalid { line: some(number), .. } and number == index + 1
+  }
+
   var at = if text.starts_with(byte_order_mark) { byte_order_mark.size } else { 0 }
   var output = copy text[..at], line_number = 0, has_rows = false
   output.reserve(text.size)
+  spec var done: [[u8]] = []
   while at < text.size {
+    invariant mark_size(text) <= at <= text.size and lines_of(text) == done + split(text[at..])
+    invariant output == text[..mark_size(text)] + done.flat_map(line => restored_line(line, undo))
+    invariant line_number == done.size and has_rows == done.any(line => is_row(line))
+    invariant not done.any(line => is_faulty(line, undo))
+
     line_number += 1
-    (size, is_row) = restore_line(text[at..], undo, edit output) catch problem {
+    (size, was_row) = restore_line(text[at..], undo, edit output) catch problem {
       fail Invalid { line: line_number, problem }
     }
 
+    spec done = done + [front(text[at..])]
     at += size
-    has_rows = has_rows or is_row
+    has_rows = has_rows or was_row
   }
 
   if not has_rows { fail Invalid { problem: :no_rows } }
@@ -26,6 +121,13 @@ pub fn restore(text: [u8], undo: Mapping) -> List<u8> fails Invalid {
 
 // Adds the line at the start of `text` to the output. Returns its size, and whether it's a row.
 fn restore_line(text: [u8], undo: Mapping, edit output: List<u8>) -> (Int, Bool) {
+  claim fails == is_faulty(front(text), undo)
+  claim if succeeds {
+    result.0 == front(text).size and result.1 == is_row(front(text))
+  }
+
+  claim if succeeds { output == old output + restored_line(front(text), undo) }
+
   (size, line) = lines.first_line(text)
   start = line.skip(0, blank)
   if line.get(start) is not some('0'..='9') {
