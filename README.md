@@ -19,6 +19,30 @@ Its folder mustn't exist yet, and appears whole or not at all. If no candidate h
 
 The exit code is 1 for an invalid file or a mapping that isn't the mesh's, 2 for a wrong command line or a file that can't be read or changes while it's being read, and 3 for output that can't be written.
 
+## Results under your old numbers
+
+Your solver reads tmp/new/mesh.txt, and prints a table under the new numbers, such as examples/moved.txt:
+
+    point  ux         uy
+        2  0.00E+00   0.00E+00
+        9  -4.10E-02  -1.50E+00
+       11  NaN        NaN
+
+`--results` prints that table under the old numbers, in place of the mesh:
+
+    tmp/renumber restore tmp/new --results examples/moved.txt
+
+    point  ux         uy
+        1  0.00E+00   0.00E+00
+        7  -4.10E-02  -1.50E+00
+       12  NaN        NaN
+
+A *row* is a line that begins with a digit, after any spaces or tabs. Its first word runs to the next space, tab or comma, and is a point's new number, perhaps with leading zeros. Only that word is replaced. All the rest is copied byte for byte, so columns aren't lined up again. A point may have several rows or none, and the table needs no `end`.
+
+A table is refused if it has a row whose first word isn't one of the new numbers, a lone carriage return, or no rows at all. That gives exit code 1 and names the first faulty line, and none of the table is printed. The folder is checked just as it is without `--results`.
+
+**Nothing ties a table to its folder.** One from another run, or one that already has its old numbers, gets wrong numbers with no warning if all of its own are among the new ones.
+
 ## Supports, and sweeping from a flange
 
 examples/plate.txt is clamped along one edge, and held sideways at a corner:
@@ -96,11 +120,13 @@ These are for a valve housing of 4.1 million points (450 to 500 MB of text), on 
 
 With 100,000 sets, a set of all 4.1 million points and a million supports, the bricks take 2.3 s and 620 MB to `apply`, and 1.3 s and 510 MB to `restore`. Sweeping from an end face adds 0.8 s, and brings their bandwidth down to 4,147.
 
+With a row of results for each point, `restore --results` takes 1 s and 400 MB on any of the three. It holds both the table and what it will print, so a large one needs twice its size in memory.
+
 A scrambled mesh whose coordinates are all the same takes about three times as long to `apply`. A few huge elements cost little, however they overlap. Many that all cut across each other are slow: 16 that each have a random half of 100,000 points take about 5 seconds.
 
 ## What's proved
 
-These hold for a mesh of any size, from when it has been read until it's handed over to be written. They're proved of the code that `apply` and `restore` run, whatever order the search proposes. The claims in src/main.stet and src/mapping_check.stet state them.
+These hold for a mesh of any size, from when it has been read until it's handed over to be written. They're proved of the code that `apply` and `restore` run, whatever order the search proposes. The claims in src/main.stet, src/mapping_check.stet and src/results.stet state them.
 
 - Every element joins the same physical points as before, in the same order, and keeps its kind.
 - Every set line and every support names the same physical points as before, in the same order, after `apply` and after `restore`. The lines keep their order, their names and their axes.
@@ -109,6 +135,8 @@ These hold for a mesh of any size, from when it has been read until it's handed 
 - Either the bandwidth is smaller and the numbers run from 1 with no gaps, or the mesh is unchanged and the mapping gives each point its own number. In that case no piece is counted as swept from a start.
 - Given a renumbered mesh and its mapping, `restore` gets back the identical mesh. Once it has read both files, and found that the mapping didn't change meanwhile, it refuses them just if the mapping's new numbers aren't the mesh's, or the mesh has a check whose digits aren't the mapping's. That other mappings get other digits is only tested.
 - `apply` saves its mapping's check and then all of your comments. `restore` finds that very line, and prints the other comments and no more.
+- `restore --results` refuses the same folders. The table that it hands over to be printed is the one that it read, byte for byte and line for line, but for each row's first word. That word becomes the old number of the same point, with the same coordinates and load.
+- A table's contents are refused just if it has no rows, a lone carriage return or a row that names no new number. The line that's reported is the first with either fault.
 
 Three parts of reading are proved too, given the numbers that were found in the text:
 
@@ -126,11 +154,12 @@ The proofs are about runs that finish, and don't rule out a stop on an internal 
 
 - Turning text into a mesh or a mapping and back, and the wording of the report. Reading in chunks is compared with reading a line at a time, and each value that's written with what its float would give. The proved rules are also tested from file to file, on generated meshes and on large ones.
 - That a lone carriage return is refused wherever it is, with the right line, and after any earlier fault. The plain reader is proved never to take one as part of a line, but the quick reader isn't.
+- Reading a table's bytes and printing them, the wording and exit code of each refusal, and which of two faults on one line is reported. Generated and damaged tables are compared with a plain version, and four million rows go through the built program.
 - That different mappings get different digits. That's tried on every order of up to seven points, and every swap among 130. The digits of large mappings are compared with a separate program's.
 - That a valid mesh never trips an internal check.
 - That the search gives the order of a plain reverse Cuthill-McKee search (src/plain.tests), however its threads take turns, that it finds a good order, and that a better order is used.
 - That a start gives the candidate that's described above, that the counts in the report are right, and that the whole mesh is never wider for it. The order and the counts are compared with the plain search's.
 - That a support or a start that names no set is refused, and that sets and supports change no mapping by themselves.
-- That the coordinates and loads need no second copy. Sorting and renumbering are run in too little memory for one. All that `apply` and `restore` allocate is also held to a budget that one more copy, made anywhere, would break.
+- That the coordinates and loads need no second copy. Sorting and renumbering are run in too little memory for one. All that `apply` and `restore` allocate for a mesh is also held to a budget that one more copy, made anywhere, would break.
 - That `apply` overwrites nothing and saves both files or neither, despite a kill, a power loss, a failing disk or a second run.
 - That an answer never mixes two versions of a file that changed during the run, provided that its size or its time changed too.
