@@ -132,11 +132,14 @@ These hold for a mesh of any size, from when it has been read until it's handed 
 - Every set line and every support names the same physical points as before, in the same order, after `apply` and after `restore`. The lines keep their order, their names and their axes.
 - Every point, connected or not, is found under the number that the mapping gives it, with its own coordinates and load. No two points get the same number, and no load is lost or doubled.
 - The old and new bandwidths are exactly the largest gaps in the old and new meshes.
-- Either the bandwidth is smaller and the numbers run from 1 with no gaps, or the mesh is unchanged and the mapping gives each point its own number. In that case no piece is counted as swept from a start.
-- Given a renumbered mesh and its mapping, `restore` gets back the identical mesh. Once it has read both files, and found that the mapping didn't change meanwhile, it refuses them just if the mapping's new numbers aren't the mesh's, or the mesh has a check whose digits aren't the mapping's. That other mappings get other digits is only tested.
+- Either the bandwidth is smaller and the numbers run from 1 with no gaps, or your numbering is kept. If it's kept, the mesh is unchanged, the mapping gives each point its own number, and no piece is counted as swept from a start.
+- Given a renumbered mesh and its own mapping, `restore` gets back the original mesh.
+- Once it has read both files, and found them unchanged, `restore` refuses a folder if the mapping's new numbers aren't the mesh's, or the mesh has a check whose digits aren't the mapping's. It accepts any other. That holds with `--results` too.
 - `apply` saves its mapping's check and then all of your comments. `restore` finds that very line, and prints the other comments and no more.
-- `restore --results` refuses the same folders. The table that it hands over to be printed is the one that it read, byte for byte and line for line, but for each row's first word. That word becomes the old number of the same point, with the same coordinates and load.
-- A table's contents are refused just if it has no rows, a lone carriage return or a row that names no new number. The line that's reported is the first with either fault.
+- `restore --results` replaces each row's first word with the old number that the mapping gives for it, and changes no other byte of the table.
+- A table is never printed if it has no rows, a lone carriage return or a row that names no new number. The step that checks a table refuses no other, and finds the first faulty line. That the command then prints a good table, or reports that line, is only tested.
+
+**It isn't proved that your files belong together.** An old number is that of the same physical point only if the mapping and the table both go with this mesh.txt. The check catches another run's mapping, short of a remote chance, and that's only tested. Nothing checks where a table came from.
 
 Three parts of reading are proved too, given the numbers that were found in the text:
 
@@ -153,7 +156,7 @@ The proofs are about runs that finish, and don't rule out a stop on an internal 
 ## What's only tested
 
 - Turning text into a mesh or a mapping and back, and the wording of the report. Reading in chunks is compared with reading a line at a time, and each value that's written with what its float would give. The proved rules are also tested from file to file, on generated meshes and on large ones.
-- That a lone carriage return is refused wherever it is, with the right line, and after any earlier fault. The plain reader is proved never to take one as part of a line, but the quick reader isn't.
+- That a lone carriage return is refused wherever it is, with the right line, and after any earlier fault. Most lines of a mesh or a mapping are read by a quick path that has no proof of that.
 - Reading a table's bytes and printing them, the wording and exit code of each refusal, and which of two faults on one line is reported. Generated and damaged tables are compared with a plain version, and four million rows go through the built program.
 - That different mappings get different digits. That's tried on every order of up to seven points, and every swap among 130. The digits of large mappings are compared with a separate program's.
 - That a valid mesh never trips an internal check.
