@@ -66,6 +66,25 @@ test "every command refuses a carriage return that could hide a line" with scena
   })
 }
 
+test "every command refuses a kind or a name that could hide a point" with scenarios {
+  with_tool(() => {
+    points = "point 1 0 0 0\npoint 2 20 0 0\npoint 3 10 0 0\n"
+    write_file("pasted.txt", "{points}element bar 1 3\nelement bar\u{a0}3 2\nend\n")
+    pasted = "pasted.txt: line 5: there's a no-break space (U+00A0) in a kind or a set's name"
+    expect run_command("apply pasted.txt out") == refused(1, pasted)
+    expect read_file("out/mesh.txt") is none and read_file("out/mapping.txt") is none
+    expect run_command("measure pasted.txt") == refused(1, pasted)
+
+    bar = "point 1 0 0 0\npoint 2 10 0 0\nelement bar 1 2\n"
+    write_file("old/mesh.txt", "{bar}set root,1 2\nelement bar\u{c}1 2\nend\n")
+    write_file("old/mapping.txt", "10 2\n20 1\nend\n")
+    write_file("moved.txt", "1 0.5\n")
+    saved = "old/mesh.txt: line 4: there's a comma in a kind or a set's name"
+    expect run_command("restore old") == refused(1, saved)
+    expect run_command("restore old --results moved.txt") == refused(1, saved)
+  })
+}
+
 test "apply saves the new mesh and the mapping" with scenarios {
   with_tool(() => {
     expect run_command("apply chain out")
