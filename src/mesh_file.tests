@@ -191,7 +191,8 @@ fn outcome(work: fn() -> Document fails io.Error | Invalid) -> Text {
   })
 }
 
-fn any_mesh() -> List<u8> {
+// The words of each line of a valid mesh.
+fn any_lines() -> List<List<Text>> {
   base = sim.one_of([1, 95, 99_999_995, 999_999_999_999_990, Int.max_value() - 40])
   spacing = sim.one_of([1, 1, 3])
   stride = sim.one_of([1, 5])
@@ -216,8 +217,10 @@ fn any_mesh() -> List<u8> {
     }
   }
 
-  samples.any_layout(all)
+  all
 }
+
+fn any_mesh() -> List<u8> { samples.any_layout(any_lines()) }
 
 test "a mesh in chunks of any size is read as it is a line at a time" (step: u8) {
   text = any_mesh()
@@ -249,6 +252,56 @@ test "a carriage return is noticed at every place in a mesh" {
   for at in 0..=text.size {
     for step in [1, 60, 1000] { check_returns(concat([text[..at], "\r", text[at..]]), step) }
   }
+}
+
+// The comma, the semicolon, and Unicode's categories Cc and Z, which are listed here by hand.
+fn is_ruled_out(code: Int) -> Bool {
+  code is 0x2c | 0x3b | 0..=0x20 | 0x7f..=0xa0 | 0x1680 | 0x2000..=0x200a
+    or code is 0x2028 | 0x2029 | 0x202f | 0x205f | 0x3000
+}
+
+// The characters with these codes, but for those that end a word or a line.
+fn word_chars(from: Int, to: Int) -> List<Char> {
+  List
+    .filled_by(to - from, i => u32(from + i))
+    .filter_map(code => Char.of(code))
+    .filter(c => c is not ' ' | '\t' | '\r' | '\n')
+}
+
+const ruled_out: List<Char> = word_chars(0, 0x3001).filter(c => is_ruled_out(Int(c)))
+
+fn is_bad_name(message: Str, line: Int) -> Bool {
+  message.starts_with("line {line}: there's a ") and message.ends_with(" in a kind or a set's name")
+}
+
+test "a name is refused if it has a character that's ruled out, and is kept with any other" {
+  set_time_limit(120s)
+  point = "point 1 0 0 0\n"
+  for c in ruled_out {
+    for name in ["a{c}1", "a{c}", "{c}a", "{c}"] {
+      for line in ["element {name} 1", "set {name} 1", "support {name} x", "support {name}x"] {
+        expect is_bad_name(refusal("{point}{line}\nend"), 2)
+      }
+    }
+  }
+
+  for from in 0..0x11_0000 by 0x100 {
+    others = word_chars(from, from + 0x100).filter(c => not is_ruled_out(Int(c)))
+    name = "a" + others.map(c => "{c}").join("")
+    text = "{point}element {name} 1\nset {name} 1\nsupport {name} x\nend\n"
+    expect written(parse(text)) == text
+  }
+}
+
+test "a name that's ruled out is refused on any line, and in chunks of any size" (step: u8) {
+  var all = any_lines()
+  named = List.filled_by(all.size, at => at).filter(at => not all[at][1][0].is_digit())
+  edit name = all[sim.one_of(named)][1]
+  name.add("@{"_".repeat(Sim.below(20))}{sim.one_of(ruled_out)}{sim.one_of(["", "1", "b"])}")
+  text = samples.any_layout(all)
+  message = refusal(text.utf8_lossy())
+  expect is_bad_name(message, text.cut('@').0.count(byte => byte == '\n') + 1)
+  expect outcome(() => in_chunks(text, 1 + 2 * Int(step))) == "refused: {message}"
 }
 
 test "lines that conflict across chunks are refused, with the right number" {
