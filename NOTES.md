@@ -15,6 +15,7 @@
 12. `--start` never gives me a larger bandwidth than I'd get without it.
 13. Sets and supports make no points neighbors. By themselves they change no count, bandwidth or mapping.
 14. `restore --results` prints each row of my table once, under the old number of its own point, and nothing else in the table changes. A table that's refused isn't printed at all.
+15. A mesh is refused if a kind or a set's name has a comma, a semicolon, a control character or any sort of space in it, wherever its line stands.
 
 ## Other rules
 - A new numbering runs from 1 with no gaps. Closing the gaps between numbers counts as a smaller bandwidth, where it makes one.
@@ -26,6 +27,7 @@
 - A mesh with no neighbors has a bandwidth of 0. A mesh may be empty, and an element may list a point twice.
 - A mesh is written with its comments first, then its points by number, its elements in their original order, its loads by point, and then its set lines and its supports, each in their original order.
 - A support's WHERE is a set's name if it begins with a letter, and otherwise a point's number.
+- The first character that a kind or a name can't contain is reported ahead of a fault in the line's other words. A word that begins with a digit, or isn't UTF-8, is refused without naming a character.
 - A file's first lone carriage return is reported ahead of any other fault on its line, and of a missing `end` or a table with no rows. A number that's repeated on earlier lines counts as an earlier fault.
 - Blanks before and after a comment aren't part of it. So a check that has been indented still counts.
 - The check's digits are the sum, modulo 2^64, of mix(mix(OLD) + NEW) for each pair, where mix is SplitMix64's scrambler. Saved folders depend on that. It catches accidents, and not a forgery.

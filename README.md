@@ -88,6 +88,8 @@ A start never gives a larger bandwidth than you'd get without it. The counts are
 - `support WHERE AXES` holds a point still, given its number, or a set, given its name. The set may come later in the file, but it has to be there. AXES is `x`, `y`, `z`, `xy`, `xz`, `yz` or `xyz`. Supports may overlap or repeat.
 - `end` shows that the file wasn't cut short.
 
+Spaces and tabs separate words. A kind or a set's name, in a support too, can't contain a comma, a semicolon, a control character or any other sort of space, such as a no-break space (Unicode's categories Cc and Z). Every command refuses such a line, and says which character it found. **Any other character is part of the word,** as in `bar3`, `bar-3` or `flange_45°`, so a number that's joined on that way isn't a point, and isn't renumbered.
+
 Sets and supports make no points neighbors. They're written after the loads, the set lines and then the supports, each in their original order, and no line is merged, sorted or dropped. Those that you add to mesh.txt are restored too.
 
 A line of any other kind is refused. Comments move to the top, unedited, so **a point's number in a comment goes stale**: after `apply`, `# fixed at point 12` may name the wrong point.

@@ -3,12 +3,14 @@
 import cores
 import io
 import system
+import unicode
 import ./numbering { Number }
 
 pub type Problem =
   | expected(form: LogLine)
   | bad_number
   | bad_value
+  | bad_name(hidden: Char)
   | late_point
   | repeated_point(Number)
   | unknown_point(Number)
@@ -30,6 +32,7 @@ Invalid is Shown {
       :expected(form) => "expected {form}"
       :bad_number => "a point's number has to be a whole number from 1 to 2^63 - 1"
       :bad_value => "a coordinate or a force has to be a finite number, such as -1.5 or 2e6"
+      :bad_name(hidden) => "there's {describe(hidden)} in a kind or a set's name"
       :late_point => "all points have to come before the elements, loads, sets and supports"
       :repeated_point(number) => "point {number} is listed twice"
       :unknown_point(number) => "there's no point {number}"
@@ -44,6 +47,18 @@ Invalid is Shown {
     }
 
     if @line is some(line) { "line {line}: {message}" } else { message }
+  }
+}
+
+// Names a character that a kind can't have, with its code if an editor might not show it.
+fn describe(hidden: Char) -> LogLine {
+  code = Int(hidden).hex(4).upper_ascii()
+  match hidden {
+    ',' => "a comma"
+    ';' => "a semicolon"
+    '\u{a0}' => "a no-break space (U+{code})"
+    _ if unicode.category(hidden) is :control => "a control character (U+{code})"
+    else => "a special space (U+{code})"
   }
 }
 

@@ -1,4 +1,5 @@
 // The text format of a mesh, which README.md describes.
+import unicode
 import ./digits
 import ./kinds { Kinds }
 import ./lines { Format, Invalid, Problem, Reading, Tally, Words }
@@ -171,9 +172,10 @@ fn add_row(
 
 fn Content.add_support(edit self, numbering: Numbering, edit words: Words) {
   target = words.next() else fail Problem.expected(support_form)
+  set_name = to_kind(target)
   axes = Axes.from_name(words.next()?.utf8() else "") else fail Problem.expected(support_form)
   if words.next() is not none { fail Problem.expected(support_form) }
-  place: Place = if to_kind(target) is some(name) {
+  place: Place = if set_name is some(name) {
     _ = @wanted_sets.get_or_insert(name, words.line_number)
     :set(name)
   } else {
@@ -184,8 +186,21 @@ fn Content.add_support(edit self, numbering: Numbering, edit words: Words) {
 }
 
 // A kind begins with a letter. Otherwise a line that left out its kind would lose its first point.
+// It would also lose one that only seemed to be a word of its own, so that's a failure.
 fn to_kind(word: [u8]) -> Str? {
-  if (try word.first()).is_letter() { word.utf8() } else { none }
+  first = try word.first()
+  if first.is_digit() { return none }
+  kind = try word.utf8()
+  for c in kind.chars {
+    if looks_like_separator(c) { fail Problem.bad_name(c) }
+  }
+
+  if first.is_letter() { kind } else { none }
+}
+
+fn looks_like_separator(c: Char) -> Bool {
+  if c is '!'..='~' { return c is ',' | ';' }
+  unicode.category(c) is :control | :space_separator | :line_separator | :paragraph_separator
 }
 
 fn find(numbering: Numbering, number: Number) -> u32 {
@@ -245,7 +260,12 @@ inline fn Content.quick_element(edit self, numbering: Numbering, line: [u8]) -> 
   kind_start = try quick.next_word(line, "element".size)
   kind_end = try quick.word_end(line, kind_start)
   kind = line[kind_start..kind_end]
-  new_kind = if @kinds.ends_with(kind) { none } else { some(try to_kind(kind)) }
+  new_kind = if @kinds.ends_with(kind) {
+    none
+  } else {
+    some(try (to_kind(kind) catch _ { none }))
+  }
+
   size = try @elements.add_with((edit positions) => {
     var at = try quick.next_word(line, kind_end)
     loop {

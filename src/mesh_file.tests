@@ -51,6 +51,7 @@ test "a bad line is refused, with its number" {
   bad_element = "expected `element KIND POINT...`, where KIND begins with a letter"
   bad_set = "expected `set NAME POINT...`, where NAME begins with a letter"
   bad_support = "expected `support WHERE AXES`, where AXES is x, y, z, xy, xz, yz or xyz"
+  in_name = "in a kind or a set's name"
   for (line, message) in [
     ("spring 1", "expected `point`, `element`, `load`, `set`, `support` or `end`"),
     ("point 3 0 0", "expected `point NUMBER X Y Z`"),
@@ -79,6 +80,12 @@ test "a bad line is refused, with its number" {
     ("support 1a x", bad_number),
     ("support 3 x", "there's no point 3"),
     ("support tip x", "there's no set tip"),
+    ("element bar;1 2", "there's a semicolon {in_name}"),
+    ("element bar\u{c}1 2", "there's a control character (U+000C) {in_name}"),
+    ("set root,7 1 10", "there's a comma {in_name}"),
+    ("set root\u{202f}1,2", "there's a special space (U+202F) {in_name}"),
+    ("support root\u{a0}xyz", "there's a no-break space (U+00A0) {in_name}"),
+    ("support 1,2 x", bad_number),
     ("end now", "there's more after `end`"),
   ] {
     expect refusal("point 1 0 0 0\npoint 2 0 0 0\n{line}\nend") == "line 3: {message}"
