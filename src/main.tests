@@ -252,6 +252,34 @@ test "a piece takes the narrowest start, and on a tie the one that's named first
   })
 }
 
+const lettered_plate = "# plate,\u{a0}clamped; 2 sets\n{plate_points}" + """
+  element étrier 7 3 12 1
+  element 板4 1 12 5 10
+  element quad-4 3 9 2 12
+  element quad4 12 2 8 5
+  element quad4 9 11 6 2
+  element quad4 2 6 4 8
+  set øvre 7 1 10
+  set flange_45° 11 6 4
+  support øvre xyz
+  support flange_45° z
+  support 4 y
+  end
+
+  """
+
+test "a kind, a name or a start may begin with any letter" with scenarios {
+  with_tool(() => {
+    write_file("plate.txt", lettered_plate)
+    expect run_command("apply plate.txt out --start øvre") == CommandResult {
+      stdout: "points: 12\nelements: 6\nold bandwidth: 11\nnew bandwidth: 4\n"
+        + "pieces swept from øvre: 1\n",
+    }
+
+    expect run_command("restore out") == CommandResult { stdout: lettered_plate }
+  })
+}
+
 test "one start can serve several pieces" with scenarios {
   points = """
     point 13 0 100 0

@@ -311,6 +311,29 @@ test "a name that's ruled out is refused on any line, and in chunks of any size"
   expect outcome(() => in_chunks(text, 1 + 2 * Int(step))) == "refused: {message}"
 }
 
+test "a name may begin with a letter of any script, and with nothing else" {
+  point = "point 1 0 0 0\n"
+  for c in "øØǅʰª板\u{10400}".chars {
+    text = "{point}element {c} 1\nelement {c}1 1\nset {c} 1\nsupport {c} x\nend\n"
+    expect written(parse(text)) == text
+  }
+
+  // These are a digit, a numeral, an accent, two signs and two characters with no width.
+  for c in "１Ⅷ\u{301}×_\u{200b}\u{feff}".chars {
+    expect refusal("{point}element {c}a 1\nend").ends_with("where KIND begins with a letter")
+    expect refusal("{point}set {c}a 1\nend").ends_with("where NAME begins with a letter")
+    expect refusal("{point}support {c}a x\nend").starts_with("line 2: a point's number has to be")
+  }
+
+  latin_1: [u8; 1] = [0xf8]
+  expect parse(concat([point, "set ", latin_1, "vre 1\nend"])) fails Invalid { line: some(2), .. }
+}
+
+test "names that only look the same are different sets" {
+  expect refusal("point 1 0 0 0\nset \u{c5} 1\nsupport \u{212b} x\nend")
+    == "line 3: there's no set \u{212b}"
+}
+
 test "lines that conflict across chunks are refused, with the right number" {
   points = List.filled_by(20, i => "point {i + 1} 0 0 0\n").join("")
   loads = List.filled_by(20, i => "load {i + 1} 0 0 0\n").join("")
