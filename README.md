@@ -82,9 +82,9 @@ A start never gives a larger bandwidth than you'd get without it. The counts are
     end
 
 - `point NUMBER X Y Z`. Numbers are positive, may have gaps and may be in any order. All the points come first.
-- `element KIND POINT...` joins any number of points, and each is a neighbor of all the others. KIND is any word that begins with a letter, such as `tet10`, and is passed through.
+- `element KIND POINT...` joins any number of points, and each is a neighbor of all the others. KIND is any word that begins with a letter of any script (Unicode's category L, in UTF-8), such as `tet10` or `étrier`, and is passed through.
 - `load POINT FX FY FZ`, at most once for each point.
-- `set NAME POINT...` lists one or more points. NAME is spelled like a KIND, and case matters. Lines with the same name make one set. A point may be in many sets, or in one twice.
+- `set NAME POINT...` lists one or more points. NAME is spelled like a KIND, and is compared byte for byte, so case matters. Lines with the same name make one set. A point may be in many sets, or in one twice.
 - `support WHERE AXES` holds a point still, given its number, or a set, given its name. The set may come later in the file, but it has to be there. AXES is `x`, `y`, `z`, `xy`, `xz`, `yz` or `xyz`. Supports may overlap or repeat.
 - `end` shows that the file wasn't cut short.
 

@@ -188,14 +188,14 @@ fn Content.add_support(edit self, numbering: Numbering, edit words: Words) {
 // A kind begins with a letter. Otherwise a line that left out its kind would lose its first point.
 // It would also lose one that only seemed to be a word of its own, so that's a failure.
 fn to_kind(word: [u8]) -> Str? {
-  first = try word.first()
+  (first, _) = try word.decode_char(0)
   if first.is_digit() { return none }
   kind = try word.utf8()
   for c in kind.chars {
     if looks_like_separator(c) { fail Problem.bad_name(c) }
   }
 
-  if first.is_letter() { kind } else { none }
+  if unicode.is_letter(first) { kind } else { none }
 }
 
 fn looks_like_separator(c: Char) -> Bool {
