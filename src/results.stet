@@ -37,16 +37,32 @@ spec fn word_end(line: [u8]) -> Int {
 
 spec fn is_row(line: [u8]) -> Bool { line.get(word_start(line)) is some('0'..='9') }
 
+// Whether a line has a digit with nothing before it but blanks, quotes, plus signs, form feeds,
+// no-break spaces and byte order marks. Its reader would take that for a point's number.
+spec fn looks_like_row(line: [u8]) -> Bool {
+  decreases line.size
+
+  match line {
+    ['0'..='9', ..] => true
+    [' ' | '\t' | '"' | '\'' | '+' | 0x0c, ..] => looks_like_row(line[1..])
+    [0xc2, 0xa0, ..] => looks_like_row(line[2..])
+    [0xef, 0xbb, 0xbf, ..] => looks_like_row(line[3..])
+    else => false
+  }
+}
+
 // The number that `undo` gives to the point that a row names, if there's such a point.
 spec fn old_number(row: [u8], undo: Mapping) -> Int? {
   number = try row[word_start(row)..word_end(row)].parse_digits(10)
   undo.new_numbers()[try undo.before.numbers().find(number)]
 }
 
-// Whether a line has a lone carriage return, or is a row that names no point.
+// Whether a line has a lone carriage return, is a row that names no point, or only looks like a
+// row.
 spec fn is_faulty(line: [u8], undo: Mapping) -> Bool {
   (any at in 0..line.size { line[at] == '\r' and line.get(at + 1) != '\n' })
     or (is_row(line) and old_number(line, undo) is none)
+    or (looks_like_row(line) and not is_row(line))
 }
 
 spec fn restored_line(line: [u8], undo: Mapping) -> [u8] {
