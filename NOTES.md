@@ -16,6 +16,7 @@
 13. Sets and supports make no points neighbors. By themselves they change no count, bandwidth or mapping.
 14. `restore --results` prints each row of my table once, under the old number of its own point, and nothing else in the table changes. A table that's refused isn't printed at all.
 15. A mesh is refused if a kind or a set's name has a comma, a semicolon, a control character or any sort of space in it, wherever its line stands.
+16. A table is refused if any line of it only looks like a row, such as `"2",0.7`, since that would keep a new number among old ones.
 
 ## Other rules
 - A new numbering runs from 1 with no gaps. Closing the gaps between numbers counts as a smaller bandwidth, where it makes one.
@@ -34,7 +35,7 @@
 - `restore` compares the check last, so any other reason to refuse the folder is the one that's reported.
 - `--results` makes all of `restore`'s checks of the folder before it opens the table, so a fault in the folder is the one that's reported. The run is also refused if mapping.txt changes while the table is being read.
 - A table has no comments and no `end`. Such lines are copied like any heading, and rows after them count. A table that was cut short isn't noticed, even in the middle of a number.
-- A heading that begins with a digit, such as `4 points`, is a row. A line that begins with a sign or a quote isn't one, so its number stays as it is.
+- A heading that begins with a digit, such as `4 points`, is a row.
 - A mesh's values are read as 64-bit floats, and written with the fewest digits that give the same float, so `1.50` becomes `1.5`, and `1e-400` becomes `0`. `restore` gives back the same bytes only for a file that was already laid out and spelled that way.
 - Point numbers go up to 2^63 - 1. A mesh can have 2^32 - 1 points, as many mentions of points in elements, and as many again in sets.
 - A file counts as changed if its size or its time has. So one that's only touched during a run is refused, and a write that keeps both isn't noticed.

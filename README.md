@@ -39,7 +39,9 @@ Your solver reads tmp/new/mesh.txt, and prints a table under the new numbers, su
 
 A *row* is a line that begins with a digit, after any spaces or tabs. Its first word runs to the next space, tab or comma, and is a point's new number, perhaps with leading zeros. Only that word is replaced. All the rest is copied byte for byte, so columns aren't lined up again. A point may have several rows or none, and the table needs no `end`.
 
-A table is refused if it has a row whose first word isn't one of the new numbers, a lone carriage return, or no rows at all. That gives exit code 1 and names the first faulty line, and none of the table is printed. The folder is checked just as it is without `--results`.
+A table is refused if it has a row whose first word isn't one of the new numbers, a line that only looks like a row, a lone carriage return, or no rows at all. That gives exit code 1 and names the first faulty line, and none of the table is printed. The folder is checked just as it is without `--results`.
+
+A line *only looks like a row* if it isn't one, but has a digit with nothing before it but spaces, tabs, quotes (`"` or `'`), plus signs, form feeds, no-break spaces and byte order marks, as in `"2",0.7` or `+3 0.1`. The last two count only in UTF-8, and a byte order mark at the file's start is allowed before a row. **Any other line is copied,** such as `"point","u"`, `+---+` or `-1,2`, so a point's number in it stays the new one.
 
 **Nothing ties a table to its folder.** One from another run, or one that already has its old numbers, gets wrong numbers with no warning if all of its own are among the new ones.
 
@@ -139,7 +141,7 @@ These hold for a mesh of any size, from when it has been read until it's handed 
 - Once it has read both files, and found them unchanged, `restore` refuses a folder if the mapping's new numbers aren't the mesh's, or the mesh has a check whose digits aren't the mapping's. It accepts any other. That holds with `--results` too.
 - `apply` saves its mapping's check and then all of your comments. `restore` finds that very line, and prints the other comments and no more.
 - `restore --results` replaces each row's first word with the old number that the mapping gives for it, and changes no other byte of the table.
-- A table is never printed if it has no rows, a lone carriage return or a row that names no new number. The step that checks a table refuses no other, and finds the first faulty line. That the command then prints a good table, or reports that line, is only tested.
+- A table is never printed if it has no rows, a lone carriage return, a row that names no new number or a line that only looks like a row. The step that checks a table refuses no other, and finds the first faulty line. That the command then prints a good table, or reports that line, is only tested.
 
 **It isn't proved that your files belong together.** An old number is that of the same physical point only if the mapping and the table both go with this mesh.txt. The check catches another run's mapping, short of a remote chance, and that's only tested. Nothing checks where a table came from.
 

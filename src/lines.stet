@@ -21,10 +21,13 @@ pub type Problem =
   | after_end
   | no_end
   | not_new_number
+  | hidden_row
   | no_rows
 
 // `line` is none if the problem isn't on any one line.
 pub data Invalid { line: Int? = none, problem: Problem }
+
+const padding: LogLine = "a quote, a plus sign, a form feed, a no-break space or a byte order mark"
 
 Invalid is Shown {
   fn text(self) -> LogLine {
@@ -43,6 +46,7 @@ Invalid is Shown {
       :after_end => "there's more after `end`"
       :no_end => "there's no `end` line, so the file may have been cut short"
       :not_new_number => "the row's first word isn't one of the new numbers"
+      :hidden_row => "{padding} comes before the line's first number"
       :no_rows => "there are no rows, which are lines that begin with a point's new number"
     }
 

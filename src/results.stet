@@ -5,6 +5,8 @@ import ./mapping { Mapping }
 import ./mesh { Mesh, is_renumbered }
 
 const separator = ascii_set(" \t,")
+const ascii_padding = ascii_set(" \t\"'+\u{c}")
+const no_break_space = "\u{a0}"
 
 // The size of the byte order mark at the table's start, or 0.
 spec fn mark_size(text: [u8]) -> Int {
@@ -147,6 +149,7 @@ fn restore_line(text: [u8], undo: Mapping, edit output: List<u8>) -> (Int, Bool)
   (size, line) = lines.first_line(text)
   start = line.skip(0, blank)
   if line.get(start) is not some('0'..='9') {
+    if has_digit_after_padding(text[..size]) { fail Problem.hidden_row }
     output.extend(text[..size])
     return (size, false)
   }
@@ -158,4 +161,23 @@ fn restore_line(text: [u8], undo: Mapping, edit output: List<u8>) -> (Int, Bool)
   output.extend("{undo.new_number(position)}")
   output.extend(text[end..size])
   (size, true)
+}
+
+// If such a line were copied, its new number would pass for an old one.
+fn has_digit_after_padding(line: [u8]) -> Bool {
+  claim result == looks_like_row(line)
+
+  var rest = line
+  loop {
+    invariant looks_like_row(rest) == looks_like_row(line)
+
+    first = rest.first() else return false
+    if ascii_padding.has(first) {
+      rest = rest[1..]
+    } else {
+      rest = rest.strip_prefix(no_break_space)
+        else rest.strip_prefix(byte_order_mark)
+        else return first.is_digit()
+    }
+  }
 }
