@@ -633,6 +633,22 @@ test "a table is refused if a line that looks like a row would keep its new numb
   })
 }
 
+test "a second --results is refused, before anything is read" with scenarios {
+  with_strip(() => {
+    write_file("case1.txt", "1 0.5\n")
+    write_file("case2.txt", "2 0.7\n")
+    for arguments in [
+      "out --results case1.txt --results case2.txt",
+      "--results=case1.txt out --results case1.txt",
+      "missing --results x --results y",
+    ] {
+      result = run_command("restore {arguments}")
+      expect result.exit_code == 2 and result.stdout == ""
+      expect result.stderr.contains("--results was given twice")
+    }
+  })
+}
+
 test "a table may be in the folder, and a numbering that was kept may have gaps" with scenarios {
   last = Int.max_value()
   with_tool(() => {
