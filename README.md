@@ -39,7 +39,7 @@ Your solver reads tmp/new/mesh.txt, and prints a table under the new numbers, su
 
 A *row* is a line that begins with a digit, after any spaces or tabs. Its first word runs to the next space, tab or comma, and is a point's new number, perhaps with leading zeros. Only that word is replaced. All the rest is copied byte for byte, so columns aren't lined up again. A point may have several rows or none, and the table needs no `end`.
 
-A table is refused if it has a row whose first word isn't one of the new numbers, a line that only looks like a row, a lone carriage return, or no rows at all. That gives exit code 1 and names the first faulty line, and none of the table is printed. The folder is checked just as it is without `--results`.
+A table is refused if it has a row whose first word isn't one of the new numbers, a line that only looks like a row, a lone carriage return, or no rows at all. That gives exit code 1 and names the first faulty line, and none of the table is printed. The folder is checked just as it is without `--results`. A run takes one table, and a second `--results` gives exit code 2.
 
 A line *only looks like a row* if it isn't one, but has a digit with nothing before it but spaces, tabs, quotes (`"` or `'`), plus signs, form feeds, no-break spaces and byte order marks, as in `"2",0.7` or `+3 0.1`. The last two count only in UTF-8, and a byte order mark at the file's start is allowed before a row. **Any other line is copied,** such as `"point","u"`, `+---+` or `-1,2`, so a point's number in it stays the new one.
 

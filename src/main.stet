@@ -315,7 +315,7 @@ fn describe_size(mesh: Mesh) -> Text {
 }
 
 fn main() -> u8 {
-  command = cli.read<Command>("renumber") catch e { return cli.report(e) }
+  command = cli.read<Command>("renumber", reject_repeats: true) catch e { return cli.report(e) }
   {
     match command {
       :measure(mesh) => measure(mesh.path())
