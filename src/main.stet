@@ -64,6 +64,9 @@ claim before print_results(printed) {
     and printed == results.restored(given, undo)
 }
 
+// No write is large, since the runtime stops a program that loses 64 MB before it can report that.
+claim before Stdout.write(bytes) { bytes.size <= 1 << 20 }
+
 // No other code changes a file.
 claim never uses files except [files.read, save_result]
 
