@@ -203,7 +203,9 @@ fn save_result(folder: Path, document: Document, mapping: Mapping) {
 }
 
 fn print(fill: fn(fn([u8]) fails io.Error) fails io.Error) {
-  io.with_stdout(fill) catch e {
+  io.with_stdout(add => {
+    fill(text => for piece in text.chunks(lines.chunk_size) { add(piece) })
+  }) catch e {
     fail Failure { cause: :unwritable, message: "the output is incomplete: {e.unquoted()}" }
   }
 }
@@ -299,10 +301,7 @@ fn restore(folder: Path, results_path: Path?) {
   print_results(reading(path, () => results.restore(given, undo)))
 }
 
-// If one huge write were lost, the runtime would stop the program before we could report it.
-fn print_results(text: [u8]) {
-  print(add => for piece in text.chunks(lines.chunk_size) { add(piece) })
-}
+fn print_results(text: [u8]) { print(add => add(text)) }
 
 fn print_mesh(document: Document) {
   pages = document.page_count()
