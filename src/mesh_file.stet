@@ -191,7 +191,7 @@ fn to_kind(word: [u8]) -> Str? {
   (first, _) = try word.decode_char(0)
   if first.is_digit() { return none }
   kind = try word.utf8()
-  for c in kind.chars {
+  for c in kind[word.skip(0, ordinary)..].chars {
     if looks_like_separator(c) { fail Problem.bad_name(c) }
   }
 
@@ -199,9 +199,12 @@ fn to_kind(word: [u8]) -> Str? {
 }
 
 fn looks_like_separator(c: Char) -> Bool {
-  if c is '!'..='~' { return c is ',' | ';' }
+  if c is ',' | ';' { return true }
   unicode.category(c) is :control | :space_separator | :line_separator | :paragraph_separator
 }
+
+// Most kinds have only these, which are skipped for speed.
+const ordinary = ascii_set_where(byte => not looks_like_separator(Char(byte)))
 
 fn find(numbering: Numbering, number: Number) -> u32 {
   numbering.position(number) else fail Problem.unknown_point(number)
