@@ -1,5 +1,8 @@
 # Notes
 
+## Open question
+- Should a kind or a name also be refused for a character with no width, such as U+200B, or a comma of another script, such as U+FF0C? They aren't in Cc or Z, and I took "a comma" and "a semicolon" to mean `,` and `;`. So `set root，7 1` is a set named `root，7`, and its 7 isn't renumbered.
+
 ## Rules that must always hold
 1. Every element still joins the same physical points, in the same order.
 2. Every point keeps its coordinates and its load. None is lost or doubled, even if nothing connects to it.
@@ -34,8 +37,7 @@
 - The check's digits are the sum, modulo 2^64, of mix(mix(OLD) + NEW) for each pair, where mix is SplitMix64's scrambler. Saved folders depend on that. It catches accidents, and not a forgery.
 - `restore` compares the check last, so any other reason to refuse the folder is the one that's reported.
 - `--results` makes all of `restore`'s checks of the folder before it opens the table, so a fault in the folder is the one that's reported. The run is also refused if mapping.txt changes while the table is being read.
-- A table has no comments and no `end`. Such lines are copied like any heading, and rows after them count. A table that was cut short isn't noticed, even in the middle of a number.
-- A heading that begins with a digit, such as `4 points`, is a row.
+- A table has no comments and no `end`. Such lines are copied like any heading, and rows after them count.
 - A mesh's values are read as 64-bit floats, and written with the fewest digits that give the same float, so `1.50` becomes `1.5`, and `1e-400` becomes `0`. `restore` gives back the same bytes only for a file that was already laid out and spelled that way.
 - Point numbers go up to 2^63 - 1. A mesh can have 2^32 - 1 points, as many mentions of points in elements, and as many again in sets.
 - A file counts as changed if its size or its time has. So one that's only touched during a run is refused, and a write that keeps both isn't noticed.

@@ -17,7 +17,7 @@ Renumbers a structural mesh by reverse Cuthill-McKee, so that connected points h
 
 Its folder mustn't exist yet, and appears whole or not at all. If no candidate has a smaller bandwidth, it says so, and saves the mesh with the numbers that it had.
 
-The exit code is 1 for an invalid file or a mapping that isn't the mesh's, 2 for a wrong command line or a file that can't be read or changes while it's being read, and 3 for output that can't be written.
+The exit code is 1 for an invalid file or a mapping that isn't the mesh's, 2 for a wrong command line or a file that can't be read or changes while it's being read, 3 for output that can't be written, and 102 for running out of memory.
 
 ## Results under your old numbers
 
@@ -44,6 +44,10 @@ A table is refused if it has a row whose first word isn't one of the new numbers
 A line *only looks like a row* if it isn't one, but has a digit with nothing before it but spaces, tabs, quotes (`"` or `'`), plus signs, form feeds, no-break spaces and byte order marks, as in `"2",0.7` or `+3 0.1`. The last two count only in UTF-8, and a byte order mark at the file's start is allowed before a row. **Any other line is copied,** such as `"point","u"`, `+---+` or `-1,2`, so a point's number in it stays the new one.
 
 **Nothing ties a table to its folder.** One from another run, or one that already has its old numbers, gets wrong numbers with no warning if all of its own are among the new ones.
+
+**Any line that begins with a digit is a row.** So a table of elements' stresses, or a heading such as `12 points`, is renumbered as if it named points.
+
+**A table that was cut short isn't noticed,** even if the cut is in the middle of a number.
 
 ## Supports, and sweeping from a flange
 
@@ -161,6 +165,7 @@ The proofs are about runs that finish, and don't rule out a stop on an internal 
 
 - Turning text into a mesh or a mapping and back, and the wording of the report. Reading in chunks is compared with reading a line at a time, and each value that's written with what its float would give. The proved rules are also tested from file to file, on generated meshes and on large ones.
 - That a lone carriage return is refused wherever it is, with the right line, and after any earlier fault. Most lines of a mesh or a mapping are read by a quick path that has no proof of that.
+- Which characters a kind or a name may have, and that a line with any other is refused wherever it stands. Every character is tried inside a name, and a sample at its start.
 - Reading a table's bytes and printing them, the wording and exit code of each refusal, and which of two faults on one line is reported. Generated and damaged tables are compared with a plain version, and four million rows go through the built program.
 - That different mappings get different digits. That's tried on every order of up to seven points, and every swap among 130. The digits of large mappings are compared with a separate program's.
 - That a valid mesh never trips an internal check.
@@ -169,4 +174,5 @@ The proofs are about runs that finish, and don't rule out a stop on an internal 
 - That a support or a start that names no set is refused, and that sets and supports change no mapping by themselves.
 - That the coordinates and loads need no second copy. Sorting and renumbering are run in too little memory for one. All that `apply` and `restore` allocate for a mesh is also held to a budget that one more copy, made anywhere, would break.
 - That `apply` overwrites nothing and saves both files or neither, despite a kill, a power loss, a failing disk or a second run.
+- That `restore` exits with 3 when the room for its output runs out, however long a line or the comments are. It's only proved that no one write to standard output is over a megabyte, which that depends on.
 - That an answer never mixes two versions of a file that changed during the run, provided that its size or its time changed too.
