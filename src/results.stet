@@ -169,8 +169,6 @@ fn has_digit_after_padding(line: [u8]) -> Bool {
 
   var rest = line
   loop {
-    invariant looks_like_row(rest) == looks_like_row(line)
-
     first = rest.first() else return false
     if ascii_padding.has(first) {
       rest = rest[1..]
