@@ -174,5 +174,5 @@ The proofs are about runs that finish, and don't rule out a stop on an internal 
 - That a support or a start that names no set is refused, and that sets and supports change no mapping by themselves.
 - That the coordinates and loads need no second copy. Sorting and renumbering are run in too little memory for one. All that `apply` and `restore` allocate for a mesh is also held to a budget that one more copy, made anywhere, would break.
 - That `apply` overwrites nothing and saves both files or neither, despite a kill, a power loss, a failing disk or a second run.
-- That `restore` exits with 3 when the room for its output runs out, however long a line or the comments are. It's only proved that no one write to standard output is over a megabyte, which that depends on.
+- That `restore` exits with 3 when the room for its output runs out, however long a line or the comments are. That depends on printing in small pieces, and only the pieces' size is proved.
 - That an answer never mixes two versions of a file that changed during the run, provided that its size or its time changed too.
