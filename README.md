@@ -37,7 +37,7 @@ Your solver reads tmp/new/mesh.txt, and prints a table under the new numbers, su
         7  -4.10E-02  -1.50E+00
        12  NaN        NaN
 
-A *row* is a line that begins with a digit, after any spaces or tabs. Its first word runs to the next space, tab or comma, and is a point's new number, perhaps with leading zeros. Only that word is replaced. All the rest is copied byte for byte, so columns aren't lined up again. A point may have several rows or none, and the table needs no `end`.
+A *row* is a line that begins with a digit, after any spaces or tabs. Its first word runs to the next space, tab or comma, and is a point's new number, perhaps with leading zeros. Only that word is replaced. All the rest is copied byte for byte, so columns aren't lined up again. A point may have several rows or none, and a table has no comments and no `end`: such lines are copied like any heading, and rows after them count.
 
 A table is refused if it has a row whose first word isn't one of the new numbers, a line that only looks like a row, a lone carriage return, or no rows at all. That gives exit code 1 and names the first faulty line, and none of the table is printed. The folder is checked just as it is without `--results`. A run takes one table, and a second `--results` gives exit code 2.
 
@@ -94,7 +94,7 @@ A start never gives a larger bandwidth than you'd get without it. The counts are
 - `support WHERE AXES` holds a point still, given its number, or a set, given its name. The set may come later in the file, but it has to be there. AXES is `x`, `y`, `z`, `xy`, `xz`, `yz` or `xyz`. Supports may overlap or repeat.
 - `end` shows that the file wasn't cut short.
 
-Spaces and tabs separate words. A kind or a set's name, in a support too, can't contain a comma, a semicolon, a control character or any other sort of space, such as a no-break space (Unicode's categories Cc and Z). Every command refuses such a line, and says which character it found. **Any other character is part of the word,** as in `bar3`, `bar-3` or `flange_45°`, so a number that's joined on that way isn't a point, and isn't renumbered.
+Spaces and tabs separate words. A kind or a set's name, in a support too, can't contain a comma, a semicolon, a control character or any other sort of space, such as a no-break space (Unicode's categories Cc and Z). Every command refuses such a line, and says which character it found. **Any other character is part of the word,** as in `bar3`, `bar-3` or `flange_45°`, so a number that's joined on that way isn't a point, and isn't renumbered. That includes a character with no width, such as U+200B, and another script's comma, such as U+FF0C.
 
 Sets and supports make no points neighbors. They're written after the loads, the set lines and then the supports, each in their original order, and no line is merged, sorted or dropped. Those that you add to mesh.txt are restored too.
 
