@@ -39,6 +39,18 @@ test "measure prints the bandwidth" with scenarios {
   })
 }
 
+test "the bandwidth counts the gaps between numbers" with scenarios {
+  with_tool(() => {
+    write_file(
+      "gaps.txt",
+      "\u{feff}point 500 3 0 0\r\npoint 2 0 0 0\r\npoint 3 1 0 0\r\npoint 10 2 0 0\r\n\r\n"
+        + "element tri3 10 3 2\r\nelement mass 500\r\nset ends 2 500\r\nsupport ends xyz\r\nend",
+    )
+    expect run_command("measure gaps.txt")
+      == CommandResult { stdout: "points: 4\nelements: 2\nbandwidth: 8\n" }
+  })
+}
+
 test "a mesh that's missing or invalid is refused" with scenarios {
   with_tool(() => {
     expect run_command("measure x") == refused(2, "x: no such file or folder")
@@ -431,6 +443,81 @@ test "restore prints the original, whatever order the mapping's lines are in" wi
     expect run_command("restore out") == CommandResult { stdout: chain }
     write_file("out/mapping.txt", "5 3\n3 5\n1 4\n4 1\n2 2\nend\n")
     expect run_command("restore out") == CommandResult { stdout: chain }
+  })
+}
+
+test "a loosely written mesh is restored in the program's own layout and spelling" with scenarios {
+  loose = """
+    point 40 1.50 +2 2e3
+    point 10 0 -0 1e-400
+    # between
+    point 5 9 9 9
+    point 30 0.250 0.10 -1.250000e+01
+    point 20 007 0 0
+    load 40 0 0 -9.810
+    element bar 10 20
+       # indented \u{20}
+    element tri3 20 30 30
+    element\tbar  30 40
+    load 5 1 0 0
+    end
+
+    """
+  tidy = """
+    # between
+    # indented
+    point 5 9 9 9
+    point 10 0 -0 0
+    point 20 7 0 0
+    point 30 0.25 0.1 -12.5
+    point 40 1.5 2 2000
+    element bar 10 20
+    element tri3 20 30 30
+    element bar 30 40
+    load 5 1 0 0
+    load 40 0 0 -9.81
+    end
+
+    """
+  with_tool(() => {
+    write_file("loose.txt", loose)
+    expect run_command("apply loose.txt out")
+      == CommandResult { stdout: "points: 5\nelements: 3\nold bandwidth: 10\nnew bandwidth: 1\n" }
+    write_file("other.txt", "point 1 0 0 0\nend\n")
+    expect run_command("apply other.txt out") == refused(3, "out: it already exists")
+    expect run_command("restore out") == CommandResult { stdout: tidy }
+
+    // Even a heading is a row, if it begins with a digit.
+    expect restore_results("moved.txt", "1 alone\n2 root\n3 a\n4 b\n5 tip\n3 points left out\n")
+      == CommandResult { stdout: "5 alone\n10 root\n20 a\n30 b\n40 tip\n20 points left out\n" }
+
+    write_file("out/mapping.txt", "5 1\n10 2\n20 3\n30 4\n40 6\nend\n")
+    expect run_command("restore out --results missing.txt")
+      == refused(1, "out: the new numbers in mapping.txt aren't the points of mesh.txt")
+  })
+}
+
+test "a character with no width, or another script's comma, is part of a name" with scenarios {
+  (kind, name) = ("bar\u{200b}1", "root\u{ff0c}1")
+  with_tool(() => {
+    write_file(
+      "old/mesh.txt",
+      "point 1 0 0 0\npoint 2 10 0 0\nelement {kind} 2\nset {name} 2\nsupport {name} x\nend\n",
+    )
+    write_file("old/mapping.txt", "10 2\n20 1\nend\n")
+    expect run_command("restore old") == CommandResult {
+      stdout: "point 10 10 0 0\npoint 20 0 0 0\nelement {kind} 10\nset {name} 10\n"
+        + "support {name} x\nend\n",
+    }
+  })
+}
+
+test "a mesh that's cut short is reported ahead of a faulty mapping" with scenarios {
+  with_tool(() => {
+    write_file("cut/mesh.txt", "point 1 0 0 0\npoint 2 10 0 0\nelement bar 1 2\n")
+    write_file("cut/mapping.txt", "10 2\n20\nend\n")
+    expect run_command("restore cut")
+      == refused(1, "cut/mesh.txt: there's no `end` line, so the file may have been cut short")
   })
 }
 
