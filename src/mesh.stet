@@ -1,6 +1,6 @@
 // A structural model: points with their loads, the elements that join them, sets and supports.
 import parallel
-import ./kinds { Kinds }
+import ./names { Names }
 import ./loads { Loads }
 import ./mapping { Mapping }
 import ./numbering { Numbering }
@@ -15,7 +15,7 @@ pub type Mesh {
   pub readonly points: List<Vector>,
   // Each row has the positions of one element's points.
   pub readonly elements: Rows,
-  pub readonly kinds: Kinds,
+  pub readonly kinds: Names,
   pub readonly loads: Loads,
   pub readonly sets: Sets,
   pub readonly supports: List<Support>,
@@ -30,7 +30,7 @@ pub fn Mesh.new(
   take numbering: Numbering,
   take points: List<Vector>,
   take elements: Rows,
-  take kinds: Kinds,
+  take kinds: Names,
   take loads: Loads,
   take sets: Sets = Sets {},
   take held: List<Support> = [],

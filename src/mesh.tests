@@ -68,7 +68,7 @@ fn turn(edit mesh: Mesh) {
 }
 
 fn large_mesh(take loads: Loads) -> Mesh {
-  Mesh.new(Numbering.consecutive(large_size), many_vectors(), Rows.new(), Kinds.new(), loads)
+  Mesh.new(Numbering.consecutive(large_size), many_vectors(), Rows.new(), Names.new(), loads)
 }
 
 test "renumbering fits in memory that a second copy of the points wouldn't" {

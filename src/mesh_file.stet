@@ -1,7 +1,7 @@
 // The text format of a mesh, which README.md describes.
 import unicode
 import ./digits
-import ./kinds { Kinds }
+import ./names { Names }
 import ./lines { Format, Invalid, Problem, Reading, Tally, Words }
 import ./loads { Loads }
 import ./marks { Marks }
@@ -23,7 +23,7 @@ pub type Content {
   numbers: Listing = Listing.new(),
   points: List<Vector> = [],
   elements: Rows = Rows.new(),
-  kinds: Kinds = Kinds.new(),
+  kinds: Names = Names.new(),
   loaded: List<u32> = [],
   forces: List<Vector> = [],
   sets: Sets = Sets {},
@@ -139,11 +139,11 @@ fn Content.parse(edit self, numbering: Numbering?, keyword: [u8], edit words: Wo
 fn Content.parse_body(edit self, numbering: Numbering, keyword: [u8], edit words: Words) {
   if keyword == "point" { fail Problem.late_point }
   if keyword == "element" {
-    return add_row(edit @elements, edit @kinds, numbering, edit words, element_form)
+    return parse_named_row(edit @elements, edit @kinds, numbering, edit words, element_form)
   }
 
   if keyword == "set" {
-    return add_row(edit @sets.lines, edit @sets.names, numbering, edit words, set_form)
+    return parse_named_row(edit @sets.lines, edit @sets.names, numbering, edit words, set_form)
   }
 
   if keyword == "support" { return @add_support(numbering, edit words) }
@@ -153,26 +153,26 @@ fn Content.parse_body(edit self, numbering: Numbering, keyword: [u8], edit words
   @forces.push(force)
 }
 
-// Reads the rest of an element's line, or of a set's, whose name is spelled like a kind.
-fn add_row(
+// Reads the rest of an element's line or a set's, which is a name and then some points.
+fn parse_named_row(
   edit all: Rows,
-  edit kinds: Kinds,
+  edit row_names: Names,
   numbering: Numbering,
   edit words: Words,
   form: LogLine,
 ) {
-  kind = to_kind(words.next() else "".bytes) else fail Problem.expected(form)
+  name = to_name(words.next() else "".bytes) else fail Problem.expected(form)
   var positions = List<u32>()
   while words.next() is some(word) { positions.push(find(numbering, lines.to_number(word))) }
   if positions.is_empty() { fail Problem.expected(form) }
   if positions.size > rows.max_items - all.items.size { fail Problem.too_large }
   all.add(positions)
-  kinds.add(kind)
+  row_names.add(name)
 }
 
 fn Content.add_support(edit self, numbering: Numbering, edit words: Words) {
   target = words.next() else fail Problem.expected(support_form)
-  set_name = to_kind(target)
+  set_name = to_name(target)
   axes = Axes.from_name(words.next()?.utf8() else "") else fail Problem.expected(support_form)
   if words.next() is not none { fail Problem.expected(support_form) }
   place: Place = if set_name is some(name) {
@@ -187,7 +187,7 @@ fn Content.add_support(edit self, numbering: Numbering, edit words: Words) {
 
 // A kind begins with a letter. Otherwise a line that left out its kind would lose its first point.
 // It would also lose one that only seemed to be a word of its own, so that's a failure.
-fn to_kind(word: [u8]) -> Str? {
+fn to_name(word: [u8]) -> Str? {
   (first, _) = try word.decode_char(0)
   if first.is_digit() { return none }
   kind = try word.utf8()
@@ -266,7 +266,7 @@ inline fn Content.quick_element(edit self, numbering: Numbering, line: [u8]) -> 
   new_kind = if @kinds.ends_with(kind) {
     none
   } else {
-    some(try (to_kind(kind) catch _ { none }))
+    some(try (to_name(kind) catch _ { none }))
   }
 
   size = try @elements.add_with((edit positions) => {
@@ -366,22 +366,22 @@ simd fn write_points(mesh: Mesh, from: Int, to: Int, edit output: Page) {
 simd fn write_rows(
   keyword: [u8],
   all: Rows,
-  kinds: Kinds,
+  row_names: Names,
   numbering: Numbering,
   part: Int,
   edit output: Page,
 ) {
   from = all.rows_before(part * mentions_per_page)
   to = all.rows_before((part + 1) * mentions_per_page)
-  kinds.each_run(from, to, (kind, first, end) => {
+  row_names.each_run(from, to, (name, first, end) => {
     mentions = Int(all.starts[end]) - all.starts[first]
     output.add_with(
-      (end - first) * (keyword.size + kind.size + 1) + mentions * digits.room,
+      (end - first) * (keyword.size + name.size + 1) + mentions * digits.room,
       (edit out) => {
         var at = 0
         for row in first..end {
           at = put(edit out, at, keyword)
-          at = put(edit out, at, kind)
+          at = put(edit out, at, name)
           at = put(edit out, at, " ")
           for position in all.row(row) {
             at = put_number(edit out, at, numbering.number(position), ' ')

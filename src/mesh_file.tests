@@ -34,7 +34,7 @@ test "reads points, loads, elements and comments" {
   expect document.mesh.loads.positions == [1]
   expect document.mesh.loads.forces.map(force => floats(force)) == [[0.0, 0.0, -9.81]]
   expect document.mesh.elements.row(0) == [1, 0]
-  var kinds = Kinds.new()
+  var kinds = Names.new()
   kinds.add("bar")
   expect document.mesh.kinds == kinds
 }

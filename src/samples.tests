@@ -2,7 +2,7 @@
 import random
 import sim
 import ./graph { Graph }
-import ./kinds { Kinds }
+import ./names { Names }
 import ./loads { Loads }
 import ./mesh { Mesh }
 import ./numbering { Listing, Number }
@@ -22,7 +22,7 @@ pub fn vector(x: Int, y: Int = 0, z: Int = 0) -> Vector { [value_of(x), value_of
 
 // Each point's x is its number. `loaded` has positions, and the load's z is the same number.
 pub fn mesh_of(numbers: [Number], elements: [List<u32>], loaded: [u32] = []) -> Mesh {
-  var points = numbers.map(number => vector(number)), kinds = Kinds.new()
+  var points = numbers.map(number => vector(number)), kinds = Names.new()
   sorted = Listing.of(numbers).sort_along(edit points)
   for _ in elements { kinds.add("any") }
   forces = loaded.map(position => vector(0, 0, sorted.number(position)))

@@ -1,9 +1,9 @@
 // A mesh's named sets of points. Their lines are kept as they came, since a set may be a path.
-import ./kinds { Kinds }
+import ./names { Names }
 import ./rows { Rows }
 
 // Each row has the positions of one line's points. Lines with the same name make one set.
-pub data Sets { lines: Rows = Rows.new(), names: Kinds = Kinds.new() }
+pub data Sets { lines: Rows = Rows.new(), names: Names = Names.new() }
 
 pub fn Sets.has(self, name: Str) -> Bool { @names.has(name) }
 

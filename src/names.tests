@@ -1,6 +1,6 @@
-test "joined runs give each element its own kind" (given: List<u8>, cut: u8, from: u8) {
+test "joined runs give each row its own name" (given: List<u8>, cut: u8, from: u8) {
   names = given.map(n => "k{n % 3}")
-  var first = Kinds.new(), second = Kinds.new()
+  var first = Names.new(), second = Names.new()
   for at, name in names {
     if at < cut % 8 { first.add(name) } else { second.add(name) }
   }
