@@ -1,70 +1,9 @@
 // What the mesh and mapping files share: lines of words, and a last line that says `end`. A table
-// of results shares just their line endings, and how a fault is reported.
+// of results shares just their line endings.
 import cores
 import io
-import system
-import unicode
+import ./fault { Invalid, Problem }
 import ./numbering { Number }
-
-pub type Problem =
-  | expected(form: LogLine)
-  | bad_number
-  | bad_value
-  | bad_name(hidden: Char)
-  | late_point
-  | repeated_point(Number)
-  | unknown_point(Number)
-  | unknown_set(Text)
-  | second_load(Number)
-  | too_large
-  | lone_return
-  | after_end
-  | no_end
-  | not_new_number
-  | hidden_row
-  | no_rows
-
-// `line` is none if the problem isn't on any one line.
-pub data Invalid { line: Int? = none, problem: Problem }
-
-const padding: LogLine = "a quote, a plus sign, a form feed, a no-break space or a byte order mark"
-
-Invalid is Shown {
-  fn text(self) -> LogLine {
-    message: LogLine = match @problem {
-      :expected(form) => "expected {form}"
-      :bad_number => "a point's number has to be a whole number from 1 to 2^63 - 1"
-      :bad_value => "a coordinate or a force has to be a finite number, such as -1.5 or 2e6"
-      :bad_name(hidden) => "there's {describe(hidden)} in a kind or a set's name"
-      :late_point => "all points have to come before the elements, loads, sets and supports"
-      :repeated_point(number) => "point {number} is listed twice"
-      :unknown_point(number) => "there's no point {number}"
-      :unknown_set(name) => "there's no set {system.unquoted_line(name)}"
-      :second_load(number) => "point {number} already has a load"
-      :too_large => "there are more than 2^32 - 1 points, or mentions of points in elements or sets"
-      :lone_return => "there's a carriage return with no line feed after it"
-      :after_end => "there's more after `end`"
-      :no_end => "there's no `end` line, so the file may have been cut short"
-      :not_new_number => "the row's first word isn't one of the new numbers"
-      :hidden_row => "{padding} comes before the line's first number"
-      :no_rows => "there are no rows, which are lines that begin with a point's new number"
-    }
-
-    if @line is some(line) { "line {line}: {message}" } else { message }
-  }
-}
-
-// Names a character that a kind can't have, with its code if an editor might not show it.
-fn describe(hidden: Char) -> LogLine {
-  code = Int(hidden).hex(4).upper_ascii()
-  match hidden {
-    ',' => "a comma"
-    ';' => "a semicolon"
-    '\u{a0}' => "a no-break space (U+{code})"
-    _ if unicode.category(hidden) is :control => "a control character (U+{code})"
-    else => "a special space (U+{code})"
-  }
-}
 
 // What's left of a line. In a format's `scan`, the lines are numbered from the start of its text.
 pub type Words { line: [u8], pub readonly line_number: Int, at: Size = 0 }
@@ -79,8 +18,19 @@ pub inline fn Words.next(edit self) -> [u8]? {
 }
 
 pub fn to_number(word: [u8]) -> Number {
-  digits = word.parse_digits(10) else fail Problem.bad_number
-  Number.of(digits) else fail Problem.bad_number
+  if word.parse_digits(10) is some(digits) and Number.of(digits) is some(number) { return number }
+  fail Problem("a point's number has to be a whole number from 1 to 2^63 - 1")
+}
+
+// A mesh and a mapping both have these three faults.
+pub fn expected(form: LogLine) -> Problem { Problem("expected {form}") }
+
+pub fn too_large() -> Problem {
+  Problem("there are more than 2^32 - 1 points, or mentions of points in elements or sets")
+}
+
+pub fn repeated_point(number: Number) -> Invalid {
+  Invalid { problem: Problem("point {number} is listed twice") }
 }
 
 // A kind of file. `parse` is the plain way to read it, and says what's wrong with a line. `scan` is
@@ -114,7 +64,10 @@ pub data Tally { line_count: Int = 0, comments: List<u8> = [] }
 pub inline fn first_line(text: [u8]) -> (Int, [u8]) {
   (whole, rest) = text.cut('\n')
   line = if rest is none { whole } else { whole.strip_suffix("\r") else whole }
-  if line.has('\r') { fail Problem.lone_return }
+  if line.has('\r') {
+    fail Problem("there's a carriage return with no line feed after it")
+  }
+
   (whole.size + Int(rest is not none), line)
 }
 
@@ -171,7 +124,10 @@ pub fn Reading.new<F>(take format: F) -> Reading<F> { Reading { format } }
 
 // Returns the format, with all that it has read, and the comments.
 pub fn Reading.finish<F>(take self) -> (F, List<u8>) {
-  if not @has_ended { fail Invalid { problem: :no_end } }
+  if not @has_ended {
+    fail Invalid { problem: Problem("there's no `end` line, so the file may have been cut short") }
+  }
+
   (take @format, take @tally.comments)
 }
 
@@ -196,7 +152,7 @@ pub fn Reading.parse<F: Format + Owned>(edit self, given: [u8]) fails Invalid {
     var words = Words { line: line else continue, line_number: number }
     first = words.next() else panic("the line isn't blank")
     if @has_ended or (first == "end" and words.next() is not none) {
-      fail Invalid { line: number, problem: :after_end }
+      fail Invalid { line: number, problem: Problem("there's more after `end`") }
     } else if first == "end" {
       @has_ended = true
     } else {

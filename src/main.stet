@@ -4,8 +4,9 @@ import cores
 import file_trees
 import io
 import system
+import ./fault { Invalid }
 import ./improve { Outcome, improve }
-import ./lines { Format, Invalid, Reading }
+import ./lines { Format, Reading }
 import ./mapping { Mapping }
 import ./mapping_check
 import ./mapping_file

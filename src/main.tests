@@ -703,15 +703,15 @@ test "a table that's invalid or can't be read is refused, and none of it is prin
 }
 
 test "a table is refused if a line that looks like a row would keep its new number" with scenarios {
-  hidden = "a quote, a plus sign, a form feed, a no-break space or a byte order mark comes before "
+  padded = "a quote, a plus sign, a form feed, a no-break space or a byte order mark comes before "
     + "the line's first number"
   with_tool(() => {
     write_file("plate.txt", lettered_plate)
     _ = run_command("apply plate.txt out --start øvre")
     expect restore_results("quoted.csv", "\"point\",\"u\"\n1,0.5\n \"2\",0.7\n+3,0.1\n99,0\n")
-      == refused(1, "quoted.csv: line 3: {hidden}")
+      == refused(1, "quoted.csv: line 3: {padded}")
     expect restore_results("joined.txt", "\u{feff}1 0.5\r\n\u{feff}  2 0.7\r\n3 0.1\r\n")
-      == refused(1, "joined.txt: line 2: {hidden}")
+      == refused(1, "joined.txt: line 2: {padded}")
 
     above = "\"point\",\"u1\"\n+---+\n\u{c} step 2\n\u{c}\r\n"
     below = "\u{feff}point u2\n-1,2\n# 3 left out\n"

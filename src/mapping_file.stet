@@ -1,6 +1,7 @@
 // The text format of a mapping: a line for each point, with its old number and then its new one.
 import ./digits
-import ./lines { Format, Invalid, Problem, Reading, Tally, Words }
+import ./fault { Invalid, Problem }
+import ./lines { Format, Reading, Tally, Words, expected }
 import ./mapping { Mapping }
 import ./numbering { Listing, Number }
 import ./page { Page, put_number }
@@ -36,9 +37,9 @@ pub Reader is Format {
 }
 
 fn Reader.add_pair(edit self, first: [u8], edit words: Words) {
-  second = words.next() else fail Problem.expected(pair_form)
-  if words.next() is not none { fail Problem.expected(pair_form) }
-  if @old_numbers.size >= permutation.max_size { fail Problem.too_large }
+  second = words.next() else fail expected(pair_form)
+  if words.next() is not none { fail expected(pair_form) }
+  if @old_numbers.size >= permutation.max_size { fail lines.too_large() }
   @old_numbers.push(lines.to_number(first))
   @new_numbers.push(lines.to_number(second))
 }
@@ -76,7 +77,7 @@ pub fn finish(take reading: Reading<Reader>) -> Mapping {
 fn Reader.into_mapping(take self) -> Mapping {
   Reader { old_numbers, new_numbers } = take self
   Mapping.of_pairs(old_numbers, new_numbers) catch repeated {
-    fail Invalid { problem: :repeated_point(repeated.number) }
+    fail lines.repeated_point(repeated.number)
   }
 }
 

@@ -1,8 +1,8 @@
 // A structural model: points with their loads, the elements that join them, sets and supports.
 import parallel
-import ./names { Names }
 import ./loads { Loads }
 import ./mapping { Mapping }
+import ./names { Names }
 import ./numbering { Numbering }
 import ./rows { Rows, is_relabeled }
 import ./sets { Sets }

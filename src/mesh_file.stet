@@ -1,11 +1,13 @@
 // The text format of a mesh, which README.md describes.
+import system
 import unicode
 import ./digits
-import ./names { Names }
-import ./lines { Format, Invalid, Problem, Reading, Tally, Words }
+import ./fault { Invalid, Problem }
+import ./lines { Format, Reading, Tally, Words, expected }
 import ./loads { Loads }
 import ./marks { Marks }
 import ./mesh { Mesh }
+import ./names { Names }
 import ./numbering { Listing, Number, Numbering }
 import ./page { Page, put, put_number, put_value }
 import ./permutation
@@ -53,7 +55,9 @@ pub fn finish(take reading: Reading<Reader>) -> Document {
   var (reader, comments) = reading.finish()
   reader.close_points()
   for name, line in reader.all.wanted_sets {
-    if not reader.all.sets.has(name) { fail Invalid { line, problem: :unknown_set(name) } }
+    if not reader.all.sets.has(name) {
+      fail Invalid { line, problem: Problem("there's no set {system.unquoted_line(name)}") }
+    }
   }
 
   Reader { all, numbering, .. } = take reader
@@ -74,7 +78,8 @@ pub Reader is Format {
 
     @all.parse(@numbering, keyword, edit words)
     if keyword == "load" and @all.loaded.last() is some(position) and @has_load.set(position) {
-      fail Problem.second_load((@numbering else panic("it was just set")).number(position))
+      number = (@numbering else panic("it was just set")).number(position)
+      fail Problem("point {number} already has a load")
     }
   }
 
@@ -123,21 +128,24 @@ fn Reader.close_points(edit self) fails Invalid {
   @has_load = Marks.new(@all.points.size)
   @numbering = replace(edit @all.numbers, Listing.new())
       .sort_along(edit @all.points) catch repeated {
-    fail Invalid { problem: :repeated_point(repeated.number) }
+    fail lines.repeated_point(repeated.number)
   }
 }
 
 fn Content.parse(edit self, numbering: Numbering?, keyword: [u8], edit words: Words) {
   if numbering is some(known) { return @parse_body(known, keyword, edit words) }
-  if keyword != "point" { fail Problem.expected(any_form) }
-  if @points.size >= permutation.max_size { fail Problem.too_large }
+  if keyword != "point" { fail expected(any_form) }
+  if @points.size >= permutation.max_size { fail lines.too_large() }
   (number, place) = number_and_vector(edit words, point_form)
   @numbers.push(number)
   @points.push(place)
 }
 
 fn Content.parse_body(edit self, numbering: Numbering, keyword: [u8], edit words: Words) {
-  if keyword == "point" { fail Problem.late_point }
+  if keyword == "point" {
+    fail Problem("all points have to come before the elements, loads, sets and supports")
+  }
+
   if keyword == "element" {
     return parse_named_row(edit @elements, edit @kinds, numbering, edit words, element_form)
   }
@@ -147,7 +155,7 @@ fn Content.parse_body(edit self, numbering: Numbering, keyword: [u8], edit words
   }
 
   if keyword == "support" { return @add_support(numbering, edit words) }
-  if keyword != "load" { fail Problem.expected(any_form) }
+  if keyword != "load" { fail expected(any_form) }
   (number, force) = number_and_vector(edit words, load_form)
   @loaded.push(find(numbering, number))
   @forces.push(force)
@@ -161,20 +169,20 @@ fn parse_named_row(
   edit words: Words,
   form: LogLine,
 ) {
-  name = to_name(words.next() else "".bytes) else fail Problem.expected(form)
+  name = to_name(words.next() else "".bytes) else fail expected(form)
   var positions = List<u32>()
   while words.next() is some(word) { positions.push(find(numbering, lines.to_number(word))) }
-  if positions.is_empty() { fail Problem.expected(form) }
-  if positions.size > rows.max_items - all.items.size { fail Problem.too_large }
+  if positions.is_empty() { fail expected(form) }
+  if positions.size > rows.max_items - all.items.size { fail lines.too_large() }
   all.add(positions)
   row_names.add(name)
 }
 
 fn Content.add_support(edit self, numbering: Numbering, edit words: Words) {
-  target = words.next() else fail Problem.expected(support_form)
+  target = words.next() else fail expected(support_form)
   set_name = to_name(target)
-  axes = Axes.from_name(words.next()?.utf8() else "") else fail Problem.expected(support_form)
-  if words.next() is not none { fail Problem.expected(support_form) }
+  axes = Axes.from_name(words.next()?.utf8() else "") else fail expected(support_form)
+  if words.next() is not none { fail expected(support_form) }
   place: Place = if set_name is some(name) {
     _ = @wanted_sets.get_or_insert(name, words.line_number)
     :set(name)
@@ -192,7 +200,9 @@ fn to_name(word: [u8]) -> Str? {
   if first.is_digit() { return none }
   kind = try word.utf8()
   for c in kind[word.skip(0, ordinary)..].chars {
-    if looks_like_separator(c) { fail Problem.bad_name(c) }
+    if looks_like_separator(c) {
+      fail Problem("there's {describe(c)} in a kind or a set's name")
+    }
   }
 
   if unicode.is_letter(first) { kind } else { none }
@@ -203,11 +213,23 @@ fn looks_like_separator(c: Char) -> Bool {
   unicode.category(c) is :control | :space_separator | :line_separator | :paragraph_separator
 }
 
+// Names such a character, with its code if an editor might not show it.
+fn describe(separator: Char) -> LogLine {
+  code = Int(separator).hex(4).upper_ascii()
+  match separator {
+    ',' => "a comma"
+    ';' => "a semicolon"
+    '\u{a0}' => "a no-break space (U+{code})"
+    _ if unicode.category(separator) is :control => "a control character (U+{code})"
+    else => "a special space (U+{code})"
+  }
+}
+
 // Most kinds have only these, which are skipped for speed.
 const ordinary = ascii_set_where(byte => not looks_like_separator(Char(byte)))
 
 fn find(numbering: Numbering, number: Number) -> u32 {
-  numbering.position(number) else fail Problem.unknown_point(number)
+  numbering.position(number) else fail Problem("there's no point {number}")
 }
 
 simd fn scan_points(text: [u8], edit tally: Tally) -> Content? {
@@ -284,18 +306,19 @@ inline fn Content.quick_element(edit self, numbering: Numbering, line: [u8]) -> 
 
 // Reads the rest of a line that has the given form.
 fn number_and_vector(edit words: Words, form: LogLine) -> (Number, Vector) {
-  number = lines.to_number(words.next() else fail Problem.expected(form))
+  number = lines.to_number(words.next() else fail expected(form))
   vector = [
     next_value(edit words, form),
     next_value(edit words, form),
     next_value(edit words, form),
   ]
-  if words.next() is not none { fail Problem.expected(form) }
+  if words.next() is not none { fail expected(form) }
   (number, vector)
 }
 
 fn next_value(edit words: Words, form: LogLine) -> Value {
-  Value.parse(words.next() else fail Problem.expected(form)) else fail Problem.bad_value
+  Value.parse(words.next() else fail expected(form))
+    else fail Problem("a coordinate or a force has to be a finite number, such as -1.5 or 2e6")
 }
 
 // A page has about half a megabyte.

@@ -1,5 +1,4 @@
-// A name for each of many rows: the kind of each element, such as tet4, or the name of each set
-// line.
+// A name for each of many rows, such as the kinds of the elements, or the names of the set lines.
 
 // Rows with one name mostly come together. `name` is an index into the names.
 data Run { end: u32, name: u32 }

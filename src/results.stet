@@ -1,12 +1,11 @@
 // A solver's table of results. A *row* is a line that begins with a digit, after any blanks, and
 // its first word is a point's new number.
-import ./lines { Invalid, Problem, blank, byte_order_mark }
+import ./fault { Invalid, Problem }
+import ./lines { blank, byte_order_mark }
 import ./mapping { Mapping }
 import ./mesh { Mesh, is_renumbered }
 
 const separator = ascii_set(" \t,")
-const ascii_padding = ascii_set(" \t\"'+\u{c}")
-const no_break_space = "\u{a0}"
 
 // The size of the byte order mark at the table's start, or 0.
 spec fn mark_size(text: [u8]) -> Int {
@@ -133,7 +132,7 @@ pub fn restore(text: [u8], undo: Mapping) -> List<u8> fails Invalid {
     has_rows = has_rows or was_row
   }
 
-  if not has_rows { fail Invalid { problem: :no_rows } }
+  if not has_rows { fail Invalid { problem: no_rows() } }
   output
 }
 
@@ -149,18 +148,34 @@ fn restore_line(text: [u8], undo: Mapping, edit output: List<u8>) -> (Int, Bool)
   (size, line) = lines.first_line(text)
   start = line.skip(0, blank)
   if line.get(start) is not some('0'..='9') {
-    if has_digit_after_padding(text[..size]) { fail Problem.hidden_row }
+    if has_digit_after_padding(text[..size]) { fail only_looks_like_row() }
     output.extend(text[..size])
     return (size, false)
   }
 
   end = start + line[start..].find_in_or_end(separator)
-  number = line[start..end].parse_digits(10) else fail Problem.not_new_number
-  position = undo.before.position(number) else fail Problem.not_new_number
+  number = line[start..end].parse_digits(10) else fail not_new_number()
+  position = undo.before.position(number) else fail not_new_number()
   output.extend(text[..start])
   output.extend("{undo.new_number(position)}")
   output.extend(text[end..size])
   (size, true)
+}
+
+fn no_rows() -> Problem {
+  Problem("there are no rows, which are lines that begin with a point's new number")
+}
+
+fn not_new_number() -> Problem { Problem("the row's first word isn't one of the new numbers") }
+
+// *Padding* is what a reader would look past, to take a line's first number for a point's. The
+// message lists all of it but the blanks, which a real row may have too.
+const ascii_padding = ascii_set(" \t\"'+\u{c}")
+const no_break_space = "\u{a0}"
+
+fn only_looks_like_row() -> Problem {
+  padding: LogLine = "a quote, a plus sign, a form feed, a no-break space or a byte order mark"
+  Problem("{padding} comes before the line's first number")
 }
 
 // If such a line were copied, its new number would pass for an old one.

@@ -21,22 +21,23 @@ fn lone_return(line: Int) -> Text {
   "refused: line {line}: there's a carriage return with no line feed after it"
 }
 
-fn hidden_row(line: Int) -> Text {
+fn row_lookalike(line: Int) -> Text {
   "refused: line {line}: a quote, a plus sign, a form feed, a no-break space or a byte order mark "
     + "comes before the line's first number"
 }
 
-const no_rows = "refused: there are no rows, which are lines that begin with a point's new number"
+const has_no_rows =
+  "refused: there are no rows, which are lines that begin with a point's new number"
 
 expect answer("1 1\n2\t2\n \t3,3\r\n1\r\n10") == "2 1\n4000\t2\n \t1,3\r\n2\r\n9223372036854775807"
 expect answer("{"0".repeat(40)}9223372036854775807 0") == "7 0"
-expect answer("\u{feff}1\n\u{feff}1\n") == hidden_row(2)
+expect answer("\u{feff}1\n\u{feff}1\n") == row_lookalike(2)
 expect answer("\u{feff}1\n\u{feff}u\n") == shown("\u{feff}2\n\u{feff}u\n")
 
 test "a line that doesn't look like a row is copied, and isn't one" {
   line = each("", " \t", "end", "# 1", "-1", "+-1", ".1", ",1", "\"u1\"", "\u{c}", "\u{ff11}")
   expect answer("{line}\n1\n{line}") == shown("{line}\n2\n{line}")
-  expect answer(line) == no_rows and answer("\u{feff}{line}\r\n") == no_rows
+  expect answer(line) == has_no_rows and answer("\u{feff}{line}\r\n") == has_no_rows
 }
 
 const paddings: List<Text> = ["", " ", "\t", "\"", "'", "+", "\u{c}", "\u{a0}", "\u{feff}"]
@@ -45,14 +46,14 @@ test "a number behind any mix of padding is renumbered or refused, and never cop
   pairs = paddings.flat_map(first => paddings.map(second => first + second))
   for mix in pairs.flat_map(pair => paddings.map(third => pair + third)) {
     is_blank = mix.bytes.all(byte => byte is ' ' | '\t')
-    expect answer("3\n{mix}1") == if is_blank { "1\n{mix}2" } else { hidden_row(2) }
+    expect answer("3\n{mix}1") == if is_blank { "1\n{mix}2" } else { row_lookalike(2) }
     expect answer("3\n{mix}\n{mix}u1\n{mix}") == shown("1\n{mix}\n{mix}u1\n{mix}")
   }
 }
 
 test "a line that only looks like a row is refused in its turn, and ahead of having no rows" {
   line = each("+1", "\"1\"", "\u{c}1", "'99", "\u{feff}\u{feff}1", " \u{feff}1")
-  expect answer(line) == hidden_row(1) and answer("\u{feff}{line}\n0\n\r") == hidden_row(1)
+  expect answer(line) == row_lookalike(1) and answer("\u{feff}{line}\n0\n\r") == row_lookalike(1)
   expect answer("0\n{line}") == bad_row(1) and answer("{line}\r") == lone_return(1)
 }
 
@@ -94,7 +95,7 @@ fn plain_answer(text: [u8]) -> Text {
     if is_at_front {
       end = at + text[at..].find_or_end('\n')
       if is_lone[at..end].has(true) { return lone_return(line) }
-      if has_padded_digit(text[at..end]) { return hidden_row(line) }
+      if has_padded_digit(text[at..end]) { return row_lookalike(line) }
     }
 
     if is_at_front and text[at].is_digit() {
@@ -117,7 +118,7 @@ fn plain_answer(text: [u8]) -> Text {
     at += 1
   }
 
-  if row_count == 0 { no_rows } else { output }
+  if row_count == 0 { has_no_rows } else { output }
 }
 
 fn any_line() -> List<u8> {

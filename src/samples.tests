@@ -2,9 +2,9 @@
 import random
 import sim
 import ./graph { Graph }
-import ./names { Names }
 import ./loads { Loads }
 import ./mesh { Mesh }
+import ./names { Names }
 import ./numbering { Listing, Number }
 import ./permutation { Permutation }
 import ./rows { Rows }
