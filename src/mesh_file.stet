@@ -1,12 +1,12 @@
 // The text format of a mesh, which README.md describes.
 import system
-import unicode
 import ./digits
 import ./fault { Invalid, Problem }
 import ./lines { Format, Reading, Tally, Words, expected }
 import ./loads { Loads }
 import ./marks { Marks }
 import ./mesh { Mesh }
+import ./name_rules
 import ./names { Names }
 import ./numbering { Listing, Number, Numbering }
 import ./page { Page, put, put_number, put_value }
@@ -169,7 +169,12 @@ fn parse_named_row(
   edit words: Words,
   form: LogLine,
 ) {
-  name = to_name(words.next() else "".bytes) else fail expected(form)
+  name = match name_rules.classify(words.next() else fail expected(form)) {
+    :name(name) => name
+    :has_separator(separator) => fail name_rules.problem_with(separator)
+    :not_a_name => fail expected(form)
+  }
+
   var positions = List<u32>()
   while words.next() is some(word) { positions.push(find(numbering, lines.to_number(word))) }
   if positions.is_empty() { fail expected(form) }
@@ -180,10 +185,11 @@ fn parse_named_row(
 
 fn Content.add_support(edit self, numbering: Numbering, edit words: Words) {
   target = words.next() else fail expected(support_form)
-  set_name = to_name(target)
+  spelling = name_rules.classify(target)
+  if spelling is :has_separator(separator) { fail name_rules.problem_with(separator) }
   axes = Axes.from_name(words.next()?.utf8() else "") else fail expected(support_form)
   if words.next() is not none { fail expected(support_form) }
-  place: Place = if set_name is some(name) {
+  place: Place = if spelling is :name(name) {
     _ = @wanted_sets.get_or_insert(name, words.line_number)
     :set(name)
   } else {
@@ -192,41 +198,6 @@ fn Content.add_support(edit self, numbering: Numbering, edit words: Words) {
 
   @supports.push(Support { place, axes })
 }
-
-// A kind begins with a letter. Otherwise a line that left out its kind would lose its first point.
-// It would also lose one that only seemed to be a word of its own, so that's a failure.
-fn to_name(word: [u8]) -> Str? {
-  (first, _) = try word.decode_char(0)
-  if first.is_digit() { return none }
-  kind = try word.utf8()
-  for c in kind[word.skip(0, ordinary)..].chars {
-    if looks_like_separator(c) {
-      fail Problem("there's {describe(c)} in a kind or a set's name")
-    }
-  }
-
-  if unicode.is_letter(first) { kind } else { none }
-}
-
-fn looks_like_separator(c: Char) -> Bool {
-  if c is ',' | ';' { return true }
-  unicode.category(c) is :control | :space_separator | :line_separator | :paragraph_separator
-}
-
-// Names such a character, with its code if an editor might not show it.
-fn describe(separator: Char) -> LogLine {
-  code = Int(separator).hex(4).upper_ascii()
-  match separator {
-    ',' => "a comma"
-    ';' => "a semicolon"
-    '\u{a0}' => "a no-break space (U+{code})"
-    _ if unicode.category(separator) is :control => "a control character (U+{code})"
-    else => "a special space (U+{code})"
-  }
-}
-
-// Most kinds have only these, which are skipped for speed.
-const ordinary = ascii_set_where(byte => not looks_like_separator(Char(byte)))
 
 fn find(numbering: Numbering, number: Number) -> u32 {
   numbering.position(number) else fail Problem("there's no point {number}")
@@ -288,7 +259,8 @@ inline fn Content.quick_element(edit self, numbering: Numbering, line: [u8]) -> 
   new_kind = if @kinds.ends_with(kind) {
     none
   } else {
-    some(try (to_name(kind) catch _ { none }))
+    :name(name) = name_rules.classify(kind) else return none
+    some(name)
   }
 
   size = try @elements.add_with((edit positions) => {
