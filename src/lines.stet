@@ -90,15 +90,16 @@ fn Tally.next_line(edit self, text: [u8]) -> (Int, [u8]?) {
   (size, none)
 }
 
-// The loop of a format's `scan`. `quick` reads the line at the start of a text and returns its
-// size, or else changes nothing, and then `parse` gets that line. Returns false if `parse` does.
+// The loop of a format's `scan`, which adds each line to `part` and then returns that. `quick`
+// reads the line at the start of a text and returns its size, or else changes nothing, and then
+// `parse` gets that line. Returns none if any line has a problem.
 pub inline fn Tally.scan<P: Owned>(
   edit self,
   text: [u8],
-  edit part: P,
+  take part: P,
   quick: fn(edit P, [u8]) -> Int?,
-  parse: fn(edit P, [u8], edit Words) -> Bool,
-) -> Bool {
+  parse: fn(edit P, [u8], edit Words) fails Problem,
+) -> P? {
   var at = 0
   while at < text.size {
     if quick(edit part, text[at..]) is some(size) {
@@ -107,14 +108,14 @@ pub inline fn Tally.scan<P: Owned>(
       continue
     }
 
-    (size, line) = @next_line(text[at..]) catch _ { return false }
+    (size, line) = @next_line(text[at..]) catch _ { return none }
     at += size
     var words = Words { line: line else continue, line_number: @line_count }
     first = words.next() else panic("the line isn't blank")
-    if not parse(edit part, first, edit words) { return false }
+    parse(edit part, first, edit words) catch _ { return none }
   }
 
-  true
+  part
 }
 
 // A file that's being read. Its text is never all in memory.

@@ -47,17 +47,12 @@ fn Reader.add_pair(edit self, first: [u8], edit words: Words) {
 simd fn scan_pairs(text: [u8], edit tally: Tally) -> Reader? {
   var pairs = Reader {}
   pairs.new_numbers.reserve(text.size / 12)
-  is_read = tally.scan(
+  tally.scan(
     text,
-    edit pairs,
+    pairs,
     (edit part, line) => part.quick_pair(line),
-    (edit part, first, edit words) => {
-      part.add_pair(first, edit words) catch _ { return false }
-      true
-    },
+    (edit part, first, edit words) => part.add_pair(first, edit words),
   )
-
-  if is_read { pairs } else { none }
 }
 
 inline fn Reader.quick_pair(edit self, line: [u8]) -> Int? {

@@ -76,10 +76,10 @@ pub Reader is Format {
       @close_points()
     }
 
-    @all.parse(@numbering, keyword, edit words)
+    numbering = @numbering else return @all.parse_point(keyword, edit words)
+    @all.parse_body(numbering, keyword, edit words)
     if keyword == "load" and @all.loaded.last() is some(position) and @has_load.set(position) {
-      number = (@numbering else panic("it was just set")).number(position)
-      fail Problem("point {number} already has a load")
+      fail Problem("point {numbering.number(position)} already has a load")
     }
   }
 
@@ -132,8 +132,7 @@ fn Reader.close_points(edit self) fails Invalid {
   }
 }
 
-fn Content.parse(edit self, numbering: Numbering?, keyword: [u8], edit words: Words) {
-  if numbering is some(known) { return @parse_body(known, keyword, edit words) }
+fn Content.parse_point(edit self, keyword: [u8], edit words: Words) {
   if keyword != "point" { fail expected(any_form) }
   if @points.size >= permutation.max_size { fail lines.too_large() }
   (number, place) = number_and_vector(edit words, point_form)
@@ -206,33 +205,23 @@ fn find(numbering: Numbering, number: Number) -> u32 {
 simd fn scan_points(text: [u8], edit tally: Tally) -> Content? {
   var content = Content {}
   content.points.reserve(text.size / 32)
-  is_read = tally.scan(
+  tally.scan(
     text,
-    edit content,
+    content,
     (edit part, line) => part.quick_point(line),
-    (edit part, keyword, edit words) => {
-      part.parse(none, keyword, edit words) catch _ { return false }
-      true
-    },
+    (edit part, keyword, edit words) => part.parse_point(keyword, edit words),
   )
-
-  if is_read { content } else { none }
 }
 
 simd fn scan_body(numbering: Numbering, text: [u8], edit tally: Tally) -> Content? {
   var content = Content {}
   content.elements.reserve(text.size / 32, text.size / 6)
-  is_read = tally.scan(
+  tally.scan(
     text,
-    edit content,
+    content,
     (edit part, line) => part.quick_element(numbering, line) else part.quick_load(numbering, line),
-    (edit part, keyword, edit words) => {
-      part.parse_body(numbering, keyword, edit words) catch _ { return false }
-      true
-    },
+    (edit part, keyword, edit words) => part.parse_body(numbering, keyword, edit words),
   )
-
-  if is_read { content } else { none }
 }
 
 inline fn Content.quick_point(edit self, line: [u8]) -> Int? {
