@@ -287,54 +287,59 @@ const vectors_per_page = 12_000
 const mentions_per_page = 60_000
 const supports_per_page = 25_000
 
-// How many pages the points, the elements, the loads, the sets and the supports have.
-fn Document.sections(self) -> (Int, Int, Int, Int, Int) {
-  (
-    @mesh.points.size / vectors_per_page + 1,
-    @mesh.elements.items.size / mentions_per_page + 1,
-    @mesh.loads.forces.size / vectors_per_page + 1,
-    @mesh.sets.lines.items.size.ceil_div(mentions_per_page),
-    @mesh.supports.size.ceil_div(supports_per_page),
-  )
+// What follows the comments, in the order that it's written.
+type Section = points | elements | loads | sets | supports
+
+// The points always have a page, so even an empty mesh has one for its comments and its `end`.
+fn Section.page_count(self, mesh: Mesh) -> Int {
+  match self {
+    :points => mesh.points.size / vectors_per_page + 1
+    :elements => mesh.elements.items.size / mentions_per_page + 1
+    :loads => mesh.loads.forces.size / vectors_per_page + 1
+    :sets => mesh.sets.lines.items.size.ceil_div(mentions_per_page)
+    :supports => mesh.supports.size.ceil_div(supports_per_page)
+  }
 }
 
-pub fn Document.page_count(self) -> Int {
-  (points, elements, loads, sets, held) = @sections()
-  points + elements + loads + sets + held
-}
+pub fn Document.page_count(self) -> Int { Section.all.sum(section => section.page_count(@mesh)) }
 
 pub fn Document.write_page(self, index: Int, edit output: Page) {
-  (points, elements, loads, sets, _) = @sections()
   if index == 0 { output.add(@comments) }
-  if index < points {
-    from = index * vectors_per_page
-    write_points(@mesh, from, min(from + vectors_per_page, @mesh.points.size), edit output)
-  } else if index < points + elements {
-    write_rows(
-      "element ",
-      @mesh.elements,
-      @mesh.kinds,
-      @mesh.numbering,
-      index - points,
-      edit output,
-    )
-  } else if index < points + elements + loads {
-    from = (index - points - elements) * vectors_per_page
-    write_loads(@mesh, from, min(from + vectors_per_page, @mesh.loads.forces.size), edit output)
-  } else if index < points + elements + loads + sets {
-    part = index - points - elements - loads
-    write_rows("set ", @mesh.sets.lines, @mesh.sets.names, @mesh.numbering, part, edit output)
-  } else {
-    from = (index - points - elements - loads - sets) * supports_per_page
-    write_supports(@mesh, from, min(from + supports_per_page, @mesh.supports.size), edit output)
+  (section, local) = locate(@mesh, index)
+  match section {
+    :points => write_points(@mesh, local, edit output)
+    :elements =>
+      write_rows("element ", @mesh.elements, @mesh.kinds, @mesh.numbering, local, edit output)
+    :loads => write_loads(@mesh, local, edit output)
+    :sets =>
+      write_rows("set ", @mesh.sets.lines, @mesh.sets.names, @mesh.numbering, local, edit output)
+    :supports => write_supports(@mesh, local, edit output)
   }
 
   if index == @page_count() - 1 { output.add("end\n") }
 }
 
+// Returns the section that has one of the file's pages, and that page's index within it.
+fn locate(mesh: Mesh, index: Int) -> (Section, Int) {
+  var rest = index
+  for section in Section.all {
+    count = section.page_count(mesh)
+    if rest < count { return (section, rest) }
+    rest -= count
+  }
+
+  panic("the file has that page")
+}
+
+// Returns which of a section's lines are on one of its pages.
+fn lines_on(index: Int, per_page: Int, line_count: Size) -> (Int, Int) {
+  (index * per_page, min((index + 1) * per_page, line_count))
+}
+
 const vector_line_room = "point ".size + digits.room + 3 * value.room
 
-simd fn write_points(mesh: Mesh, from: Int, to: Int, edit output: Page) {
+simd fn write_points(mesh: Mesh, index: Int, edit output: Page) {
+  (from, to) = lines_on(index, vectors_per_page, mesh.points.size)
   output.add_with((to - from) * vector_line_room, (edit out) => {
     var at = 0
     for position in from..to {
@@ -352,11 +357,11 @@ simd fn write_rows(
   all: Rows,
   row_names: Names,
   numbering: Numbering,
-  part: Int,
+  index: Int,
   edit output: Page,
 ) {
-  from = all.rows_before(part * mentions_per_page)
-  to = all.rows_before((part + 1) * mentions_per_page)
+  from = all.rows_before(index * mentions_per_page)
+  to = all.rows_before((index + 1) * mentions_per_page)
   row_names.each_run(from, to, (name, first, end) => {
     mentions = Int(all.starts[end]) - all.starts[first]
     output.add_with(
@@ -380,7 +385,8 @@ simd fn write_rows(
   })
 }
 
-simd fn write_loads(mesh: Mesh, from: Int, to: Int, edit output: Page) {
+simd fn write_loads(mesh: Mesh, index: Int, edit output: Page) {
+  (from, to) = lines_on(index, vectors_per_page, mesh.loads.forces.size)
   output.add_with((to - from) * vector_line_room, (edit out) => {
     var at = 0
     for load in from..to {
@@ -397,7 +403,8 @@ simd fn write_loads(mesh: Mesh, from: Int, to: Int, edit output: Page) {
   })
 }
 
-fn write_supports(mesh: Mesh, from: Int, to: Int, edit output: Page) {
+fn write_supports(mesh: Mesh, index: Int, edit output: Page) {
+  (from, to) = lines_on(index, supports_per_page, mesh.supports.size)
   for support in mesh.supports[from..to] {
     output.add(match support.place {
       :point(position) => "support {mesh.numbering.number(position)} {support.axes.name}\n"
