@@ -112,17 +112,33 @@ fn reading<T: Owned>(path: Path, work: fn() -> T fails io.Error | Invalid) -> T 
   }
 }
 
-// A file that's written to meanwhile is refused, since what was read could mix two versions of it.
+// How a file stood before it was read. A file that changes meanwhile is refused, since what was
+// read could mix two versions of it.
+data Version { path: Path, stat: io.Stat? }
+
+// An open file's stat differs once it has been written to. A path's also does once another file has
+// taken its name.
+fn Version.compare(self, now: io.Stat?) {
+  if now != @stat { fail io.error(@path, :changed) }
+}
+
+fn version_of(path: Path) -> Version { Version { path, stat: reading(path, () => io.stat(path)) } }
+
+fn check_unchanged(version: Version) {
+  reading(version.path, () => version.compare(io.stat(version.path)))
+}
+
 fn read_lines<F: Format + Owned>(path: Path, take format: F) -> Reading<F> {
   file = io.open(path)
   stat = file.stat()
   if stat.kind is not :file { return read_stream(file.into_reader(), format) }
+  version = Version { path, stat }
   so_far = read_regular(file, stat.size, format) catch failure {
-    if file.stat() != stat { fail file.error(:changed) }
+    version.compare(file.stat())  // A change may be what caused the fault.
     fail failure
   }
 
-  if file.stat() != stat { fail file.error(:changed) }
+  version.compare(file.stat())
   so_far
 }
 
@@ -169,18 +185,9 @@ fn read_results(path: Path) -> List<u8> {
     file = io.open(path)
     stat = file.stat()
     text = file.read_all()
-    if stat.kind is :file and file.stat() != stat { fail file.error(:changed) }
+    if stat.kind is :file { Version { path, stat }.compare(file.stat()) }
     text
   })
-}
-
-// This differs once the file has been written to, or another has taken its name.
-fn version_of(path: Path) -> io.Stat? { reading(path, () => io.stat(path)) }
-
-fn check_unchanged(path: Path, version: io.Stat?) {
-  if version_of(path) != version {
-    fail Failure { cause: :unreadable, message: io.error(path, :changed).unquoted() }
-  }
 }
 
 // The folder appears whole or not at all, so a mesh is never found beside another run's mapping.
@@ -282,7 +289,7 @@ fn restore(folder: Path, results_path: Path?) {
   var document = read_mesh("{folder}/{mesh_name}")
 
   // If the folder was replaced meanwhile, this could be another run's mesh.
-  check_unchanged(mapping_path, version)
+  check_unchanged(version)
   if not document.mesh.undo(undo) {
     message = "{folder}: the new numbers in {mapping_name} aren't the points of {mesh_name}"
     fail Failure { cause: :bad_input, message }
@@ -298,7 +305,7 @@ fn restore(folder: Path, results_path: Path?) {
   given = read_results(path)
 
   // The table may be kept in the folder, so it too could be another run's.
-  check_unchanged(mapping_path, version)
+  check_unchanged(version)
   print_results(reading(path, () => results.restore(given, undo)))
 }
 
