@@ -276,39 +276,67 @@ fn restore(folder: Path, results_path: Path?) {
         and mapping_check.fits(saved.comments, mapping))
   }
 
+  var saved = read_folder(folder)
+  saved.restore_mesh() catch misfit {
+    fail Failure { cause: :bad_input, message: "{folder}: {misfit.message}" }
+  }
+
+  if results_path is some(path) { restore_table(saved, path) } else { print_mesh(saved.document) }
+}
+
+// What `apply` left in a folder. The mapping is kept only in reverse, and as the check that it
+// gives.
+data Saved { document: Document, undo: Mapping, own_check: List<u8>, mapping_version: Version }
+
+fn read_folder(folder: Path) -> Saved {
+  mesh_path: Path = "{folder}/{mesh_name}"
+  mapping_path: Path = "{folder}/{mapping_name}"
+
   // Reading the mapping takes scratch space, so it goes first. A fault in the mesh is still the one
   // that's reported.
-  mapping_path: Path = "{folder}/{mapping_name}"
-  (version, mapping) = (version_of(mapping_path), read_mapping(mapping_path)) catch failure {
-    _ = read_mesh("{folder}/{mesh_name}")
+  (mapping_version, mapping) = (
+    version_of(mapping_path),
+    read_mapping(mapping_path),
+  ) catch failure {
+    _ = read_mesh(mesh_path)
     fail failure
   }
 
   own_check = mapping_check.line_for(mapping)
   undo = mapping.reversed()
-  var document = read_mesh("{folder}/{mesh_name}")
+  document = read_mesh(mesh_path)
 
   // If the folder was replaced meanwhile, this could be another run's mesh.
-  check_unchanged(version)
-  if not document.mesh.undo(undo) {
-    message = "{folder}: the new numbers in {mapping_name} aren't the points of {mesh_name}"
-    fail Failure { cause: :bad_input, message }
-  }
+  check_unchanged(mapping_version)
+  Saved { document, undo, own_check, mapping_version }
+}
 
-  if mapping_check.remove(edit document.comments) is some(found) and found != own_check {
-    message = "{folder}: {mapping_name} is from another run than {mesh_name}, or was edited"
-    fail Failure { cause: :bad_input, message }
-  }
+// The two ways in which a mapping can be found not to be the mesh's.
+table Misfit   | message: Str {
+  other_points | "the new numbers in {mapping_name} aren't the points of {mesh_name}"
+  other_run    | "{mapping_name} is from another run than {mesh_name}, or was edited"
+}
 
-  path = results_path else return print_mesh(document)
-  drop(document)
+// Gives the mesh its old numbers, and takes the check out of its comments.
+fn Saved.restore_mesh(edit self) {
+  if not @document.mesh.undo(@undo) { fail Misfit.other_points }
+  if mapping_check.remove(edit @document.comments) is some(found) and found != @own_check {
+    fail Misfit.other_run
+  }
+}
+
+fn restore_table(take saved: Saved, path: Path) {
+  Saved { document, undo, mapping_version, .. } = take saved
+  drop(document)  // The table needs the room.
   given = read_results(path)
 
   // The table may be kept in the folder, so it too could be another run's.
-  check_unchanged(version)
+  check_unchanged(mapping_version)
   print_results(reading(path, () => results.restore(given, undo)))
 }
 
+// This is a function of its own so that claims can name it. Those about tables are claims on its
+// calls, so a table that went straight to `print` would get past them.
 fn print_results(text: [u8]) { print(add => add(text)) }
 
 fn print_mesh(document: Document) {
