@@ -66,7 +66,7 @@ claim before print_results(printed) {
 }
 
 // No write is large, since the runtime stops a program that loses 64 MB before it can report that.
-claim before Stdout.write(bytes) { bytes.size <= 1 << 20 }
+claim before Stdout.write(bytes) { bytes.size <= max_write_size }
 
 // No other code changes a file.
 claim never uses files except [files.read, save_result]
@@ -89,6 +89,12 @@ data Restore {
 Command is cli.Cli
 Apply is cli.Cli { starts as "--start NAME" }
 Restore is cli.Cli { results as "--results FILE" }
+
+// The claim on `Stdout.write` allows this much, and `print` keeps to it by cutting a text into
+// pieces. They're two constants so that making the pieces too large breaks the claim, and doesn't
+// loosen it.
+const max_write_size = 1 << 20
+const print_piece_size = 1 << 18
 
 const mesh_name = "mesh.txt"
 const mapping_name = "mapping.txt"
@@ -212,7 +218,7 @@ fn save_result(folder: Path, document: Document, mapping: Mapping) {
 
 fn print(fill: fn(fn([u8]) fails io.Error) fails io.Error) {
   io.with_stdout(add => {
-    fill(text => for piece in text.chunks(lines.chunk_size) { add(piece) })
+    fill(text => for piece in text.chunks(print_piece_size) { add(piece) })
   }) catch e {
     fail Failure { cause: :unwritable, message: "the output is incomplete: {e.unquoted()}" }
   }
