@@ -59,8 +59,8 @@ const gapped_strip = """
 
   """
 
-// Saves that strip in the folder `out`, where its points 25, 4000, 300 and 10 are 1 to 4.
-fn with_strip(scene: fn()) {
+// Saves `gapped_strip` in the folder `out`, where its points 25, 4000, 300 and 10 are 1 to 4.
+fn with_gapped_strip(scene: fn()) {
   with_tool(() => {
     write_file("strip.txt", gapped_strip)
     expect run_command("apply strip.txt out")

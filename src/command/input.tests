@@ -77,6 +77,17 @@ fn long_mesh(version: Int, kilobytes: Int = 600) -> Text {
   "point 1 {version} 0 0\n{"\n".pad_start(1000).repeat(kilobytes)}load 1 {version} 0 0\nend\n"
 }
 
+// A command's file operations are counted from 1. `apply` opens its mesh and gets its stat, and
+// then reads a long one in chunks.
+const second_read_of_mesh = 4
+
+// `restore` gets mapping.txt's stat by its path, opens it, and gets its stat twice more.
+const first_read_of_mapping = 5
+
+// With `--results`, it takes 14 operations to read and check a small folder, and two more to open
+// the table and get its stat.
+const start_of_reading_table = 17
+
 // Runs the command, with `change` done just before one of its file operations.
 fn run_during(command: Str, operation: Int, change: concurrent fn()) -> CommandResult {
   sim.pause_at_file_operation(operation, 1m, () => run_command(command), _ => change()).0
@@ -85,7 +96,7 @@ fn run_during(command: Str, operation: Int, change: concurrent fn()) -> CommandR
 test "apply refuses a mesh that's overwritten while it's being read" with scenarios {
   with_tool(() => {
     write_file("in", long_mesh(1))
-    result = run_during("apply in out", 4, () => write_file("in", long_mesh(2)))
+    result = run_during("apply in out", second_read_of_mesh, () => write_file("in", long_mesh(2)))
     expect read_file("out/mesh.txt") is none
     expect result == refused(2, "in: it has changed since it was read")
   })
@@ -96,7 +107,7 @@ test "restore refuses a folder that another run's takes the place of meanwhile" 
     _ = run_command("apply chain out")
     write_file("other", chain.replace("bar 2 4", "bar 2 3"))
     _ = run_command("apply other next")
-    result = run_during("restore out", 5, () => {
+    result = run_during("restore out", first_read_of_mapping, () => {
       for name in ["mesh.txt", "mapping.txt"] {
         write_file("out/{name}", saved_text("next/{name}"))
       }
@@ -107,10 +118,12 @@ test "restore refuses a folder that another run's takes the place of meanwhile" 
 }
 
 test "restore refuses a table that the solver adds to while it's being read" with scenarios {
-  with_strip(() => {
+  with_gapped_strip(() => {
     write_file("moved", "1 0.5\n2")
-    result =
-      run_during("restore out --results moved", 17, () => write_file("moved", "1 0.5\n2 1\n"))
+    result = run_during("restore out --results moved", start_of_reading_table, () => {
+      write_file("moved", "1 0.5\n2 1\n")
+    })
+
     expect result == refused(2, "moved: it has changed since it was read")
   })
 }

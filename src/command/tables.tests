@@ -3,7 +3,7 @@
 import server/scenarios { CommandResult, read_file, run_command, write_file }
 
 test "a table of results gets the old numbers, and nothing else in it changes" with scenarios {
-  with_strip(() => {
+  with_gapped_strip(() => {
     moved = " step 1, 4 points\n\n point  ux        uy\n     1  1.50E+00  -3\n"
       + "     2  1.00E+00  -2\n     3  5.00E-01  -1\n     4  0.00E+00  NaN\nend\n"
       + " step 2\n     1  3  -6 \n# 2 was left out\n"
@@ -41,7 +41,7 @@ test "a table that's invalid or can't be read is refused, and none of it is prin
     with scenarios {
   not_new = "the row's first word isn't one of the new numbers"
   no_rows = "there are no rows, which are lines that begin with a point's new number"
-  with_strip(() => {
+  with_gapped_strip(() => {
     for (name, text, message) in [
       ("twice.txt", "point ux\n1 1.5\n25 1.5\n0 0\n", "line 3: {not_new}"),
       ("floats.txt", "1 1.5\n2.0 1\n3 0.5\r4 0\n", "line 2: {not_new}"),
@@ -76,7 +76,7 @@ test "a table is refused if a line that looks like a row would keep its new numb
 }
 
 test "a second --results is refused, before anything is read" with scenarios {
-  with_strip(() => {
+  with_gapped_strip(() => {
     write_file("case1.txt", "1 0.5\n")
     write_file("case2.txt", "2 0.7\n")
     for arguments in [
@@ -98,7 +98,7 @@ test "a folder that restore refuses is refused for a table too, whatever that is
     ("mapping.txt", "25 1\n"),
     ("mesh.txt", "mesh"),
   )
-  with_strip(() => {
+  with_gapped_strip(() => {
     write_file("out/{name}", text)
     expected = run_command("restore out")
     expect expected.exit_code == 1 and run_command("restore out --results x") == expected
