@@ -1,9 +1,11 @@
+import ./plain
 import ./samples { Element, graph_of, point_count, positions }
 
 fn has_plain_degrees(graph: Graph, elements: [List<u32>]) -> Bool {
-  List.filled_by(graph.size(), point => u32(point)).all(point => {
-    graph.degree(point) == samples.neighbors(elements, graph.position(point)).size
-  })
+  neighbors = plain.neighbors_in(elements, graph.size())
+  List
+    .filled_by(graph.size(), point => u32(point))
+    .all(point => { graph.degree(point) == neighbors[graph.position(point)].size })
 }
 
 test "a graph's elements and degrees match a plain version" (given: List<Element>) {

@@ -13,6 +13,18 @@ pub fn neighbors_in(elements: [List<u32>], size: Size) -> Neighbors {
   sets.map(set => set.keys())
 }
 
+// Returns the points of each connected piece, with both in rising order. It uses no sweep.
+pub fn pieces(elements: [List<u32>], size: Size) -> List<List<u32>> {
+  var groups = List.filled_by(size, point => [u32(point)].list())
+  for element in elements {
+    joined = groups.filter(group => group.any(point => element.has(point))).flatten()
+    groups.retain(group => not joined.has(group[0]))
+    groups.push(joined.sorted())
+  }
+
+  groups.sorted()
+}
+
 // Returns the positions of the points in their proposed order.
 pub fn propose(elements: [List<u32>], size: Size) -> List<u32> {
   propose_with(elements, size, []).0
@@ -78,6 +90,7 @@ fn by_priority(neighbors: Neighbors, points: [u32]) -> List<u32> {
   points.sorted_by(point => (neighbors[point].size, point))
 }
 
+// The textbook's Cuthill-McKee order of the piece that has `start`.
 pub fn sweep(neighbors: Neighbors, start: u32) -> Sweep {
   var layers: List<List<u32>> = [[start]], reached = Set.of([start])
   loop {
@@ -119,7 +132,8 @@ pub fn sweep_from_set(neighbors: Neighbors, set: [u32]) -> List<u32> {
   order
 }
 
-fn bandwidth(neighbors: Neighbors, order: [u32]) -> Int {
+// The bandwidth of the points in `order`, if they're numbered in that order.
+pub fn bandwidth(neighbors: Neighbors, order: [u32]) -> Int {
   var ranks = Map<u32, Int>(), widest = 0
   for rank, point in order { ranks[point] = rank }
   for rank, point in order {

@@ -32,7 +32,7 @@ test "a race is won by the plain search's best sweep" (seed: u16) {
   graph = graph_of(elements, 160)
   neighbors = plain.neighbors_in(elements, 160)
   var race = Race.new(Party.new(graph, Plan { helpers: 0 }))
-  for piece in samples.plain_pieces(elements, 160) {
+  for piece in plain.pieces(elements, 160) {
     trials = plain.trials(neighbors, piece)
     best = race.run(graph, point_at(graph, trials[0].order[0]))
     expect positions(graph, best.order) == trials.min_by(trial => trial.bandwidth)?.order

@@ -1,4 +1,4 @@
-// Meshes for the tests, and plain ways to look at them.
+// Meshes and texts for the tests.
 import random
 import sim
 import ./graph { Graph }
@@ -57,52 +57,6 @@ pub fn point_at(graph: Graph, position: u32) -> u32 {
   u32(
     graph.priorities.find_where(priority => u32.wrap(priority) == position) else panic("it's there")
   )
-}
-
-// Returns the other points that share an element with this one.
-pub fn neighbors(elements: [List<u32>], point: u32) -> List<u32> {
-  shared = elements.filter(element => element.has(point)).flatten()
-  Set.of(shared).keys().filter(other => other != point)
-}
-
-// Returns the points of each connected piece, with both in rising order.
-pub fn plain_pieces(elements: [List<u32>], size: Size) -> List<List<u32>> {
-  var groups = List.filled_by(size, point => [u32(point)].list())
-  for element in elements {
-    joined = groups.filter(group => group.any(point => element.has(point))).flatten()
-    groups.retain(group => not joined.has(group[0]))
-    groups.push(joined.sorted())
-  }
-
-  groups.sorted()
-}
-
-// The textbook's Cuthill-McKee order of the piece that has `start`, as a list of layers.
-pub fn plain_layers(elements: [List<u32>], start: u32) -> List<List<u32>> {
-  var layers: List<List<u32>> = [[start]]
-  loop {
-    var next = List<u32>()
-    for point in layers[layers.size - 1] {
-      fresh =
-        neighbors(elements, point).filter(p => not layers.flatten().has(p) and not next.has(p))
-      next.append(fresh.sorted_by(p => (neighbors(elements, p).size, p)))
-    }
-
-    if next.is_empty() { return layers }
-    layers.push(next)
-  }
-}
-
-// The bandwidth of the points in `order`, if they're numbered in that order.
-pub fn plain_bandwidth(elements: [List<u32>], order: [u32]) -> Int {
-  var widest = 0
-  for at, point in order {
-    for neighbor in neighbors(elements, point) {
-      widest = max(widest, at - (order.find(neighbor) else panic("a neighbor is left out")))
-    }
-  }
-
-  widest
 }
 
 // The four-sided elements of a grid whose points are numbered row by row.

@@ -27,14 +27,15 @@ test "each piece is as it was, or in a better, reversed Cuthill-McKee order" (
   given: List<Element>,
 ) {
   elements = samples.to_lists(given)
+  neighbors = plain.neighbors_in(elements, point_count)
   order = proposed(elements, point_count)
   var at = 0
-  for piece in samples.plain_pieces(elements, point_count) {
+  for piece in plain.pieces(elements, point_count) {
     part = order[at..at + piece.size].reversed()
     expect part.sorted() == piece
     if part.reversed() != piece {
-      expect part == samples.plain_layers(elements, part[0]).flatten()
-      expect samples.plain_bandwidth(elements, part) < samples.plain_bandwidth(elements, piece)
+      expect part == plain.sweep(neighbors, part[0]).order
+      expect plain.bandwidth(neighbors, part) < plain.bandwidth(neighbors, piece)
     }
 
     at += piece.size
@@ -96,11 +97,12 @@ test "on strips with holes, starts often win, and leave no piece wider" {
     (order, counts) = proposed_with(elements, 60, sets)
     expect (order, counts) == plain.propose_with(elements, 60, sets)
     without = proposed(elements, 60)
+    neighbors = plain.neighbors_in(elements, 60)
     var at = 0, narrowed = 0
-    for piece in samples.plain_pieces(elements, 60) {
+    for piece in plain.pieces(elements, 60) {
       (part, before) = (order[at..at + piece.size], without[at..at + piece.size])
       if part != before {
-        expect samples.plain_bandwidth(elements, part) < samples.plain_bandwidth(elements, before)
+        expect plain.bandwidth(neighbors, part) < plain.bandwidth(neighbors, before)
         narrowed += 1
       }
 
@@ -118,7 +120,7 @@ test "a start has to beat the order that a piece came in, and not just its sweep
   elements = samples.grid(6, 10)
   neighbors = plain.neighbors_in(elements, 60)
   rows = List.filled_by(60, point => u32(point))
-  width = samples.plain_bandwidth(elements, plain.sweep_from_set(neighbors, rows[..6]))
+  width = plain.bandwidth(neighbors, plain.sweep_from_set(neighbors, rows[..6]))
   expect plain.trials(neighbors, rows).all(trial => trial.bandwidth > width)
   expect proposed_with(elements, 60, [copy rows[..6]]) == (rows, [0])
 }

@@ -19,16 +19,17 @@ test "a sweep from any start matches the textbook's, however it's paused" (
 ) {
   elements = samples.to_lists(given)
   graph = graph_of(elements, point_count)
+  neighbors = plain.neighbors_in(elements, point_count)
   var sweep = Sweep.new(graph), party = Party.new(graph, Plan { helpers: 0 })
-  for piece in samples.plain_pieces(elements, point_count) {
+  for piece in plain.pieces(elements, point_count) {
     start = piece[Int(choice) % piece.size]
     sweep.begin(point_at(graph, start), edit party)
     while not sweep.is_finished { sweep.advance(graph, edit party, 1 + stride % 8) }
-    layers = samples.plain_layers(elements, start)
-    expect positions(graph, sweep.order) == layers.flatten()
-    expect sweep.layer_count == layers.size
-    expect piece.size - sweep.last_layer == layers[layers.size - 1].size
-    expect sweep.bandwidth == samples.plain_bandwidth(elements, layers.flatten())
+    expected = plain.sweep(neighbors, start)
+    expect positions(graph, sweep.order) == expected.order
+    expect sweep.layer_count == expected.layers.size
+    expect piece.size - sweep.last_layer == expected.layers.last()?.size
+    expect sweep.bandwidth == expected.bandwidth
   }
 }
 
@@ -53,7 +54,7 @@ test "a sweep from any set matches the plain search's, gaps inside the set inclu
   neighbors = plain.neighbors_in(elements, point_count)
   var sweep = Sweep.new(graph), party = Party.new(graph, Plan { helpers: 0 })
   var members = Marks.new(point_count)
-  for piece in samples.plain_pieces(elements, point_count) {
+  for piece in plain.pieces(elements, point_count) {
     for whole in sets.map(set => set.map(position => u32(position))) + [piece] {
       set = whole.filter(position => piece.has(position))
       if set.is_empty() { continue }
@@ -61,7 +62,7 @@ test "a sweep from any set matches the plain search's, gaps inside the set inclu
       sweep.advance(graph, edit party)
       expected = plain.sweep_from_set(neighbors, set)
       expect positions(graph, sweep.order) == expected
-      expect sweep.bandwidth == samples.plain_bandwidth(elements, expected)
+      expect sweep.bandwidth == plain.bandwidth(neighbors, expected)
     }
   }
 }
