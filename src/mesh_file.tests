@@ -1,5 +1,5 @@
-import io
 import sim
+import ./readers { Subject }
 import ./samples
 
 fn floats(vector: Vector) -> List<F64> { vector.map(x => x.to_float()) }
@@ -14,6 +14,16 @@ fn refusal(text: Str) -> Text {
   _ = parse(text) catch e { return "{e}" }
   "accepted"
 }
+
+fn written(document: Document) -> Text {
+  var output = Page.new()
+  for index in 0..document.page_count() { document.write_page(index, edit output) }
+  output.text().utf8_lossy()
+}
+
+fn show(take reading: Reading<Reader>) -> Text { written(finish(reading)) }
+
+fn meshes() -> Subject<Reader> { Subject { fresh: Reader.new(), show } }
 
 const sample = """
   # in mm
@@ -107,12 +117,6 @@ test "a damaged file is read or refused, with no panic" (position: u8, byte: u8)
   _ = parse(text) catch _ {}
 }
 
-fn written(document: Document) -> Text {
-  var output = Page.new()
-  for index in 0..document.page_count() { document.write_page(index, edit output) }
-  output.text().utf8_lossy()
-}
-
 test "the first support that names no set is refused, unless the file has another fault" {
   filler = "# {"-".repeat(60)}\n\n".repeat(4)
   name = each("Root", "b\u{e9}am\"\\", "n".repeat(300))
@@ -128,22 +132,9 @@ test "the first support that names no set is refused, unless the file has anothe
     text = start + last_lines
     expect refusal(text) == message
     for step in [1, 100, 400] {
-      expect outcome(() => in_chunks(text, step)) == "refused: {message}"
+      expect meshes().in_chunks(text, step) == "refused: {message}"
     }
   }
-}
-
-fn in_chunks(text: [u8], step: Size) -> Document {
-  finish(lines.read_file(Reader.new(), text.size, step, (from, to) => copy text[from..to]))
-}
-
-fn outcome(work: fn() -> Document fails io.Error | Invalid) -> Text {
-  written(work() catch failure {
-    return match failure {
-      Invalid(e) => "refused: {e}"
-      io.Error(e) => "{e}"
-    }
-  })
 }
 
 // The words of each line of a valid mesh.
@@ -179,18 +170,12 @@ fn any_mesh() -> List<u8> { samples.any_layout(any_lines()) }
 
 test "a mesh in chunks of any size is read as it is a line at a time" (step: u8) {
   text = any_mesh()
-  expect written(in_chunks(text, 1 + 2 * Int(step))) == written(parse(text))
+  expect meshes().in_chunks(text, 1 + 2 * Int(step)) == written(parse(text))
 }
 
 test "a damaged mesh in chunks gets the answer that it does a line at a time" (step: u8) {
   text = samples.damaged(any_mesh())
-  expect outcome(() => in_chunks(text, 1 + 2 * Int(step))) == outcome(() => parse(text))
-}
-
-fn check_returns(text: [u8], step: Size) {
-  expected = samples.plain_answer(text, unix => outcome(() => parse(unix)))
-  expect outcome(() => parse(text)) == expected
-  expect outcome(() => in_chunks(text, step)) == expected
+  expect meshes().in_chunks(text, 1 + 2 * Int(step)) == meshes().by_lines(text)
 }
 
 test "a mesh with a lone carriage return is refused there, unless it has an earlier fault" (
@@ -198,14 +183,16 @@ test "a mesh with a lone carriage return is refused there, unless it has an earl
   is_whole: Bool,
 ) {
   text = if is_whole { any_mesh() } else { samples.damaged(any_mesh()) }
-  check_returns(samples.with_returns(text), 1 + 2 * Int(step))
+  meshes().check_returns(samples.with_returns(text), 1 + 2 * Int(step))
 }
 
 test "a carriage return is noticed at every place in a mesh" {
   points = each("point 1 0.5 1e-7 1.25e+01\npoint 2 0 0 0\r\n", "point 1 0 0 0\npoint 1 0 0 0\n")
   text = "{points} # a\n\nelement bar 1 2\nload 1 0 0 1 \n# {"-".repeat(40)}\nend\n# b".bytes
   for at in 0..=text.size {
-    for step in [1, 60, 1000] { check_returns(concat([text[..at], "\r", text[at..]]), step) }
+    for step in [1, 60, 1000] {
+      meshes().check_returns(concat([text[..at], "\r", text[at..]]), step)
+    }
   }
 }
 
@@ -256,7 +243,7 @@ test "a name that's ruled out is refused on any line, and in chunks of any size"
   text = samples.any_layout(all)
   message = refusal(text.utf8_lossy())
   expect is_bad_name(message, text.cut('@').0.count(byte => byte == '\n') + 1)
-  expect outcome(() => in_chunks(text, 1 + 2 * Int(step))) == "refused: {message}"
+  expect meshes().in_chunks(text, 1 + 2 * Int(step)) == "refused: {message}"
 }
 
 test "a name may begin with a letter of any script, and with nothing else" {
@@ -289,6 +276,6 @@ test "lines that conflict across chunks are refused, with the right number" {
   line =
     each("load 3 0 0 0", "load 20 0 0 0", "point 21 0 0 0", "element bar 1 21", "set a 21", "end")
   text = "{points}{loads}{line}\n{filler}element bar 1 2\n{filler}end\n"
-  refused = outcome(() => in_chunks(text, each(7, 100, 300)))
+  refused = meshes().in_chunks(text, each(7, 100, 300))
   expect refused == "refused: {refusal(text)}" and refused.starts_with("refused: line ")
 }

@@ -86,7 +86,8 @@ fn has_padded_digit(line: [u8]) -> Bool {
   marked != before and marked.bytes.all(byte => byte is ' ' | '\t')
 }
 
-// The ticket's rules, a byte at a time. It compares words as text, and works out no number.
+// README.md's rules for a table, a byte at a time. It compares words as text, and works out no
+// number.
 fn plain_answer(text: [u8]) -> Text {
   var output = "", at = 0, line = 1, is_at_front = true, row_count = 0
   if text.first_items(3) == [0xef, 0xbb, 0xbf] { (output, at) = (shown(text[..3]), 3) }

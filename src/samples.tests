@@ -159,18 +159,3 @@ pub fn with_returns(take text: List<u8>) -> List<u8> {
 
   text
 }
-
-// What a reader has to answer for any text, given what it answers for one with no carriage return.
-// An answer begins with "refused: " if the text is invalid.
-pub fn plain_answer(text: [u8], answer: fn([u8]) -> Text) -> Text {
-  unix = text.replace("\r\n", "\n")
-  at = unix.find('\r') else return answer(unix)
-  earlier = unix[..(unix[..at].find_last('\n') else -1) + 1]
-  var so_far = answer(earlier)
-  if so_far.contains("there's no `end` line") { so_far = answer(concat([earlier, "end"])) }
-
-  // A missing set only counts in a file that has no other fault.
-  if so_far.starts_with("refused: ") and not so_far.contains("there's no set") { return so_far }
-  line = earlier.count(byte => byte == '\n') + 1
-  "refused: line {line}: there's a carriage return with no line feed after it"
-}
