@@ -46,6 +46,13 @@ def check_mesh(name, text):
     check(name)
 
 
+def check_table(name, text):
+    """The table is for the last mesh that was checked, which has to have kept its numbers."""
+    with open("in.txt", "w") as table:
+        table.write(text)
+    check(name, "--results", "in.txt")
+
+
 # These are the parts of the output whose size has no limit.
 check_mesh("many comments", much("# element bar 1 2 x\n") + POINT)
 check_mesh("one comment", f"# {much('x')}\n{POINT}")
@@ -56,6 +63,10 @@ NAME = "n" * 4000
 check_mesh("many long kinds", POINT + much(f"element {NAME} {NUMBER}\n"))
 check_mesh("many long supports", f"{POINT}set {NAME} {NUMBER}\n" + much(f"support {NAME} x\n"))
 
-with open("in.txt", "w") as table:
-    table.write(f"{NUMBER}{much(' 0.5')}\n")
-check("one long row", "--results", "in.txt")
+check_table("one long row", f"{NUMBER}{much(' 0.5')}\n")
+check_table("four million rows", f"  {NUMBER} 0.5 NaN\r\n" * 4_000_000)
+
+# This mesh takes many pages, and a write that fails has to stop the cores that make the later ones.
+NUMBERS = range(1, 400_000)
+points = "".join(f"point {n} {n} 0 0\n" for n in NUMBERS)
+check_mesh("many pages", points + "".join(f"element bar {n} {n + 1}\n" for n in NUMBERS[:-1]))
