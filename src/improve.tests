@@ -6,7 +6,7 @@ test "a numbering with a smaller bandwidth is used" {
   var chain = mesh_of([1, 2, 3], [[0, 2], [2, 1]])
   outcome = improve(edit chain)
   expect outcome.old_bandwidth == 2 and outcome.new_bandwidth == 1
-  expect chain.points.map(point => point[0].to_float()) == [2.0, 3.0, 1.0]
+  expect chain.points.map(point => samples.float_of(point[0])) == [2.0, 3.0, 1.0]
 }
 
 test "on a tie the original is kept, even with its gaps and its other pieces" {

@@ -4,7 +4,7 @@ import ./samples
 
 fn show(take reading: Reading<Reader>) -> Text {
   found = finish(reading)
-  "{found.before.list()} {found.after.list()} {found.moves.targets}"
+  "{samples.numbers_in(found.before)} {samples.numbers_in(found.after)} {found.moves.targets}"
 }
 
 fn mappings() -> Subject<Reader> { Subject { fresh: Reader.new(), show } }

@@ -32,8 +32,8 @@ pub fn Mesh.new(
   take elements: Rows,
   take kinds: Names,
   take loads: Loads,
-  take sets: Sets = Sets {},
-  take held: List<Support> = [],
+  take sets: Sets,
+  take held: List<Support>,
 ) -> Mesh {
   require numbering.size == points.size, kinds.count() == elements.count()
   require elements.are_below(points.size)

@@ -2,11 +2,11 @@ import sim
 import tasks
 import ./numbering { Listing, Number }
 import ./permutation { Permutation }
-import ./samples { mesh_of, vector }
+import ./samples { mesh_of, numbers_in, vector }
 
 test "points are stored in order of number" {
   mesh = mesh_of([30, 10, 20], [])
-  expect mesh.numbering.list() == [10, 20, 30]
+  expect numbers_in(mesh.numbering) == [10, 20, 30]
   expect mesh.points == [vector(10), vector(20), vector(30)]
 }
 
@@ -27,7 +27,7 @@ test "renumbering moves points with their loads, and the reverse puts them back"
   mapping = Mapping.new(mesh.numbering, Numbering.consecutive(3), moves)
 
   mesh.renumber(mapping)
-  expect mesh.numbering.list() == [1, 2, 3]
+  expect numbers_in(mesh.numbering) == [1, 2, 3]
   expect mesh.points == [vector(30), vector(10), vector(20)]
   expect mesh.loads == Loads.new([0, 2], [vector(0, 0, 30), vector(0, 0, 20)])
   expect mesh.elements.row(0) == [1, 0]
@@ -68,7 +68,8 @@ fn turn(edit mesh: Mesh) {
 }
 
 fn large_mesh(take loads: Loads) -> Mesh {
-  Mesh.new(Numbering.consecutive(large_size), many_vectors(), Rows.new(), Names.new(), loads)
+  numbers = Numbering.consecutive(large_size)
+  Mesh.new(numbers, many_vectors(), Rows.new(), Names.new(), loads, Sets {}, [])
 }
 
 test "renumbering fits in memory that a second copy of the points wouldn't" {

@@ -2,7 +2,7 @@ import sim
 import ./readers { Subject }
 import ./samples
 
-fn floats(vector: Vector) -> List<F64> { vector.map(x => x.to_float()) }
+fn floats(vector: Vector) -> List<F64> { vector.map(x => samples.float_of(x)) }
 
 fn parse(text: [u8]) -> Document {
   var reading = Reading.new(Reader.new())
@@ -39,7 +39,7 @@ const sample = """
 test "reads points, loads, elements and comments" {
   document = parse(sample)
   expect document.comments == "# in mm\n# a strut\n".bytes
-  expect document.mesh.numbering.list() == [10, 20]
+  expect samples.numbers_in(document.mesh.numbering) == [10, 20]
   expect document.mesh.points.map(point => floats(point)) == [[0.0, 0.0, 0.0], [1.5, -2.0, 3000.0]]
   expect document.mesh.loads.positions == [1]
   expect document.mesh.loads.forces.map(force => floats(force)) == [[0.0, 0.0, -9.81]]

@@ -69,6 +69,7 @@ pub spec fn Listing.numbers(self) -> [Int] {
 
 pub fn Listing.new() -> Listing { Listing {} }
 
+// Only tests call this. It stays here so that its claim is proved.
 pub fn Listing.of(numbers: [Number]) -> Listing {
   claim result.numbers() == numbers
 
@@ -217,8 +218,6 @@ pub inline fn Numbering.position(self, number: Int) -> u32? {
   prove @numbers()[end - 1] < number and (end == @size or number < @numbers()[end])
   none
 }
-
-pub fn Numbering.list(self) -> List<Number> { List.filled_by(@size, position => @number(position)) }
 
 // Returns the numbers in order, with the moves that would sort them.
 pub fn sort(numbers: [Number]) -> (Numbering, Permutation) fails Repeated {

@@ -1,6 +1,8 @@
+import ./samples { numbers_in }
+
 test "sorting says where each number went" {
   (sorted, moves) = sort([30, 10, 20])
-  expect sorted.list() == [10, 20, 30] and moves.targets == [2, 0, 1]
+  expect numbers_in(sorted) == [10, 20, 30] and moves.targets == [2, 0, 1]
 }
 
 test "a number can't be used twice" {
@@ -14,7 +16,7 @@ test "a number can't be used twice" {
 test "finding a number agrees with a plain search" (given: List<Number>, other: Number) {
   (sorted, _) = sort(Set.of(given).keys())
   for number in given + [other] {
-    expect sorted.position(number).map(at => Int(at)) == sorted.list().find(number)
+    expect sorted.position(number).map(at => Int(at)) == numbers_in(sorted).find(number)
   }
 }
 
@@ -39,7 +41,7 @@ test "runs that are joined and sorted match a plain list" (
   var listing = Listing.of(numbers[..middle]), items = copy numbers
   listing.append(Listing.of(numbers[middle..]))
   sorted = listing.sort_along(edit items)
-  expect sorted.list() == numbers.sorted() and items == numbers.sorted()
+  expect numbers_in(sorted) == numbers.sorted() and items == numbers.sorted()
   expect sorted == Numbering.of_rising(Listing.of(items))
   for step in 0..260 {
     expect sorted.position(base + step).map(at => Int(at)) == items.find(base + step)

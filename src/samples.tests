@@ -5,9 +5,10 @@ import ./graph { Graph }
 import ./loads { Loads }
 import ./mesh { Mesh }
 import ./names { Names }
-import ./numbering { Listing, Number }
+import ./numbering { Listing, Number, Numbering }
 import ./permutation { Permutation }
 import ./rows { Rows }
+import ./sets { Sets }
 import ./value { Value, Vector }
 
 // With so few points, generated elements often touch, overlap and repeat a point.
@@ -20,13 +21,24 @@ fn value_of(n: Int) -> Value { Value.parse("{n}") else panic("it's a number") }
 
 pub fn vector(x: Int, y: Int = 0, z: Int = 0) -> Vector { [value_of(x), value_of(y), value_of(z)] }
 
+// The float that a value is written as.
+pub fn float_of(given: Value) -> F64 {
+  var text = [u8(0); value.room]
+  size = given.write(edit text)
+  text[..size].to_float() else panic("a value is written as a number")
+}
+
+pub fn numbers_in(all: Numbering) -> List<Number> {
+  List.filled_by(all.size, position => all.number(position))
+}
+
 // Each point's x is its number. `loaded` has positions, and the load's z is the same number.
 pub fn mesh_of(numbers: [Number], elements: [List<u32>], loaded: [u32] = []) -> Mesh {
   var points = numbers.map(number => vector(number)), kinds = Names.new()
   sorted = Listing.of(numbers).sort_along(edit points)
   for _ in elements { kinds.add("any") }
   forces = loaded.map(position => vector(0, 0, sorted.number(position)))
-  Mesh.new(sorted, points, to_rows(elements), kinds, Loads.new(copy loaded, forces))
+  Mesh.new(sorted, points, to_rows(elements), kinds, Loads.new(copy loaded, forces), Sets {}, [])
 }
 
 pub fn to_lists(elements: [Element]) -> List<List<u32>> {

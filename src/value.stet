@@ -139,12 +139,6 @@ fn write_float(float: F64, edit out: [u8]) -> Int {
   text.size
 }
 
-pub fn Value.to_float(self) -> F64 {
-  var text = [u8(0); room]
-  size = @write(edit text)
-  text[..size].to_float() else panic("a value is written as a number")
-}
-
 const scales: List<F64> = List.filled_by(max_characters + 1, whole => 10.0.powi(whole - 15))
 
 // Quickly returns the value, to about twelve digits.

@@ -1,4 +1,5 @@
 import sim
+import ./samples { float_of }
 
 fn rewritten(word: Str) -> Text? {
   var text = [u8(0); room]
@@ -41,7 +42,7 @@ test "any spelling is written as its float would be" (whole: u8) {
 
     expect rewritten(word) == plainly_rewritten(word)
     if Value.parse(word) is some(found) {
-      expect (found.estimate() - found.to_float()).abs() <= 1e-12 * found.to_float().abs()
+      expect (found.estimate() - float_of(found)).abs() <= 1e-12 * float_of(found).abs()
     }
   }
 }
