@@ -4,17 +4,15 @@
 import parallel
 import ./graph { Graph }
 import ./party { Party, Plan }
+import ./pieces { Piece, Ruler }
 import ./race { Race }
 import ./starts
-
-// A connected piece, whose points are `size` in a row from `start`. `lowest` is its first position.
-data Piece { lowest: u32, start: u32, size: u32 }
 
 type Search {
   race: Race,
   points: List<u32> = [],  // those of the pieces so far, in their proposed order
   pieces: List<Piece> = [],
-  ranks: List<u32>,  // each point's place in its piece, by the order that they came in
+  ruler: Ruler,
 }
 
 // `order` has the graph's points, with the pieces in order of their first positions. A point with
@@ -27,8 +25,7 @@ pub fn propose(graph: Graph, plan: Plan, start_sets: [List<u32>]) -> Proposal {
     party.with_helpers(graph, plan, () => order_pieces(graph, Race.new(Party.new(graph, plan))))
   var pieces_swept = List<Size>()
   if not start_sets.is_empty() {
-    bounds = pieces.map(piece => Int(piece.start)) + [points.size]
-    (points, pieces_swept) = starts.try_all(graph, plan, points, bounds, start_sets)
+    (points, pieces_swept) = starts.try_all(graph, plan, points, pieces, start_sets)
   }
 
   Proposal { order: joined(points, pieces), pieces_swept }
@@ -39,12 +36,12 @@ fn joined(take points: List<u32>, take pieces: List<Piece>) -> List<u32> {
   pieces.sort_by_int(piece => piece.lowest)
   var order = List<u32>()
   order.reserve_exact(points.size)
-  for piece in pieces { order.extend(points[piece.start..piece.start + piece.size]) }
+  for piece in pieces { order.extend(points[piece.start..piece.end]) }
   order
 }
 
 fn order_pieces(graph: Graph, take race: Race) -> (List<u32>, List<Piece>) {
-  var search = Search { race, ranks: List.filled(graph.size(), u32(0)) }
+  var search = Search { race, ruler: Ruler.new(graph) }
 
   // Most meshes are one piece, and then the points needn't be sorted to find where each starts.
   if best_connected(graph) is some(first) { search.add_piece(graph, first) }
@@ -96,22 +93,19 @@ fn Search.add_piece(edit self, graph: Graph, first: u32) {
     if not is_surely_wider(graph, own, best.bandwidth) {
       var given = copy own
       given.sort_by_int(point => graph.position(point))
-      for rank, point in given { @ranks[point] = u32(rank) }
-      width = graph.widest_gap(given, best.bandwidth, point => @ranks[point])
-      if width <= best.bandwidth { own = given }
+      if @ruler.bandwidth(graph, given, limit: best.bandwidth) <= best.bandwidth { own = given }
     }
 
     if start == 0 { @points = own } else { @points.append(own) }
   }
 
-  size = @points.size - start
-  lowest = if size == graph.size() {
+  lowest = if @points.size - start == graph.size() {
     0
   } else {
     graph.position(@points[start..].min_by(point => graph.position(point)) else first)
   }
 
-  @pieces.push(Piece { lowest, start: u32(start), size: u32(size) })
+  @pieces.push(Piece { lowest, start: u32(start), end: u32(@points.size) })
 }
 
 // Whether the order that a piece came in is wider than `width`, even with all the other pieces'

@@ -2,28 +2,29 @@
 import ./graph { Graph }
 import ./marks { Marks }
 import ./party { Party, Plan }
+import ./pieces { Piece, Ruler }
 import ./sweep { Sweep }
 
-// One of a start's points.
+// One of a start's points, with the indexes of its piece and its start.
 data Member { piece: u32, start: u32, point: u32 }
 
-// `order` has each piece's points in their best order so far, from bounds[i] to bounds[i + 1], and
-// `starts` has each start's positions. Returns the new order, and how many pieces took each start's
-// candidate.
+// `order` has each piece's points in their best order so far, and `starts` has each start's
+// positions. Returns the new order, and how many pieces took each start's candidate.
 pub fn try_all(
   graph: Graph,
   plan: Plan,
   order: [u32],
-  bounds: [Int],
+  pieces: [Piece],
   starts: [List<u32>],
 ) -> (List<u32>, List<Size>) {
-  members = by_piece(graph, order, bounds, starts)
+  members = by_piece(graph, order, pieces, starts)
   party.with_helpers(graph, plan, () => {
     var trials = Trials.new(graph, plan), best = copy order
     var counts = List.filled(starts.size, Size(0))
     for own in members.chunks_by(member => member.piece) {
-      edit piece = best[bounds[own[0].piece]..bounds[own[0].piece + 1]]
-      if trials.run(graph, edit piece, own) is some(start) { counts[start] += 1 }
+      piece = pieces[own[0].piece]
+      winner = trials.run(graph, edit best[piece.start..piece.end], own)
+      if winner is some(start) { counts[start] += 1 }
     }
 
     (best, counts)
@@ -31,11 +32,11 @@ pub fn try_all(
 }
 
 // Lists the starts' points by piece, and within a piece by start.
-fn by_piece(graph: Graph, order: [u32], bounds: [Int], starts: [List<u32>]) -> List<Member> {
+fn by_piece(graph: Graph, order: [u32], pieces: [Piece], starts: [List<u32>]) -> List<Member> {
   var homes = List.filled(graph.size(), (u32(0), u32(0))), members = List<Member>()
-  for piece in 0..bounds.size - 1 {
-    for point in order[bounds[piece]..bounds[piece + 1]] {
-      homes[graph.position(point)] = (u32(piece), point)
+  for index, piece in pieces {
+    for point in order[piece.start..piece.end] {
+      homes[graph.position(point)] = (u32(index), point)
     }
   }
 
@@ -51,22 +52,22 @@ fn by_piece(graph: Graph, order: [u32], bounds: [Int], starts: [List<u32>]) -> L
 }
 
 // These tables serve for every piece, since making them takes time for each point of the mesh.
-type Trials { party: Party, sweep: Sweep, marks: Marks, ranks: List<u32> }
+type Trials { party: Party, sweep: Sweep, marks: Marks, ruler: Ruler }
 
 fn Trials.new(graph: Graph, plan: Plan) -> Trials {
   Trials {
     party: Party.new(graph, plan),
     sweep: Sweep.new(graph),
     marks: Marks.new(graph.size()),
-    ranks: List.filled(graph.size(), u32(0)),
+    ruler: Ruler.new(graph),
   }
 }
 
 // Puts a piece in the order of its narrowest candidate, and returns that one's start. Returns none,
 // and changes nothing, unless it's narrower than the order that the piece has.
-fn Trials.run(edit self, graph: Graph, edit piece: [u32], members: [Member]) -> u32? {
+fn Trials.run(edit self, graph: Graph, edit order: [u32], members: [Member]) -> u32? {
   @party.leave_piece()
-  var width = @bandwidth(graph, piece), winner: u32? = none
+  var width = @ruler.bandwidth(graph, order), winner: u32? = none
   for set in members.chunks_by(member => member.start) {
     @sweep.begin_with_set(graph, set.map(member => member.point), edit @marks, edit @party)
 
@@ -77,16 +78,14 @@ fn Trials.run(edit self, graph: Graph, edit piece: [u32], members: [Member]) -> 
 
     if @sweep.bandwidth >= width { continue }
     (width, winner) = (@sweep.bandwidth, set[0].start)
-    piece.copy_from(@sweep.order)
-    piece.reverse()
+    order.copy_from(@sweep.order)
+    order.reverse()
   }
 
   // No start may leave a piece wider, so a sweep's own figure isn't taken on trust.
-  if winner is not none and @bandwidth(graph, piece) != width { panic("a sweep knows its gaps") }
-  winner
-}
+  if winner is not none and @ruler.bandwidth(graph, order) != width {
+    panic("a sweep knows its gaps")
+  }
 
-fn Trials.bandwidth(edit self, graph: Graph, piece: [u32]) -> Int {
-  for rank, point in piece { @ranks[point] = u32(rank) }
-  graph.widest_gap(piece, piece.size, point => @ranks[point])
+  winner
 }
