@@ -2,6 +2,7 @@
 //
 // Neighbors are always found through the elements. A list of each point's neighbors would need
 // memory for every pair, and one rigid element can tie a hundred thousand points together.
+import parallel
 import ./permutation { Permutation }
 import ./radix
 import ./rows { Rows, is_relabeled, maps_to }
@@ -86,7 +87,37 @@ pub inline fn Graph.position(self, point: u32) -> u32 {
   u32(@priorities[point] & 0xffff_ffff)
 }
 
-pub inline fn Graph.degree(self, point: u32) -> u32 { u32(@priorities[point] >> 32) }
+pub inline fn Graph.degree(self, point: u32) -> u32 { degree_in(@priorities[point]) }
+
+inline fn degree_in(priority: u64) -> u32 { u32(priority >> 32) }
+
+// From this many points on, they're sorted by Int keys, which is quicker for a long list.
+const long_list = 256
+
+pub fn Graph.sort_by_priority(self, edit points: [u32]) {
+  if points.size < long_list { return points.sort_by(point => @priorities[point]) }
+
+  // A priority may be too large for an Int. Lowering each by 2^63 makes it fit, and keeps their
+  // order.
+  points.sort_by_int(point => Int(i128(@priorities[point]) - (1 << 63)))
+}
+
+const points_per_part = 1 << 16
+
+// Returns the point with the best priority, among those that have neighbors.
+pub fn Graph.best_connected(self) -> u32? {
+  firsts = List.filled_by(@size().ceil_div(points_per_part), part => part * points_per_part)
+  bests = parallel.map(firsts, first => {
+    var best = first, lowest = u64.max_value()
+    for at, priority in @priorities[first..].first_items(points_per_part) {
+      if priority < lowest and degree_in(priority) > 0 { (best, lowest) = (first + at, priority) }
+    }
+
+    u32(best)
+  })
+
+  bests.filter(point => @degree(point) > 0).min_by(point => @priorities[point])
+}
 
 // Returns a piece's bandwidth under these numbers, or else the first gap that's wider than `limit`.
 pub inline fn Graph.widest_gap(self, piece: [u32], limit: Int, number: fn(u32) -> u32) -> Int {

@@ -50,6 +50,19 @@ test "degrees are right among many large elements of different sizes" (
   expect has_plain_degrees(graph_of(elements, point_count), elements)
 }
 
+test "points are sorted by their counts of neighbors, and then by position" {
+  size = each(long_list - 1, long_list)
+
+  // No mesh that fits in a test has the larger counts, so the priorities are written out.
+  degrees: List<u32> = [u32.max_value(), 0, 1 << 31, 7, (1 << 31) - 1]
+  priorities = List.filled_by(size, at => (u64(degrees[at % 5]) << 32) | u64(size - 1 - at))
+  graph = Graph { ..graph_of([], size), priorities }
+  var points = List.filled_by(size, point => u32(point))
+  expected = points.sorted_by(point => (degrees[point % 5], -Int(point)))
+  graph.sort_by_priority(edit points)
+  expect points == expected
+}
+
 test "an element that ties many points together is quick" {
   set_time_limit(120s)
   size = 200_000

@@ -199,7 +199,7 @@ inline fn Scout.add_sorted(
     var end = min(start + (~masks.bitmask_x32(k => owners[k] == owners[0])).trailing_zeros(), size)
     if end - start > small_group {
       while end < size and @found.owners[end] == owners[0] { end += 1 }
-      sort_many(graph, edit sorted[start..end])
+      graph.sort_by_priority(edit sorted[start..end])
     } else if end - start > 1 {
       // Counting the keys that are lower needs no branches.
       keys = @keys[start..start + small_group]
@@ -213,12 +213,4 @@ inline fn Scout.add_sorted(
 
     start = end
   }
-}
-
-// Sorts the points by priority.
-pub fn sort_many(graph: Graph, edit points: [u32]) {
-  if points.size < 256 { return points.sort_by(point => graph.priorities[point]) }
-  points.sort_by_int(
-    point => (Int(graph.degree(point)) - (1 << 31)) * (1 << 32) + graph.position(point)
-  )
 }

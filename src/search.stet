@@ -44,7 +44,7 @@ fn order_pieces(graph: Graph, take race: Race) -> (List<u32>, List<Piece>) {
   var search = Search { race, ruler: Ruler.new(graph) }
 
   // Most meshes are one piece, and then the points needn't be sorted to find where each starts.
-  if best_connected(graph) is some(first) { search.add_piece(graph, first) }
+  if graph.best_connected() is some(first) { search.add_piece(graph, first) }
   if search.points.size == graph.size() { return (take search.points, take search.pieces) }
   var is_placed = List.filled(graph.size(), false), others = List<u32>()
   for point in search.points { is_placed[point] = true }
@@ -61,21 +61,6 @@ fn order_pieces(graph: Graph, take race: Race) -> (List<u32>, List<Piece>) {
   }
 
   (take search.points, take search.pieces)
-}
-
-// Returns the point with the best priority, among those that have neighbors.
-fn best_connected(graph: Graph) -> u32? {
-  firsts = List.filled_by(graph.size().ceil_div(1 << 16), part => part << 16)
-  bests = parallel.map(firsts, first => {
-    var best = first, lowest = u64.max_value()
-    for at, priority in graph.priorities[first..].first_items(1 << 16) {
-      if priority < lowest and priority >> 32 > 0 { (best, lowest) = (first + at, priority) }
-    }
-
-    u32(best)
-  })
-
-  bests.filter(point => graph.degree(point) > 0).min_by(point => graph.priorities[point])
 }
 
 // `first` is the piece's point with the best priority.

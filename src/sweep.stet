@@ -34,7 +34,7 @@ pub fn Sweep.begin_with_set(
 ) {
   @reset(edit party)
   points.retain(point => not members.set(point))
-  scout.sort_many(graph, edit points)
+  graph.sort_by_priority(edit points)
   for start in points {
     if @reached.set(start) { continue }
     @last_layer = @order.size
