@@ -15,7 +15,18 @@ const max_helpers = 3
 
 pub fn Plan.for_machine() -> Plan { Plan { helpers: min(cores.count() - 1, max_helpers) } }
 
-// Helper k gets errands at post 2k, and brings them back to the next one. None closes a post.
+// Each helper gets its errands at one post, and brings them back to another.
+const post_count = 2 * max_helpers
+
+fn inbox(helper: Int) -> Int { 2 * helper }
+fn outbox(helper: Int) -> Int { 2 * helper + 1 }
+
+// A layer's first part is the leader's own, and each of the others goes to a helper.
+fn helper_for(part: Int) -> Int? {
+  if part > 0 { part - 1 } else { none }
+}
+
+// Putting none closes a post.
 pub port Posts {
   put(post: Int, take errand: Errand?)
   is_empty(post: Int) -> Bool
@@ -57,7 +68,7 @@ fn receive(post: Int, patience: Size) -> Errand? {
 pub locked port Helpers = cores.Crew<Int>
 
 default Helpers = cores.Crew<Int>.new()
-default Posts = List.filled_by(2 * max_helpers, _ => Post {})
+default Posts = List.filled_by(post_count, _ => Post {})
 
 // The leader's side. The helpers are started at the first wide layer, and have an errand each.
 pub type Party {
@@ -72,12 +83,12 @@ pub fn Party.new(graph: Graph, plan: Plan) -> Party { Party { plan, scout: Scout
 
 // Runs `work`, whose one Party can then start helpers. Without this, a Party does all the work.
 pub fn with_helpers<R: Copy + Owned>(graph: Graph, plan: Plan, work: concurrent fn() -> R) -> R {
-  for post in 0..2 * max_helpers { _ = Posts.remove(post, false) }
+  for post in 0..post_count { _ = Posts.remove(post, false) }
   cores.with_threads(
     Helpers,
     () => {
       result = work()
-      for helper in 0..plan.helpers { Posts.put(2 * helper, none) }
+      for helper in 0..plan.helpers { Posts.put(inbox(helper), none) }
       result
     },
     helper => help(graph, helper, plan.patience),
@@ -87,9 +98,9 @@ pub fn with_helpers<R: Copy + Owned>(graph: Graph, plan: Plan, work: concurrent 
 fn help(graph: Graph, helper: Int, patience: Size) {
   var scout = Scout.new(graph)
   loop {
-    var errand = receive(2 * helper, patience) else return
+    var errand = receive(inbox(helper), patience) else return
     scout.explore(graph, edit errand)
-    Posts.put(2 * helper + 1, errand)
+    Posts.put(outbox(helper), errand)
   }
 }
 
@@ -115,8 +126,8 @@ pub fn Party.send(edit self, layer: [u32], first: Int, stamp: Stamp) -> Int {
   for part in reverse 0..count {
     from = part * layer.size / count
     @errands[part].set(layer[from..(part + 1) * layer.size / count], first + from, stamp)
-    if part > 0 {
-      Posts.put(2 * part - 2, replace(edit @errands[part], Errand.new()))
+    if helper_for(part) is some(helper) {
+      Posts.put(inbox(helper), replace(edit @errands[part], Errand.new()))
     }
   }
 
@@ -125,14 +136,14 @@ pub fn Party.send(edit self, layer: [u32], first: Int, stamp: Stamp) -> Int {
 
 pub fn Party.collect(edit self, graph: Graph, part: Int) -> edit Errand {
   edit errand = @errands[part]
-  if part > 0 {
+  if helper_for(part) is some(helper) {
     // If the helper hasn't begun, as when it's asleep or has no core, the errand is taken back.
-    unclaimed = Posts.remove(2 * part - 2, false)
+    unclaimed = Posts.remove(inbox(helper), false)
     is_done = unclaimed is none
     errand = (if take unclaimed is some(mail) {
       take mail.errand
     } else {
-      receive(2 * part - 1, @plan.patience)
+      receive(outbox(helper), @plan.patience)
     }) else panic("only the leader closes a post")
 
     if is_done { return errand }

@@ -113,15 +113,23 @@ inline fn Found.make_room(edit self, size: Int) {
   @owners.grow_to(size + size / 4, 0)
 }
 
+// A row is asked for this many turns before it's read, so that it's in the cache by then. The
+// figure only affects speed.
+const rows_ahead = 48
+
+// A row of up to this many items gets its owners in one store. That may run past the row's end, so
+// the lists have this much to spare.
+const owners_per_store = 16
+
 inline fn Mentions.list(edit self, rows: Rows, chosen: [u32], owners: [u8]) {
-  for index in chosen.first_items(48) { rows.prefetch(index) }
+  for index in chosen.first_items(rows_ahead) { rows.prefetch(index) }
   var size = 0
   for at, index in chosen {
-    if chosen.get(at + 48) is some(later) { rows.prefetch(later) }
+    if chosen.get(at + rows_ahead) is some(later) { rows.prefetch(later) }
     count = rows.row(index).size
-    @all.make_room(size + count + 16)
-    if count <= 16 {
-      @all.owners[size..size + 16].copy_from([owners[at]; 16])
+    @all.make_room(size + count + owners_per_store)
+    if count <= owners_per_store {
+      @all.owners[size..size + owners_per_store].copy_from([owners[at]; owners_per_store])
     } else {
       @all.owners[size..size + count].fill(owners[at])
     }
@@ -131,6 +139,10 @@ inline fn Mentions.list(edit self, rows: Rows, chosen: [u32], owners: [u8]) {
 
   @all.size = size
 }
+
+// `bitmask_x64` tests this many stamps at once. The last block is filled up with the current stamp,
+// so that nothing past the end counts as new.
+const stamps_per_mask = 64
 
 // Stamps the items, and keeps those that weren't stamped yet. Doing both in one loop would make
 // each step wait for the one before.
@@ -142,17 +154,17 @@ inline fn Mentions.keep_new(
   prefetch: fn(u32),
 ) {
   size = @all.size
-  @stamps.grow_to(size + 64, 0)
+  @stamps.grow_to(size + stamps_per_mask, 0)
   restamp(@all.items[..size], stamp, edit stamps, edit @stamps[..size])
-  @stamps[size..size + 64].fill(stamp)
+  @stamps[size..size + stamps_per_mask].fill(stamp)
   kept.make_room(size)
   items = @all.items[..size]
   owners = @all.owners[..size]
   edit kept_items = kept.items[..size]
   edit kept_owners = kept.owners[..size]
   var count = 0
-  for from in 0..size by 64 {
-    block = @stamps[from..from + 64]
+  for from in 0..size by stamps_per_mask {
+    block = @stamps[from..from + stamps_per_mask]
     var new = masks.bitmask_x64(k => block[k] != stamp)
     while new != 0 {
       at = from + masks.first_set_bit(new)
@@ -173,7 +185,13 @@ inline fn restamp(items: [u32], stamp: u8, edit stamps: [u8], edit before: [u8])
   for at, item in items { before[at] = replace(edit stamps[item], stamp) }
 }
 
+// A *group* is the points that one point reached. `bitmask_x16` ranks a key in a group of up to
+// this many at once. It may read past the last key, so the list has this much to spare.
 const small_group = 16
+
+// `bitmask_x32` looks for a group's end among this many owners, which is enough to tell a small
+// group from a large one. It may read past the last owner, so that list has room to spare too.
+const owners_per_mask = 32
 
 // Adds the batch's finds, with the ones that each point reached in order of priority.
 inline fn Scout.add_sorted(
@@ -184,7 +202,7 @@ inline fn Scout.add_sorted(
   edit parents: List<u32>,
 ) {
   size = @found.size
-  @found.make_room(size + 32)
+  @found.make_room(size + owners_per_mask)
   @keys.grow_to(size + small_group, 0)
   found = @found.items[..size]
   for at, point in found { @keys[at] = graph.priorities[point] }
@@ -195,7 +213,7 @@ inline fn Scout.add_sorted(
   edit sorted = points[offset..]
   var start = 0
   while start < size {
-    owners = @found.owners[start..start + 32]
+    owners = @found.owners[start..start + owners_per_mask]
     var end = min(start + (~masks.bitmask_x32(k => owners[k] == owners[0])).trailing_zeros(), size)
     if end - start > small_group {
       while end < size and @found.owners[end] == owners[0] { end += 1 }
