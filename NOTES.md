@@ -26,12 +26,7 @@
 - The first character that a kind or a name can't contain is reported ahead of a fault in the line's other words. A word that begins with a digit, or isn't UTF-8, is refused without naming a character.
 - A file's first lone carriage return is reported ahead of any other fault on its line, and of a missing `end` or a table with no rows. A number that's repeated on earlier lines counts as an earlier fault.
 - Blanks before and after a comment aren't part of it. So a check that has been indented still counts.
-- The check's digits are the sum, modulo 2^64, of mix(mix(OLD) + NEW) for each pair, where mix is SplitMix64's scrambler. Saved folders depend on that. It catches accidents, and not a forgery.
+- The check's digits are the sum, modulo 2^64, of mix(mix(OLD) + NEW) for each pair, where mix is SplitMix64's scrambler. Saved folders depend on that.
 - `restore` compares the check last, so any other reason to refuse the folder is the one that's reported.
 - `--results` makes all of `restore`'s checks of the folder before it opens the table, so a fault in the folder is the one that's reported. The run is also refused if mapping.txt changes while the table is being read.
-- A mesh's values are read as 64-bit floats, and written with the fewest digits that give the same float, so `1.50` becomes `1.5`, and `1e-400` becomes `0`. `restore` gives back the same bytes only for a file that was already laid out and spelled that way.
-- Point numbers go up to 2^63 - 1. A mesh can have 2^32 - 1 points, as many mentions of points in elements, and as many again in sets.
-- A file counts as changed if its size or its time has. So one that's only touched during a run is refused, and a write that keeps both isn't noticed.
-- An `apply` that's interrupted while it saves leaves a hidden folder, .partial-tree-of-FOLDER. The next `apply` to the same folder removes it.
-- `restore` refuses a mesh.txt or mapping.txt that's a link out of its folder. The folder itself may be a link.
 - `apply` prints its report after it has saved the folder, so the folder stays if the report can't be printed.
